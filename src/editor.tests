@@ -1,0 +1,11 @@
+// Plays a designer's editor, as README.md describes the protocol.
+
+pub fn header(tag: Str, seed: u64, q: i32, r: i32) -> List<u8> {
+  concat([tag, seed.be_bytes(), u32.wrap(q).be_bytes(), u32.wrap(r).be_bytes()])
+}
+
+pub fn request(seed: u64, q: i32, r: i32) -> List<u8> {
+  var bytes = header("HEX?", seed, q, r)
+  bytes.grow_to(1207, 0)
+  bytes
+}

@@ -1,0 +1,33 @@
+// Hexagonal grids, in axial coordinates. Cells form one such grid, and patches form another.
+
+pub data Hex { q: Int, r: Int }
+
+pub Hex is Ordered
+
+// A direction's position in this table is its bit in a reply.
+pub table Direction | q: Int | r: Int {
+  east              | 1      | 0
+  south_east        | 0      | 1
+  south_west        | -1     | 1
+  west              | -1     | 0
+  north_west        | 0      | -1
+  north_east        | 1      | -1
+}
+
+pub fn Hex.plus(self, offset: Hex) -> Hex { Hex { q: @q + offset.q, r: @r + offset.r } }
+
+pub fn Hex.step(self, direction: Direction) -> Hex {
+  Hex { q: @q + direction.q, r: @r + direction.r }
+}
+
+pub fn Hex.neighbors(self) -> List<Hex> { Direction.all.map(direction => @step(direction)) }
+
+// Counts the steps from here to `other`.
+pub fn Hex.distance(self, other: Hex) -> Int {
+  (q, r) = (@q - other.q, @r - other.r)
+  max(max(q.abs(), r.abs()), (q + r).abs())
+}
+
+expect Hex { q: 2, r: -5 }.neighbors().all(next => next.distance(Hex { q: 2, r: -5 }) == 1)
+expect Hex { q: 0, r: 0 }.distance(Hex { q: 3, r: 4 }) == 7
+expect Hex { q: 0, r: 0 }.distance(Hex { q: 3, r: -4 }) == 4

@@ -1,0 +1,59 @@
+// A UDP server that generates any patch of an endless hexagonal map. It keeps nothing between
+// requests.
+
+import cli
+import cores
+import io
+import net
+import serving
+import tasks
+import ./protocol
+
+// A larger datagram is dropped.
+const max_request_size = 1500
+
+// Beyond this many, requests wait in the socket, which drops them once it's full.
+const max_pending_requests = 1024
+
+data Options is cli.Cli {
+  listen: net.Address,  // where editors send their requests
+}
+
+data Datagram { sender: net.Peer, bytes: List<u8> }
+
+fn next_datagram(socket: net.Socket) -> tasks.Next<Datagram> {
+  var bytes = List<u8>()
+  match Udp.receive(socket, edit bytes, max_request_size) {
+    :ok(_, sender) => :ok(Datagram { sender, bytes })
+    :refused | :timed_out => :not_yet
+    :closed | :canceled | :malformed => :done
+  }
+}
+
+// A reply that can't be made or sent now is like any lost packet: the editor asks again.
+fn handle_datagram(socket: net.Socket, datagram: Datagram) {
+  answer = cores.compute(() => protocol.answer(datagram.bytes)) else return
+  if answer is some(reply) { _ = Udp.reply(socket, datagram.sender, reply) }
+}
+
+// Returns true if it was canceled, and false if the socket failed.
+fn serve(socket: net.Socket) -> Bool {
+  tasks.workers<Datagram>(
+    max_tasks: max_pending_requests,
+    limits: tasks.request_limits,
+    () => next_datagram(socket),
+    datagram => handle_datagram(socket, datagram),
+  )
+  tasks.is_canceled()
+}
+
+fn main() -> u8 {
+  options = cli.read<Options>("hexmap") catch e { return cli.report(e) }
+  _serving = serving.begin()
+  socket = net.listen_udp(options.listen.host, options.listen.port)
+  port = LocalPort.of_socket(socket) else return io.report(1, "hexmap: the socket has no port")
+  Console.line("listening on {options.listen.line_with_port(port)}")
+
+  was_told_to_stop = tasks.cancel_when(() => serve(socket), () => { _ = Signal.wait_for_term() })
+  if was_told_to_stop { 0 } else { io.report(1, "hexmap: the socket failed") }
+}

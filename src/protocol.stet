@@ -1,0 +1,58 @@
+// The packets that an editor and the server exchange. README.md gives their layout.
+
+import ./cell { Cell }
+import ./hex { Hex }
+import ./patch
+import ./tiling
+
+const request_tag = "HEX?"
+const patch_tag = "HEX!"
+const too_short_tag = "HEX<"
+
+const header_size = 20
+const cell_size = 7
+
+// This fits in the 1,232 bytes that any IPv6 path carries without splitting a packet.
+pub const reply_size = header_size + 4 + tiling.cell_count * cell_size
+
+data Request { seed: u64, q: i32, r: i32 }
+
+fn parse_request(packet: [u8]) -> Request? {
+  if not packet.starts_with(request_tag) { return none }
+  Request {
+    seed: try packet.be64(4),
+    q: i32.wrap(try packet.be32(12)),
+    r: i32.wrap(try packet.be32(16)),
+  }
+}
+
+// A reply repeats its request's seed and position, since packets can arrive in any order.
+fn header(tag: Str, request: Request) -> List<u8> {
+  var bytes = copy tag.bytes
+  bytes.put_be64(request.seed)
+  bytes.put_be32(u32.wrap(request.q))
+  bytes.put_be32(u32.wrap(request.r))
+  bytes
+}
+
+fn put_cell(edit bytes: List<u8>, cell: Cell) {
+  bytes.put_be16(u16.wrap(cell.height))
+  bytes.push(cell.terrain.code)
+  bytes.put_be32(0)
+}
+
+// Returns none for anything but a request, so that two servers can't keep replying to each other.
+pub fn answer(packet: [u8]) -> List<u8>? uses nothing {
+  request = try parse_request(packet)
+
+  // A sender's address can be forged, and larger replies could be used to flood its real owner.
+  if packet.size < reply_size { return header(too_short_tag, request) }
+
+  var reply = header(patch_tag, request)
+  reply.put_be32(0)
+  for cell in patch.generate(request.seed, Hex { q: request.q, r: request.r }) {
+    put_cell(edit reply, cell)
+  }
+
+  reply
+}

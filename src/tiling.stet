@@ -1,0 +1,47 @@
+// How the cells are divided into patches. A patch is a hexagon of cells, so it shares a whole side
+// with each of its six neighbors, and a river can leave it in any direction.
+
+import ./hex { Hex }
+
+pub const radius = 7
+pub const cell_count = 169
+
+const offsets: List<Hex> = offsets_by_row()
+
+fn offsets_by_row() -> List<Hex> {
+  var found = List<Hex>()
+  for r in -radius..=radius {
+    for q in max(-radius, -radius - r)..=min(radius, radius - r) { found.push(Hex { q, r }) }
+  }
+
+  found
+}
+
+pub fn center(patch: Hex) -> Hex {
+  Hex { q: 15 * patch.q + 7 * patch.r, r: 8 * patch.r - 7 * patch.q }
+}
+
+pub fn contains(patch: Hex, cell: Hex) -> Bool { center(patch).distance(cell) <= radius }
+
+// Lists a patch's cells in rows from north to south, and each row from west to east.
+pub fn cells(patch: Hex) -> List<Hex> { offsets.map(offset => center(patch).plus(offset)) }
+
+pub fn patch_of(cell: Hex) -> Hex {
+  // This undoes `center`, rounding down, so the patch is here or one further along either axis.
+  q = (8 * cell.q - 7 * cell.r).floor_div(cell_count)
+  r = (7 * cell.q + 15 * cell.r).floor_div(cell_count)
+  corners = [Hex { q, r }, Hex { q: q + 1, r }, Hex { q, r: r + 1 }, Hex { q: q + 1, r: r + 1 }]
+  corners.first_where(patch => contains(patch, cell)) else panic("patches cover every cell")
+}
+
+test "a patch has its own 169 cells" (q: i32, r: i32) {
+  patch = Hex { q, r }
+  expect Set.of(cells(patch)).size == cell_count
+  expect cells(patch).all(cell => patch_of(cell) == patch)
+}
+
+test "a step out of a patch leads into one of its six neighbors" (q: i32, r: i32) {
+  patch = Hex { q, r }
+  reached = cells(patch).flat_map(cell => cell.neighbors()).map(patch_of)
+  expect Set.of(reached) == Set.of(patch.neighbors() + [patch])
+}
