@@ -2,8 +2,12 @@
 
 import ./cell { Cell }
 import ./hex { Hex }
+import ./relief
 import ./tiling
 
-pub fn generate(_seed: u64, patch: Hex) -> List<Cell> uses nothing {
-  tiling.cells(patch).map(at => Cell { at, height: -100, terrain: :deep_sea })
+pub fn generate(seed: u64, patch: Hex) -> List<Cell> uses nothing {
+  tiling.cells(patch).map(at => {
+    height = relief.height(seed, at)
+    Cell { at, height: i16(height), terrain: relief.terrain(height, relief.rain(seed, at)) }
+  })
 }

@@ -1,0 +1,56 @@
+"""A client for the map server, written from the protocol in README.md."""
+
+import socket
+import struct
+from collections import namedtuple
+
+PACKET_SIZE = 1207
+DIRECTIONS = [(1, 0), (0, 1), (-1, 1), (-1, 0), (0, -1), (1, -1)]
+OFFSETS = [(q, r) for r in range(-7, 8) for q in range(-7, 8) if abs(q + r) <= 7]
+TERRAINS = "deep_sea shallows lake marsh grass farmland forest desert hills mountain snow".split()
+
+Cell = namedtuple("Cell", "height terrain")
+
+
+def center(patch):
+    q, r = patch
+    return 15 * q + 7 * r, 8 * r - 7 * q
+
+
+def request(seed, patch):
+    return struct.pack(">4sQii", b"HEX?", seed, *patch).ljust(PACKET_SIZE, b"\0")
+
+
+def decode(reply):
+    """Returns a reply's cells, by their position in the world."""
+    center_q, center_r = center(struct.unpack_from(">ii", reply, 12))
+    cells = {}
+    for (q, r), (height, kind, _) in zip(OFFSETS, struct.iter_unpack(">hBI", reply[24:])):
+        cells[center_q + q, center_r + r] = Cell(height, TERRAINS[kind & 15])
+    return cells
+
+
+def fetch(address, seed, patches, window=32):
+    """Returns the reply for each patch. It asks for a few at a time, and again if any are lost."""
+    replies = {}
+    with socket.socket(socket.AF_INET, socket.SOCK_DGRAM) as link:
+        link.connect(address)
+        link.settimeout(2)
+        for start in range(0, len(patches), window):
+            missing = set(patches[start : start + window])
+            for _ in range(5):
+                for patch in missing:
+                    link.send(request(seed, patch))
+                try:
+                    while missing:
+                        reply = link.recv(2048)
+                        tag, reply_seed, q, r = struct.unpack_from(">4sQii", reply)
+                        if tag == b"HEX!" and reply_seed == seed and (q, r) in missing:
+                            replies[q, r] = reply
+                            missing.remove((q, r))
+                    break
+                except TimeoutError:
+                    pass
+            if missing:
+                raise TimeoutError(f"no reply for {sorted(missing)}")
+    return replies

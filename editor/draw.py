@@ -1,0 +1,96 @@
+#!/usr/bin/env python3
+"""Draws part of a world as a PNG picture, from the patches that a running server sends."""
+
+import argparse
+import math
+import struct
+import zlib
+
+import client
+
+TERRAIN_COLORS = {
+    "deep_sea": (52, 92, 140), "shallows": (92, 144, 186), "lake": (70, 132, 200),
+    "marsh": (118, 156, 132), "grass": (164, 190, 116), "farmland": (222, 204, 112),
+    "forest": (92, 144, 88), "desert": (226, 208, 160), "hills": (168, 156, 112),
+    "mountain": (138, 126, 116), "snow": (238, 238, 242),
+}
+
+
+class Picture:
+    """A picture with the cell `middle` at its middle, and `scale` pixels between cells."""
+
+    def __init__(self, width, height, middle, scale):
+        self.width, self.height, self.middle, self.scale = width, height, middle, scale
+        self.rows = [bytearray(3 * width) for _ in range(height)]
+
+    def pixel_of(self, cell):
+        q, r = cell[0] - self.middle[0], cell[1] - self.middle[1]
+        return (self.width / 2 + (q + r / 2) * self.scale,
+                self.height / 2 + r * self.scale * math.sqrt(3) / 2)
+
+    def shape(self, x, y, reach, half_width, color):
+        """Fills the rows within `reach` of y, each as far from x as `half_width` says."""
+        for row in range(max(math.ceil(y - reach), 0), min(math.floor(y + reach) + 1, self.height)):
+            half = half_width(abs(row - y))
+            left, right = max(round(x - half), 0), min(round(x + half), self.width)
+            if left < right:
+                self.rows[row][3 * left : 3 * right] = bytes(color) * (right - left)
+
+    def hexagon(self, cell, color):
+        reach = self.scale / math.sqrt(3)
+        half_width = lambda down: min(self.scale / 2, (reach - down) * math.sqrt(3)) + 0.5
+        self.shape(*self.pixel_of(cell), reach, half_width, color)
+
+    def save(self, path):
+        def chunk(body):
+            return struct.pack(">I", len(body) - 4) + body + struct.pack(">I", zlib.crc32(body))
+
+        header = struct.pack(">IIBBBBB", self.width, self.height, 8, 2, 0, 0, 0)
+        pixels = zlib.compress(b"".join(b"\0" + row for row in self.rows))
+        with open(path, "wb") as file:
+            file.write(b"\x89PNG\r\n\x1a\n")
+            file.write(chunk(b"IHDR" + header) + chunk(b"IDAT" + pixels) + chunk(b"IEND"))
+
+
+def visible_patches(picture, middle):
+    margin = 9 * picture.scale
+    reach = int(math.hypot(picture.width, picture.height) / picture.scale / 22) + 2
+    patches = []
+    for q in range(middle[0] - reach, middle[0] + reach + 1):
+        for r in range(middle[1] - reach, middle[1] + reach + 1):
+            x, y = picture.pixel_of(client.center((q, r)))
+            if -margin < x < picture.width + margin and -margin < y < picture.height + margin:
+                patches.append((q, r))
+    return patches
+
+
+def draw_terrain(picture, cells):
+    for (q, r), cell in cells.items():
+        # The light comes from the north-west.
+        rise = max(cell.height, 0) - max(cells.get((q, r - 1), cell).height, 0)
+        light = 1 + 0.25 * math.tanh(rise / 200)
+        picture.hexagon((q, r), [min(int(c * light), 255) for c in TERRAIN_COLORS[cell.terrain]])
+
+
+def main():
+    parser = argparse.ArgumentParser(description=__doc__)
+    parser.add_argument("server", help="HOST:PORT")
+    parser.add_argument("out", help="the PNG file to write")
+    parser.add_argument("--seed", type=int, default=7)
+    parser.add_argument("--patch", type=int, nargs=2, default=[0, 0], help="the one in the middle")
+    parser.add_argument("--scale", type=float, default=8, help="pixels from one cell to the next")
+    options = parser.parse_args()
+
+    host, port = options.server.rsplit(":", 1)
+    picture = Picture(1600, 1100, client.center(options.patch), options.scale)
+    patches = visible_patches(picture, options.patch)
+    cells = {}
+    for reply in client.fetch((host, int(port)), options.seed, patches).values():
+        cells.update(client.decode(reply))
+
+    draw_terrain(picture, cells)
+    picture.save(options.out)
+
+
+if __name__ == "__main__":
+    main()

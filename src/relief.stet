@@ -1,0 +1,83 @@
+// The shape of the land before any river cuts it: continents, and the ranges between basins.
+
+import ./cell { Terrain }
+import ./hex { Hex }
+import ./noise { Noise, Point, unit }
+import ./tiling
+
+// The patches are grouped in squares of this side. Each square has the middle of one basin, and its
+// position names that basin.
+const basin_span = 16
+
+// Mountains rise within this distance of a divide, in a Point's units.
+const range_width = 520
+
+// `margin` is about twice the distance to the nearest divide.
+data Watershed { basin: Hex, margin: Int }
+
+fn basin_middle(sites: Noise, basin: Hex) -> Point {
+  spread = basin_span * 3 / 4
+  roll = sites.roll(basin, spread * spread)
+  corner = Hex { q: basin.q * basin_span + 2, r: basin.r * basin_span + 2 }
+  Point.of(tiling.center(corner.plus(Hex { q: roll % spread, r: roll / spread })))
+}
+
+// Finds the nearest basin's middle, from a point that's been pushed aside so that divides wander.
+fn watershed(seed: u64, cell: Hex) -> Watershed {
+  point = Point.of(cell)
+  x = point.x + Noise(seed, :warp_x).layers(point, 10, 3) / 4
+  y = point.y + Noise(seed, :warp_y).layers(point, 10, 3) / 4
+  patch = tiling.patch_of(cell)
+  square = Hex { q: patch.q.floor_div(basin_span), r: patch.r.floor_div(basin_span) }
+  sites = Noise(seed, :basin_sites)
+
+  var basin = square, nearest = Int.max_value(), second = Int.max_value()
+  for i in 0..9 {
+    other = square.plus(Hex { q: i % 3 - 1, r: i / 3 - 1 })
+    middle = basin_middle(sites, other)
+    squared = (middle.x - x) * (middle.x - x) + (middle.y - y) * (middle.y - y)
+    second = min(second, max(nearest, squared))
+    if squared < nearest { (basin, nearest) = (other, squared) }
+  }
+
+  Watershed { basin, margin: second.isqrt() - nearest.isqrt() }
+}
+
+// Returns a cell's height in meters. The sea covers whatever is below zero.
+pub fn height(seed: u64, cell: Hex) -> Int {
+  point = Point.of(cell)
+  base = Noise(seed, :continents).layers(point, 12, 7) / 2 + 70
+  if base < 0 { return base }
+
+  // Hills and ranges fade out toward the coast. Some divides are high, and others barely show.
+  inland = min(base * 8, unit)
+  closeness = max(range_width - watershed(seed, cell).margin, 0) * unit / range_width
+  might = (Noise(seed, :ranges).layers(point, 10, 2) * 3 / 2 + 700).clamp(150, 3 * unit / 2)
+  crags = max(unit * 5 / 4 - Noise(seed, :peaks).layers(point, 7, 3).abs(), 0)
+  range = closeness * closeness / unit * might / unit * crags * 5 / (2 * unit)
+  hills = Noise(seed, :hills).layers(point, 7, 3).abs() * (base + 200) / (2 * unit)
+  base + (range + hills) * inland / unit
+}
+
+// Returns how wet a cell is, from 0 to 100.
+pub fn rain(seed: u64, cell: Hex) -> Int {
+  (50 + Noise(seed, :rain).layers(Point.of(cell), 10, 6) / 24).clamp(0, 100)
+}
+
+pub fn terrain(height: Int, rain: Int) -> Terrain {
+  if height < -60 { return :deep_sea }
+  if height < 0 { return :shallows }
+  if height >= 2400 { return :snow }
+  if height >= 1400 { return :mountain }
+  if height >= 750 { return :hills }
+  if rain < 27 { return :desert }
+  if rain < 55 { return :grass }
+  if height < 25 { :marsh } else { :forest }
+}
+
+test "a world has every kind of wild terrain" {
+  seed: u64 = each(0, 7, u64.max_value())
+  cells = List.filled_by(3600, i => Hex { q: i % 60 * 53, r: i / 60 * 53 })
+  found = Set.of(cells.map(cell => terrain(height(seed, cell), rain(seed, cell))))
+  expect found == Set.of(Terrain.all.filter(kind => kind is not :lake | :farmland))
+}
