@@ -14,3 +14,6 @@
 4. A pinned landmark is never overwritten.
 5. A reply is a whole patch in one packet, and is never larger than its request.
 6. A river runs on until it reaches a sea or a lake, and every town stands where rivers join.
+
+## Other rules
+- A landmark that's pinned at sea gets an island of one cell.

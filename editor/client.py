@@ -8,8 +8,9 @@ PACKET_SIZE = 1207
 DIRECTIONS = [(1, 0), (0, 1), (-1, 1), (-1, 0), (0, -1), (1, -1)]
 OFFSETS = [(q, r) for r in range(-7, 8) for q in range(-7, 8) if abs(q + r) <= 7]
 TERRAINS = "deep_sea shallows lake marsh grass farmland forest desert hills mountain snow".split()
+SITES = [None] * 8 + "castle temple mine ruin tower camp battlefield monument".split()
 
-Cell = namedtuple("Cell", "height terrain")
+Cell = namedtuple("Cell", "height terrain site")
 
 
 def center(patch):
@@ -26,7 +27,7 @@ def decode(reply):
     center_q, center_r = center(struct.unpack_from(">ii", reply, 12))
     cells = {}
     for (q, r), (height, kind, _) in zip(OFFSETS, struct.iter_unpack(">hBI", reply[24:])):
-        cells[center_q + q, center_r + r] = Cell(height, TERRAINS[kind & 15])
+        cells[center_q + q, center_r + r] = Cell(height, TERRAINS[kind & 15], SITES[kind >> 4])
     return cells
 
 

@@ -14,6 +14,7 @@ TERRAIN_COLORS = {
     "forest": (92, 144, 88), "desert": (226, 208, 160), "hills": (168, 156, 112),
     "mountain": (138, 126, 116), "snow": (238, 238, 242),
 }
+LANDMARK_MARK = (0.6, (214, 60, 214))
 
 
 class Picture:
@@ -40,6 +41,9 @@ class Picture:
         reach = self.scale / math.sqrt(3)
         half_width = lambda down: min(self.scale / 2, (reach - down) * math.sqrt(3)) + 0.5
         self.shape(*self.pixel_of(cell), reach, half_width, color)
+
+    def dot(self, x, y, radius, color):
+        self.shape(x, y, radius, lambda down: math.sqrt(max(radius**2 - down**2, 0)), color)
 
     def save(self, path):
         def chunk(body):
@@ -72,6 +76,14 @@ def draw_terrain(picture, cells):
         picture.hexagon((q, r), [min(int(c * light), 255) for c in TERRAIN_COLORS[cell.terrain]])
 
 
+def draw_sites(picture, cells):
+    for at, cell in cells.items():
+        if cell.site:
+            size, color = LANDMARK_MARK
+            picture.dot(*picture.pixel_of(at), size * picture.scale + 1.5, (30, 24, 20))
+            picture.dot(*picture.pixel_of(at), size * picture.scale, color)
+
+
 def main():
     parser = argparse.ArgumentParser(description=__doc__)
     parser.add_argument("server", help="HOST:PORT")
@@ -89,6 +101,7 @@ def main():
         cells.update(client.decode(reply))
 
     draw_terrain(picture, cells)
+    draw_sites(picture, cells)
     picture.save(options.out)
 
 

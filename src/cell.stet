@@ -1,5 +1,6 @@
 // What the map says about one cell.
 
+import json { Json }
 import ./hex { Hex }
 
 // Each code is the protocol's.
@@ -17,8 +18,32 @@ pub table Terrain | code: u8 | is_water: Bool {
   snow            | 10       | false
 }
 
+// What a designer can pin. Each code is the protocol's.
+pub table Landmark | code: u8 {
+  castle           | 8
+  temple           | 9
+  mine             | 10
+  ruin             | 11
+  tower            | 12
+  camp             | 13
+  battlefield      | 14
+  monument         | 15
+}
+
+pub Landmark is Json
+
+pub type Site = empty | landmark(Landmark)
+
+pub fn Site.code(self) -> u8 {
+  match self {
+    :empty => 0
+    :landmark(landmark) => landmark.code
+  }
+}
+
 pub data Cell {
   at: Hex,
   height: i16,  // in meters above the sea: the surface of a river or a lake, or else the ground
   terrain: Terrain,
+  site: Site,
 }

@@ -6,7 +6,9 @@ import cores
 import io
 import net
 import serving
+import settings
 import tasks
+import ./atlas { Atlas, Pin }
 import ./protocol
 
 // A larger datagram is dropped.
@@ -16,7 +18,8 @@ const max_request_size = 1500
 const max_pending_requests = 1024
 
 data Options is cli.Cli {
-  listen: net.Address,  // where editors send their requests
+  listen: net.Address,   // where editors send their requests
+  landmarks: cli.File?,  // a JSON list of the landmarks to pin
 }
 
 data Datagram { sender: net.Peer, bytes: List<u8> }
@@ -31,29 +34,37 @@ fn next_datagram(socket: net.Socket) -> tasks.Next<Datagram> {
 }
 
 // A reply that can't be made or sent now is like any lost packet: the editor asks again.
-fn handle_datagram(socket: net.Socket, datagram: Datagram) {
-  answer = cores.compute(() => protocol.answer(datagram.bytes)) else return
+fn handle_datagram(socket: net.Socket, atlas: Atlas, datagram: Datagram) {
+  answer = cores.compute(() => protocol.answer(atlas, datagram.bytes)) else return
   if answer is some(reply) { _ = Udp.reply(socket, datagram.sender, reply) }
 }
 
 // Returns true if it was canceled, and false if the socket failed.
-fn serve(socket: net.Socket) -> Bool {
+fn serve(socket: net.Socket, atlas: Atlas) -> Bool {
   tasks.workers<Datagram>(
     max_tasks: max_pending_requests,
     limits: tasks.request_limits,
     () => next_datagram(socket),
-    datagram => handle_datagram(socket, datagram),
+    datagram => handle_datagram(socket, atlas, datagram),
   )
   tasks.is_canceled()
 }
 
+// The file is read just once. Reloading it would change patches that editors have already seen.
+fn load_atlas(landmarks: cli.File?) -> Atlas {
+  file = landmarks else return Atlas([])
+  Atlas(settings.json_file<List<Pin>>(file.path()))
+}
+
 fn main() -> u8 {
   options = cli.read<Options>("hexmap") catch e { return cli.report(e) }
+  atlas = load_atlas(options.landmarks) catch e { return io.report(2, "hexmap: {e}") }
   _serving = serving.begin()
   socket = net.listen_udp(options.listen.host, options.listen.port)
   port = LocalPort.of_socket(socket) else return io.report(1, "hexmap: the socket has no port")
   Console.line("listening on {options.listen.line_with_port(port)}")
 
-  was_told_to_stop = tasks.cancel_when(() => serve(socket), () => { _ = Signal.wait_for_term() })
+  was_told_to_stop =
+    tasks.cancel_when(() => serve(socket, atlas), () => { _ = Signal.wait_for_term() })
   if was_told_to_stop { 0 } else { io.report(1, "hexmap: the socket failed") }
 }

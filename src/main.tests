@@ -1,5 +1,5 @@
 // These tests run the real main on a simulated network and clock.
-import server/scenarios { checkpoint, send_sigterm, udp_connect_to, write_bytes }
+import server/scenarios { checkpoint, run_command, send_sigterm, udp_connect_to, write_bytes }
 import ./editor
 
 with scenarios
@@ -28,7 +28,7 @@ test "editors that ask at once each get their own patch" {
   requests = List.filled_by(3, i => editor.request(7, i32(i), 0))
   with_server(() => {
     replies = simulate(only: [], () => tasks.map_index(3, i => send("editor-{i}", requests[i])))
-    expect replies == requests.filter_map(request => protocol.answer(request))
+    expect replies == requests.filter_map(request => protocol.answer(Atlas([]), request))
   })
 }
 
@@ -37,5 +37,32 @@ test "the server stops cleanly when it's told to" {
     since = checkpoint()
     send_sigterm()
     expect since.exit_codes() == [0]
+  })
+}
+
+test "a landmark in the file appears in its own seed's world" {
+  pins = `[{"seed": 7, "q": 0, "r": 0, "kind": "temple", "name": "Dawn Shrine"}]`
+  arguments = ["--listen", "127.0.0.1:8090", "--landmarks", "pins.json"]
+  scenarios.run(main, settings: arguments, files: [("pins.json", pins)], () => {
+    middle_site = 24 + 84 * 7 + 2
+    pinned = send("ann", editor.request(7, 0, 0))
+    expect pinned[middle_site] >> 4 == 9 and pinned.be32(20) != 0
+
+    other = send("ann", editor.request(8, 0, 0))
+    expect other[middle_site] >> 4 < 8 and other.be32(20) == 0
+  })
+}
+
+test "the server won't start with a file that it can't honor in full" {
+  mine = `{"seed": 7, "q": 0, "r": 0, "kind": "mine"}`
+  (pins, complaint) = each(
+    ("[{mine}, {mine}]", "landmark 2 is on the same cell"),
+    ("[{mine.replace("mine", "casino")}]", "kind"),
+    ("[{mine.replace("seed", "sede")}]", "sede"),
+    ("[{mine},", "pins.json"),
+  )
+  scenarios.run(main, autostart: false, files: [("pins.json", pins)], () => {
+    result = run_command("--listen 127.0.0.1:8090 --landmarks pins.json")
+    expect result.exit_code == 2 and result.stderr.contains(complaint)
   })
 }

@@ -1,9 +1,11 @@
 // The packets that an editor and the server exchange. README.md gives their layout.
 
+import ./atlas { Atlas }
 import ./cell { Cell }
 import ./hex { Hex }
 import ./patch
 import ./tiling
+import ./world { World }
 
 const request_tag = "HEX?"
 const patch_tag = "HEX!"
@@ -37,22 +39,27 @@ fn header(tag: Str, request: Request) -> List<u8> {
 
 fn put_cell(edit bytes: List<u8>, cell: Cell) {
   bytes.put_be16(u16.wrap(cell.height))
-  bytes.push(cell.terrain.code)
+  bytes.push(cell.site.code() * 16 + cell.terrain.code)
   bytes.put_be32(0)
 }
 
+fn patch_reply(world: World, request: Request) -> List<u8> {
+  var reply = header(patch_tag, request)
+  reply.put_be32(world.stamp)
+  for cell in patch.generate(world, Hex { q: request.q, r: request.r }) {
+    put_cell(edit reply, cell)
+  }
+
+  reply
+}
+
 // Returns none for anything but a request, so that two servers can't keep replying to each other.
-pub fn answer(packet: [u8]) -> List<u8>? uses nothing {
+pub fn answer(atlas: Atlas, packet: [u8]) -> List<u8>? uses nothing {
   request = try parse_request(packet)
 
   // A sender's address can be forged, and larger replies could be used to flood its real owner.
   if packet.size < reply_size { return header(too_short_tag, request) }
 
-  var reply = header(patch_tag, request)
-  reply.put_be32(0)
-  for cell in patch.generate(request.seed, Hex { q: request.q, r: request.r }) {
-    put_cell(edit reply, cell)
-  }
-
-  reply
+  if atlas.worlds.get(request.seed) is some(world) { return patch_reply(world, request) }
+  patch_reply(World(request.seed), request)
 }

@@ -1,0 +1,33 @@
+// All that a patch depends on, apart from its position: a seed, and the landmarks pinned there.
+
+import splitmix
+import ./cell { Landmark }
+import ./hex { Hex }
+import ./relief
+
+pub type World {
+  pub readonly seed: u64,
+  pub readonly landmarks: Map<Hex, Landmark> = Map(),
+
+  // This changes with the landmarks, so an editor can tell when the patches it kept are stale. It
+  // doesn't depend on the order that they were pinned in.
+  pub readonly stamp: u32 = 0,
+}
+
+pub fn World.new(seed: u64) -> World { World { seed } }
+
+pub fn World.is_pinned(self, cell: Hex) -> Bool { @landmarks.has(cell) }
+
+pub fn World.pin(edit self, cell: Hex, landmark: Landmark) {
+  require not @is_pinned(cell)
+
+  @landmarks[cell] = landmark
+  place = splitmix.mix(splitmix.mix(u64.wrap(cell.q)) +% u64.wrap(cell.r))
+  @stamp +%= u32.wrap(splitmix.mix(place +% u64(landmark.code)))
+}
+
+// Returns a cell's height before any river cuts it. A landmark at sea gets an island.
+pub fn World.ground(self, cell: Hex) -> Int {
+  height = relief.height(@seed, cell)
+  if @is_pinned(cell) { max(height, 0) } else { height }
+}
