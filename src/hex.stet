@@ -28,6 +28,9 @@ pub fn Hex.distance(self, other: Hex) -> Int {
   max(max(q.abs(), r.abs()), (q + r).abs())
 }
 
+// A step between two neighbors.
+pub data Link { from: Hex, to: Hex }
+
 expect Hex { q: 2, r: -5 }.neighbors().all(next => next.distance(Hex { q: 2, r: -5 }) == 1)
 expect Hex { q: 0, r: 0 }.distance(Hex { q: 3, r: 4 }) == 7
 expect Hex { q: 0, r: 0 }.distance(Hex { q: 3, r: -4 }) == 4

@@ -43,6 +43,21 @@ fn watershed(seed: u64, cell: Hex) -> Watershed {
   Watershed { basin, margin: second.isqrt() - nearest.isqrt() }
 }
 
+pub fn basin_of(seed: u64, patch: Hex) -> Hex { watershed(seed, tiling.center(patch)).basin }
+
+// A basin never reaches beyond the squares around its own, since `watershed` looks no further. So
+// all of it can be planned at once, however large the world is.
+pub fn patches_in(seed: u64, basin: Hex) -> List<Hex> {
+  var patches = List<Hex>()
+  for r in (basin.r - 1) * basin_span..(basin.r + 2) * basin_span {
+    for q in (basin.q - 1) * basin_span..(basin.q + 2) * basin_span {
+      if basin_of(seed, Hex { q, r }) == basin { patches.push(Hex { q, r }) }
+    }
+  }
+
+  patches
+}
+
 // Returns a cell's height in meters. The sea covers whatever is below zero.
 pub fn height(seed: u64, cell: Hex) -> Int {
   point = Point.of(cell)
@@ -80,4 +95,8 @@ test "a world has every kind of wild terrain" {
   cells = List.filled_by(3600, i => Hex { q: i % 60 * 53, r: i / 60 * 53 })
   found = Set.of(cells.map(cell => terrain(height(seed, cell), rain(seed, cell))))
   expect found == Set.of(Terrain.all.filter(kind => kind is not :lake | :farmland))
+}
+
+test "a patch is listed in its basin" (seed: u64, q: i32, r: i32) {
+  expect patches_in(seed, basin_of(seed, Hex { q, r })).has(Hex { q, r })
 }

@@ -1,0 +1,75 @@
+// The coarse map of a basin's water: which patch drains into which, at what level and how much.
+
+import ./downhill
+import ./hex { Hex, Link }
+import ./relief
+import ./tiling
+import ./world { World }
+
+// A patch has a river once this much rain has gathered in it, which takes about three patches.
+const min_river_flow = 130
+
+// A patch, as it looks from seven of its cells.
+pub data Survey { mean_height: Int, lowest: Int, rain: Int }
+
+pub fn Survey.has_sea(self) -> Bool { @lowest < 0 }
+
+pub fn survey(world: World, patch: Hex) -> Survey {
+  center = tiling.center(patch)
+  var lowest = world.ground(center)
+  var total = lowest
+  for offset in Hex { q: 0, r: 0 }.neighbors() {
+    height = world.ground(center.plus(Hex { q: 5 * offset.q, r: 5 * offset.r }))
+    lowest = min(lowest, height)
+    total += height
+  }
+
+  Survey { mean_height: total / 7, lowest, rain: relief.rain(world.seed, center) }
+}
+
+pub fn survey_basin(world: World, basin: Hex) -> Map<Hex, Survey> {
+  Map.of(relief.patches_in(world.seed, basin), patch => (patch, survey(world, patch)))
+}
+
+// The river that leaves a patch. `level` is the height at which it does.
+pub data River { to: Hex, level: Int, flow: Int }
+
+// Floods a basin from its coast, lowest patch first, and has each patch drain the way that the
+// flood came. Land that it can't reach drains to its own lowest patch. Returns the links from
+// upstream down.
+fn drains(surveys: Map<Hex, Survey>) -> List<Link> {
+  var reached = Set.of(surveys.keys().filter(patch => surveys[patch].has_sea()))
+  var shore = Heap.of(reached.map(patch => (surveys[patch].mean_height, patch)), (a, b) => a < b)
+  var links = List<Link>()
+  loop {
+    while shore.pop((a, b) => a < b) is some((_, patch)) {
+      for next in patch.neighbors() {
+        if surveys.has(next) and reached.add(next) {
+          links.push(Link { from: next, to: patch })
+          shore.push((surveys[next].mean_height, next), (a, b) => a < b)
+        }
+      }
+    }
+
+    unreached = surveys.keys().filter(patch => not reached.has(patch))
+    lake = unreached.min_by(patch => surveys[patch].mean_height) else return links.reversed()
+    reached.add(lake)
+    shore.push((surveys[lake].mean_height, lake), (a, b) => a < b)
+  }
+}
+
+// Returns the river out of each patch that has one.
+pub fn rivers(surveys: Map<Hex, Survey>) -> Map<Hex, River> {
+  links = drains(surveys)
+
+  var flows = Map.of(surveys.keys(), patch => (patch, surveys[patch].rain))
+  for link in links { flows[link.to] += flows[link.from] }
+
+  river_links = links.filter(link => flows[link.from] >= min_river_flow)
+  var levels = Map.of(surveys.keys(), patch => (patch, max(surveys[patch].lowest, 0)))
+  downhill.carve(edit levels, river_links)
+
+  Map.of(river_links, link => {
+    (link.from, River { to: link.to, level: levels[link.from], flow: flows[link.from] })
+  })
+}
