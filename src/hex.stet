@@ -31,6 +31,13 @@ pub fn Hex.distance(self, other: Hex) -> Int {
 // A step between two neighbors.
 pub data Link { from: Hex, to: Hex }
 
+// Returns the same link from either end, for things that have no direction.
+pub fn Link.between(a: Hex, b: Hex) -> Link {
+  if a < b { Link { from: a, to: b } } else { Link { from: b, to: a } }
+}
+
+pub fn Link.reversed(self) -> Link { Link { from: @to, to: @from } }
+
 expect Hex { q: 2, r: -5 }.neighbors().all(next => next.distance(Hex { q: 2, r: -5 }) == 1)
 expect Hex { q: 0, r: 0 }.distance(Hex { q: 3, r: 4 }) == 7
 expect Hex { q: 0, r: 0 }.distance(Hex { q: 3, r: -4 }) == 4

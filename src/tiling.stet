@@ -1,7 +1,7 @@
 // How the cells are divided into patches. A patch is a hexagon of cells, so it shares a whole side
 // with each of its six neighbors, and a river can leave it in any direction.
 
-import ./hex { Hex }
+import ./hex { Hex, Link }
 
 pub const radius = 7
 pub const cell_count = 169
@@ -32,6 +32,27 @@ pub fn patch_of(cell: Hex) -> Hex {
   r = (7 * cell.q + 15 * cell.r).floor_div(cell_count)
   corners = [Hex { q, r }, Hex { q: q + 1, r }, Hex { q, r: r + 1 }, Hex { q: q + 1, r: r + 1 }]
   corners.first_where(patch => contains(patch, cell)) else panic("patches cover every cell")
+}
+
+fn is_corner(patch: Hex, cell: Hex) -> Bool {
+  cell.neighbors().count(next => contains(patch, next)) == 3
+}
+
+// Lists the steps from one patch into its neighbor. Corners are left out, so that crossings on
+// different sides never share a cell.
+pub fn crossings(patches: Link) -> List<Link> {
+  cells(patches.from)
+    .filter(from => center(patches.to).distance(from) == radius + 1)
+    .flat_map(from => from.neighbors().map(to => Link { from, to }))
+    .filter(link => contains(patches.to, link.to))
+    .filter(link => not is_corner(patches.from, link.from) and not is_corner(patches.to, link.to))
+}
+
+test "each side has eleven crossings, on cells of its own" (q: i32, r: i32) {
+  patch = Hex { q, r }
+  sides = patch.neighbors().map(to => crossings(Link { from: patch, to }))
+  expect sides.all(side => side.size == 11)
+  expect Set.of(sides.flat_map(side => side.map(link => link.from))).size == 6 * 6
 }
 
 test "a patch has its own 169 cells" (q: i32, r: i32) {
