@@ -17,3 +17,7 @@
 
 ## Other rules
 - A landmark that's pinned at sea gets an island of one cell.
+- A river passes through a pinned cell only where landmarks leave it no way around. The landmark
+  stays. If they cover a river's whole lake, the river ends at one of them.
+- A patch has at most one settlement, at the last junction before its river leaves. So there's none
+  in a patch where rivers end. A landmark on that cell takes the settlement's place.

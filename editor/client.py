@@ -8,14 +8,19 @@ PACKET_SIZE = 1207
 DIRECTIONS = [(1, 0), (0, 1), (-1, 1), (-1, 0), (0, -1), (1, -1)]
 OFFSETS = [(q, r) for r in range(-7, 8) for q in range(-7, 8) if abs(q + r) <= 7]
 TERRAINS = "deep_sea shallows lake marsh grass farmland forest desert hills mountain snow".split()
-SITES = [None] * 8 + "castle temple mine ruin tower camp battlefield monument".split()
+SITES = [None, "village", "town", "city", None, None, None, None]
+SITES += "castle temple mine ruin tower camp battlefield monument".split()
 
-Cell = namedtuple("Cell", "height terrain site")
+Cell = namedtuple("Cell", "height terrain site inflows outflows river_width")
 
 
 def center(patch):
     q, r = patch
     return 15 * q + 7 * r, 8 * r - 7 * q
+
+
+def neighbors(cell, mask):
+    return [(cell[0] + q, cell[1] + r) for bit, (q, r) in enumerate(DIRECTIONS) if mask >> bit & 1]
 
 
 def request(seed, patch):
@@ -26,8 +31,10 @@ def decode(reply):
     """Returns a reply's cells, by their position in the world."""
     center_q, center_r = center(struct.unpack_from(">ii", reply, 12))
     cells = {}
-    for (q, r), (height, kind, _) in zip(OFFSETS, struct.iter_unpack(">hBI", reply[24:])):
-        cells[center_q + q, center_r + r] = Cell(height, TERRAINS[kind & 15], SITES[kind >> 4])
+    for (q, r), (height, kind, links) in zip(OFFSETS, struct.iter_unpack(">hBI", reply[24:])):
+        at = center_q + q, center_r + r
+        ways = [neighbors(at, links >> shift & 63) for shift in (0, 6)]
+        cells[at] = Cell(height, TERRAINS[kind & 15], SITES[kind >> 4], *ways, links >> 24)
     return cells
 
 

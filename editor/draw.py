@@ -14,6 +14,11 @@ TERRAIN_COLORS = {
     "forest": (92, 144, 88), "desert": (226, 208, 160), "hills": (168, 156, 112),
     "mountain": (138, 126, 116), "snow": (238, 238, 242),
 }
+RIVER_COLOR = (58, 120, 200)
+SITE_MARKS = {
+    "village": (0.35, (250, 244, 226)), "town": (0.55, (250, 244, 226)),
+    "city": (0.85, (250, 244, 226)),
+}
 LANDMARK_MARK = (0.6, (214, 60, 214))
 
 
@@ -44,6 +49,15 @@ class Picture:
 
     def dot(self, x, y, radius, color):
         self.shape(x, y, radius, lambda down: math.sqrt(max(radius**2 - down**2, 0)), color)
+
+    def spoke(self, cell, neighbor, width, color):
+        """Draws from a cell's middle to its edge. The neighbor draws the other half."""
+        (x, y), (far_x, far_y) = self.pixel_of(cell), self.pixel_of(neighbor)
+        steps = math.ceil(self.scale / 2)
+        for step in range(steps + 1):
+            part = step / steps / 2
+            radius = max(width * self.scale / 2, 0.6)
+            self.dot(x + (far_x - x) * part, y + (far_y - y) * part, radius, color)
 
     def save(self, path):
         def chunk(body):
@@ -76,10 +90,16 @@ def draw_terrain(picture, cells):
         picture.hexagon((q, r), [min(int(c * light), 255) for c in TERRAIN_COLORS[cell.terrain]])
 
 
+def draw_links(picture, cells):
+    for at, cell in cells.items():
+        for neighbor in cell.inflows + cell.outflows:
+            picture.spoke(at, neighbor, 0.12 + cell.river_width / 90, RIVER_COLOR)
+
+
 def draw_sites(picture, cells):
     for at, cell in cells.items():
         if cell.site:
-            size, color = LANDMARK_MARK
+            size, color = SITE_MARKS.get(cell.site, LANDMARK_MARK)
             picture.dot(*picture.pixel_of(at), size * picture.scale + 1.5, (30, 24, 20))
             picture.dot(*picture.pixel_of(at), size * picture.scale, color)
 
@@ -101,6 +121,7 @@ def main():
         cells.update(client.decode(reply))
 
     draw_terrain(picture, cells)
+    draw_links(picture, cells)
     draw_sites(picture, cells)
     picture.save(options.out)
 

@@ -30,6 +30,11 @@ pub fn Border.of(world: World, patch: Hex) -> Border {
   Border { patch, seams }
 }
 
+// Returns the seam that a cell just beyond the patch is behind, or none for a cell of the patch.
+pub fn Border.seam_at(self, cell: Hex) -> Seam? {
+  if tiling.contains(@patch, cell) { none } else { @seams[tiling.patch_of(cell)] }
+}
+
 fn Border.river_gates(self) -> List<RiverGate> { @seams.filter_map((_, seam) => seam.river) }
 
 pub fn Border.inlets(self) -> List<RiverGate> {

@@ -1,7 +1,7 @@
 // What the map says about one cell.
 
 import json { Json }
-import ./hex { Hex }
+import ./hex { Direction, Hex }
 
 // Each code is the protocol's.
 pub table Terrain | code: u8 | is_water: Bool {
@@ -32,11 +32,18 @@ pub table Landmark | code: u8 {
 
 pub Landmark is Json
 
-pub type Site = empty | landmark(Landmark)
+pub table Settlement | code: u8 | farm_radius: Int {
+  village            | 1        | 1
+  town               | 2        | 2
+  city               | 3        | 3
+}
+
+pub type Site = empty | settlement(Settlement) | landmark(Landmark)
 
 pub fn Site.code(self) -> u8 {
   match self {
     :empty => 0
+    :settlement(size) => size.code
     :landmark(landmark) => landmark.code
   }
 }
@@ -46,4 +53,7 @@ pub data Cell {
   height: i16,  // in meters above the sea: the surface of a river or a lake, or else the ground
   terrain: Terrain,
   site: Site,
+  inflows: List<Direction>,   // the neighbors that a river comes from
+  outflows: List<Direction>,  // the neighbor that it goes on to, if any
+  river_width: u8,            // in meters, or 0 if there's no river
 }

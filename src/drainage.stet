@@ -6,8 +6,8 @@ import ./relief
 import ./tiling
 import ./world { World }
 
-// A patch has a river once this much rain has gathered in it, which takes about three patches.
-const min_river_flow = 130
+// A patch has a river once this much rain has gathered in it, which takes two or three patches.
+const min_river_flow = 105
 
 // A patch, as it looks from seven of its cells.
 pub data Survey { mean_height: Int, lowest: Int, rain: Int }

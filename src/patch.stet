@@ -1,20 +1,48 @@
-// Generates the cells of one patch.
+// Generates the cells of one patch, from its border and what lies within it.
 
-import ./cell { Cell, Site }
-import ./hex { Hex }
+import ./border { Border }
+import ./cell { Cell, Terrain }
+import ./hex { Direction, Hex, Link }
 import ./relief
+import ./rivers { Rivers }
+import ./sites { Sites }
 import ./tiling
 import ./world { World }
 
+data Layers { border: Border, rivers: Rivers, sites: Sites }
+
 pub fn generate(world: World, patch: Hex) -> List<Cell> uses nothing {
-  tiling.cells(patch).map(at => {
-    height = world.ground(at)
-    site: Site = if world.landmarks.get(at) is some(kind) { :landmark(kind) } else { :empty }
-    Cell {
-      at,
-      height: i16(height),
-      terrain: relief.terrain(height, relief.rain(world.seed, at)),
-      site,
-    }
-  })
+  border = Border.of(world, patch)
+  rivers = Rivers.of(world, border)
+  sites = Sites.of(border, rivers)
+  layers = Layers { border, rivers, sites }
+  tiling.cells(patch).map(at => layers.cell(world, at))
+}
+
+fn Layers.cell(self, world: World, at: Hex) -> Cell {
+  Cell {
+    at,
+    height: i16(@rivers.heights[at]),
+    terrain: @terrain(world, at),
+    site: @sites.at(world, at),
+    inflows: Direction.all.filter(way => @has_flow(at, way, Link { from: at.step(way), to: at })),
+    outflows: Direction.all.filter(way => @has_flow(at, way, Link { from: at, to: at.step(way) })),
+    river_width: @rivers.widths.get(at) else 0,
+  }
+}
+
+// Only a seam decides what crosses the border, and only the patch decides what's within it.
+fn Layers.has_flow(self, at: Hex, way: Direction, link: Link) -> Bool {
+  seam = @border.seam_at(at.step(way)) else return @rivers.links.has(link)
+  seam.river?.link == link
+}
+
+fn Layers.terrain(self, world: World, at: Hex) -> Terrain {
+  if @rivers.lake.has(at) { return :lake }
+
+  // The land is greener beside a river.
+  is_watered = at.neighbors().any(next => @rivers.widths.has(next))
+  rain = relief.rain(world.seed, at) + if is_watered { 8 } else { 0 }
+  wild = relief.terrain(@rivers.heights[at], rain)
+  if @sites.farms(at) and wild is :grass | :forest | :desert { :farmland } else { wild }
 }

@@ -1,19 +1,118 @@
-import ./cell { Landmark }
+import ./cell { Landmark, Settlement }
 
-// Few positions, so that the landmarks crowd a patch and its borders.
-type Near = Int where -9 <= it <= 9
+type Region = Map<Hex, Cell>
 
-test "a pinned cell shows its landmark on dry land" (seed: u64, pins: [(Near, Near, Landmark)]) {
-  var world = World(seed)
-  for (q, r, kind) in pins {
-    if not world.is_pinned(Hex { q, r }) { world.pin(Hex { q, r }, kind) }
+// Lays a patch and those within `reach` of it side by side, as an editor would.
+fn region(world: World, middle: Hex, reach: Int) -> Region {
+  var cells = Region()
+  for q in -reach..=reach {
+    for r in -reach..=reach {
+      patch = middle.plus(Hex { q, r })
+      if patch.distance(middle) > reach { continue }
+      for cell in generate(world, patch) { cells[cell.at] = cell }
+    }
   }
 
-  for cell in generate(world, Hex { q: 0, r: 0 }) {
-    if world.landmarks.get(cell.at) is some(kind) {
+  cells
+}
+
+fn back(way: Direction) -> Direction { Direction.all[(Int(way) + 3) % 6] }
+
+fn expect_rules(world: World, cells: Region) {
+  for at, cell in cells {
+    for way in Direction.all {
+      next = cells.get(at.step(way)) else continue
+      expect cell.outflows.has(way) == next.inflows.has(back(way))
+      if cell.outflows.has(way) { expect next.height <= cell.height }
+      if cell.terrain is :lake and next.terrain is :lake { expect next.height == cell.height }
+    }
+
+    expect cell.outflows.size <= 1
+    if cell.terrain.is_water {
+      expect cell.outflows.is_empty() and cell.river_width == 0
+    } else if not world.is_pinned(at) {
+      expect cell.inflows.is_empty() or cell.outflows.size == 1
+      expect (cell.river_width > 0) == (cell.outflows.size == 1)
+    }
+
+    if cell.site is :settlement(_) { expect cell.inflows.size >= 2 and cell.outflows.size == 1 }
+
+    if world.landmarks.get(at) is some(kind) {
       expect cell.site == :landmark(kind) and not cell.terrain.is_water
     } else {
       expect cell.site is not :landmark(_)
     }
   }
+}
+
+// Few positions, so that the landmarks crowd a patch and its borders.
+type Near = Int where -9 <= it <= 9
+
+test "the rules hold anywhere, with any landmarks" (
+  seed: u64,
+  q: i32,
+  r: i32,
+  pins: [(Near, Near, Landmark)],
+) {
+  var world = World(seed)
+  for (east, south, kind) in pins {
+    at = tiling.center(Hex { q, r }).plus(Hex { q: east, r: south })
+    if not world.is_pinned(at) { world.pin(at, kind) }
+  }
+
+  expect_rules(world, region(world, Hex { q, r }, 1))
+}
+
+// This has a coast, a divide and a lake.
+const sample_seed = 10
+const sample_patch = Hex { q: -5, r: 11 }
+
+fn sample(world: World) -> Region { region(world, sample_patch, 8) }
+
+test "rivers run downhill across patches, and end in the sea or a lake" {
+  cells = sample(World(sample_seed))
+  expect_rules(World(sample_seed), cells)
+
+  expect cells.count((at, cell) => {
+    cell.outflows.any(way => tiling.patch_of(at.step(way)) != tiling.patch_of(at))
+  }) > 50
+
+  for water in [Terrain.shallows, Terrain.lake] {
+    expect cells.any((_, cell) => cell.terrain == water and not cell.inflows.is_empty())
+  }
+}
+
+test "a town grows in each patch where rivers join and flow on" {
+  cells = sample(World(sample_seed)).values()
+  towns = cells.filter(cell => cell.site is :settlement(_))
+  for size in Settlement.all { expect towns.any(town => town.site == :settlement(size)) }
+
+  for cell in cells.filter(cell => cell.inflows.size >= 2) {
+    patch = tiling.patch_of(cell.at)
+    if Border.of(World(sample_seed), patch).outlet() is none { continue }
+    expect towns.count(town => tiling.contains(patch, town.at)) == 1
+  }
+}
+
+test "rivers go around landmarks that are pinned in their beds" {
+  var world = World(sample_seed)
+  for at, cell in sample(world) {
+    if cell.river_width > 0 and (at.q + 2 * at.r) % 3 == 0 { world.pin(at, :temple) }
+  }
+
+  cells = sample(world)
+  expect_rules(world, cells)
+  expect world.landmarks.size > 200 and world.landmarks.all((at, _) => cells[at].river_width == 0)
+}
+
+test "the rules hold where every cell is pinned" {
+  wild = sample(World(sample_seed))
+  water = each(Terrain.shallows, Terrain.lake)
+  mouth = wild.values().first_where(cell => cell.terrain == water and not cell.inflows.is_empty())
+    else panic("the sample has both")
+  patch = tiling.patch_of(mouth.at)
+
+  var world = World(sample_seed)
+  for at, _ in region(world, patch, 1) { world.pin(at, :camp) }
+  expect_rules(world, region(world, patch, 2))
 }

@@ -2,7 +2,7 @@
 
 import ./atlas { Atlas }
 import ./cell { Cell }
-import ./hex { Hex }
+import ./hex { Direction, Hex }
 import ./patch
 import ./tiling
 import ./world { World }
@@ -37,10 +37,16 @@ fn header(tag: Str, request: Request) -> List<u8> {
   bytes
 }
 
+fn mask(ways: [Direction]) -> u32 {
+  var bits: u32 = 0
+  for way in ways { bits |= 1 << Int(way) }
+  bits
+}
+
 fn put_cell(edit bytes: List<u8>, cell: Cell) {
   bytes.put_be16(u16.wrap(cell.height))
   bytes.push(cell.site.code() * 16 + cell.terrain.code)
-  bytes.put_be32(0)
+  bytes.put_be32(u32(cell.river_width) << 24 | mask(cell.outflows) << 6 | mask(cell.inflows))
 }
 
 fn patch_reply(world: World, request: Request) -> List<u8> {

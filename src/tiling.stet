@@ -23,6 +23,8 @@ pub fn center(patch: Hex) -> Hex {
 
 pub fn contains(patch: Hex, cell: Hex) -> Bool { center(patch).distance(cell) <= radius }
 
+pub fn is_on_rim(patch: Hex, cell: Hex) -> Bool { center(patch).distance(cell) == radius }
+
 // Lists a patch's cells in rows from north to south, and each row from west to east.
 pub fn cells(patch: Hex) -> List<Hex> { offsets.map(offset => center(patch).plus(offset)) }
 
