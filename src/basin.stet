@@ -1,13 +1,64 @@
 // The plan of one drainage basin, in whole patches.
 
-import ./drainage { River }
-import ./hex { Hex }
+import ./drainage { River, Survey }
+import ./hex { Hex, Link }
+import ./relief
+import ./routes
 import ./world { World }
 
 pub data Basin {
   rivers: Map<Hex, River>,  // by the patch that each one leaves
+  roads: Set<Link>,         // these include the passes into other basins
 }
 
 pub fn plan(world: World, basin: Hex) -> Basin {
-  Basin { rivers: drainage.rivers(drainage.survey_basin(world, basin)) }
+  surveys = drainage.survey_basin(world, basin)
+  rivers = drainage.rivers(surveys)
+  passes = find_passes(world, surveys)
+
+  towns = rivers.keys().filter(patch => is_junction(rivers, patch))
+  garrisons =
+    passes.map(pass => pass.from) + surveys.keys().filter(patch => world.has_pin_in(patch))
+  var roads = routes.network(towns + garrisons, link => road_cost(surveys, rivers, link))
+  for pass in passes { roads.add(Link.between(pass.from, pass.to)) }
+
+  Basin { rivers, roads }
+}
+
+fn is_junction(rivers: Map<Hex, River>, patch: Hex) -> Bool {
+  patch.neighbors().count(next => rivers.get(next)?.to == patch) >= 2
+}
+
+// Finds the lowest dry step over the divide into each neighboring basin. That basin finds the same
+// one, since it ranks the same steps in the same way.
+fn find_passes(world: World, surveys: Map<Hex, Survey>) -> List<Link> {
+  var steps = Map<Hex, List<(Int, Link)>>()
+  for from, here in surveys {
+    if here.has_sea() { continue }
+    for to in from.neighbors().filter(next => not surveys.has(next)) {
+      there = drainage.survey(world, to)
+      if there.has_sea() { continue }
+      step = (here.mean_height + there.mean_height, Link { from, to })
+      steps.get_or_insert(relief.basin_of(world.seed, to), []).push(step)
+    }
+  }
+
+  steps.filter_map((_, choices) => {
+    choices.min_by(((height, link)) => (height, Link.between(link.from, link.to)))?.1
+  })
+}
+
+// Roads keep to low, level ground, and would rather cross a small river than a large one. Over the
+// sea, a road is a ferry.
+fn road_cost(surveys: Map<Hex, Survey>, rivers: Map<Hex, River>, link: Link) -> Int? {
+  (from, to) = (try surveys.get(link.from), try surveys.get(link.to))
+  var cost = 20 + (from.mean_height - to.mean_height).abs() / 10
+  for end in [link.from, link.to] {
+    height = surveys[end].mean_height
+    cost += if height < 0 { 100 } else { height / 100 }
+    if surveys[end].has_sea() { cost += 20 }
+    if rivers.get(end) is some(river) { cost += river.flow.isqrt() / 6 }
+  }
+
+  cost
 }

@@ -31,6 +31,8 @@ pub fn Hex.distance(self, other: Hex) -> Int {
 // A step between two neighbors.
 pub data Link { from: Hex, to: Hex }
 
+pub Link is Ordered
+
 // Returns the same link from either end, for things that have no direction.
 pub fn Link.between(a: Hex, b: Hex) -> Link {
   if a < b { Link { from: a, to: b } } else { Link { from: b, to: a } }

@@ -1,6 +1,7 @@
-// Finds cheap ways across a grid of cells or of patches. It doesn't use the graph library, which
-// doesn't say how it breaks ties: a different choice would redraw every designer's map.
+// Finds cheap ways across a grid of cells or of patches. It doesn't use the graph library's
+// search, which doesn't say how it breaks ties: a different choice would redraw everyone's maps.
 
+import graph { UnionFind }
 import ./hex { Hex, Link }
 
 // The way on from one hex. `next` is none at a goal.
@@ -38,6 +39,37 @@ pub fn Routes.path(self, start: Hex) -> List<Link>? {
   while @ways[at].next is some(next) {
     links.push(Link { from: at, to: next })
     at = next
+  }
+
+  links
+}
+
+// Joins the stops in a cheap network with no loops, as far as they can reach each other. A step has
+// to cost the same either way, and each link in the result is a `Link.between` its ends.
+//
+// This is Mehlhorn's method. Each hex belongs to its nearest stop, and two stops are joined across
+// the cheapest step between their hexes.
+pub fn network(stops: [Hex], cost: fn(Link) -> Int?) -> Set<Link> {
+  if stops.size < 2 { return Set() }
+
+  routes = Routes.toward(stops, cost)
+  var joins = List<(Int, Link)>()
+  for from, here in routes.ways {
+    for to in from.neighbors() {
+      there = routes.ways.get(to) else continue
+      if here.goal < there.goal and cost(Link { from, to }) is some(step) {
+        joins.push((here.cost + step + there.cost, Link { from, to }))
+      }
+    }
+  }
+
+  numbers = Map.of_pairs(List.filled_by(stops.size, number => (stops[number], number)))
+  var joined = UnionFind(), links = Set<Link>()
+  for (_, join) in joins.sorted() {
+    if joined.union(numbers[routes.ways[join.from].goal], numbers[routes.ways[join.to].goal]) {
+      halves = [join.from, join.to].flat_map(end => routes.path(end) else panic("it has a way"))
+      for link in halves + [join] { links.add(Link.between(link.from, link.to)) }
+    }
   }
 
   links

@@ -13,3 +13,26 @@ test "a path goes around what's dear, to the nearest goal" {
   expect routes.path(origin) == []
   expect routes.path(Hex { q: 4, r: 0 }) is none
 }
+
+type Near = Int where -1 <= it <= 1
+
+test "a network joins all its stops, with no loop and no dead end" (places: [(Near, Near)]) {
+  stops =
+    places.map(((q, r)) => Hex { q: 3 * q, r: 2 * r }).filter(stop => stop.distance(origin) <= 3)
+  links =
+    network(stops, link => if link.to.distance(origin) <= 3 { field_cost(link) } else { none })
+  if Set.of(stops).size < 2 {
+    expect links.is_empty()
+    return
+  }
+
+  along = Routes.toward([stops[0]], link => {
+    if links.has(Link.between(link.from, link.to)) { 1 } else { none }
+  })
+
+  expect stops.all(stop => along.path(stop) is not none)
+  expect links.size == along.ways.size - 1
+  for at, _ in along.ways {
+    expect stops.has(at) or links.count(link => link.from == at or link.to == at) >= 2
+  }
+}

@@ -4,10 +4,12 @@ import splitmix
 import ./cell { Landmark }
 import ./hex { Hex }
 import ./relief
+import ./tiling
 
 pub type World {
   pub readonly seed: u64,
   pub readonly landmarks: Map<Hex, Landmark> = Map(),
+  pinned_patches: Set<Hex> = Set(),
 
   // This changes with the landmarks, so an editor can tell when the patches it kept are stale. It
   // doesn't depend on the order that they were pinned in.
@@ -18,10 +20,13 @@ pub fn World.new(seed: u64) -> World { World { seed } }
 
 pub fn World.is_pinned(self, cell: Hex) -> Bool { @landmarks.has(cell) }
 
+pub fn World.has_pin_in(self, patch: Hex) -> Bool { @pinned_patches.has(patch) }
+
 pub fn World.pin(edit self, cell: Hex, landmark: Landmark) {
   require not @is_pinned(cell)
 
   @landmarks[cell] = landmark
+  @pinned_patches.add(tiling.patch_of(cell))
   place = splitmix.mix(splitmix.mix(u64.wrap(cell.q)) +% u64.wrap(cell.r))
   @stamp +%= u32.wrap(splitmix.mix(place +% u64(landmark.code)))
 }
