@@ -21,3 +21,5 @@
   stays. If they cover a river's whole lake, the river ends at one of them.
 - A patch has at most one settlement, at the last junction before its river leaves. So there's none
   in a patch where rivers end. A landmark on that cell takes the settlement's place.
+- Roads join all of a basin's settlements, forts and landmarks. One road crosses the lowest dry pass
+  into each neighboring basin, with a fort on each side. A road over water is a ferry.

@@ -8,10 +8,10 @@ PACKET_SIZE = 1207
 DIRECTIONS = [(1, 0), (0, 1), (-1, 1), (-1, 0), (0, -1), (1, -1)]
 OFFSETS = [(q, r) for r in range(-7, 8) for q in range(-7, 8) if abs(q + r) <= 7]
 TERRAINS = "deep_sea shallows lake marsh grass farmland forest desert hills mountain snow".split()
-SITES = [None, "village", "town", "city", None, None, None, None]
+SITES = [None, "village", "town", "city", "fort", None, None, None]
 SITES += "castle temple mine ruin tower camp battlefield monument".split()
 
-Cell = namedtuple("Cell", "height terrain site inflows outflows river_width")
+Cell = namedtuple("Cell", "height terrain site inflows outflows roads river_width")
 
 
 def center(patch):
@@ -33,7 +33,7 @@ def decode(reply):
     cells = {}
     for (q, r), (height, kind, links) in zip(OFFSETS, struct.iter_unpack(">hBI", reply[24:])):
         at = center_q + q, center_r + r
-        ways = [neighbors(at, links >> shift & 63) for shift in (0, 6)]
+        ways = [neighbors(at, links >> shift & 63) for shift in (0, 6, 12)]
         cells[at] = Cell(height, TERRAINS[kind & 15], SITES[kind >> 4], *ways, links >> 24)
     return cells
 

@@ -17,8 +17,9 @@ TERRAIN_COLORS = {
 RIVER_COLOR = (58, 120, 200)
 SITE_MARKS = {
     "village": (0.35, (250, 244, 226)), "town": (0.55, (250, 244, 226)),
-    "city": (0.85, (250, 244, 226)),
+    "city": (0.85, (250, 244, 226)), "fort": (0.45, (70, 70, 80)),
 }
+ROAD_COLOR = (104, 70, 40)
 LANDMARK_MARK = (0.6, (214, 60, 214))
 
 
@@ -94,6 +95,9 @@ def draw_links(picture, cells):
     for at, cell in cells.items():
         for neighbor in cell.inflows + cell.outflows:
             picture.spoke(at, neighbor, 0.12 + cell.river_width / 90, RIVER_COLOR)
+    for at, cell in cells.items():
+        for neighbor in cell.roads:
+            picture.spoke(at, neighbor, 0.26, ROAD_COLOR)
 
 
 def draw_sites(picture, cells):

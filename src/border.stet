@@ -12,7 +12,11 @@ import ./world { World }
 pub data RiverGate { link: Link, level: Int, flow: Int }
 
 // All that crosses one side of a patch.
-pub data Seam { river: RiverGate? }
+pub data Seam {
+  river: RiverGate?,
+  road: Link?,    // a `Link.between` its cells
+  is_pass: Bool,  // whether the road crosses a divide
+}
 
 // A patch's six seams, by the neighbor that shares each one.
 pub data Border { patch: Hex, seams: Map<Hex, Seam> }
@@ -35,6 +39,10 @@ pub fn Border.seam_at(self, cell: Hex) -> Seam? {
   if tiling.contains(@patch, cell) { none } else { @seams[tiling.patch_of(cell)] }
 }
 
+pub fn Border.own_end(self, crossing: Link) -> Hex {
+  if tiling.contains(@patch, crossing.from) { crossing.from } else { crossing.to }
+}
+
 fn Border.river_gates(self) -> List<RiverGate> { @seams.filter_map((_, seam) => seam.river) }
 
 pub fn Border.inlets(self) -> List<RiverGate> {
@@ -46,7 +54,11 @@ pub fn Border.outlet(self) -> RiverGate? {
 }
 
 fn seam(world: World, plan: Basin, pair: Link) -> Seam {
-  Seam { river: river_gate(world, plan, pair) else river_gate(world, plan, pair.reversed()) }
+  river = river_gate(world, plan, pair) else river_gate(world, plan, pair.reversed())
+  if not plan.roads.has(pair) { return Seam { river, road: none, is_pass: false } }
+
+  is_pass = relief.basin_of(world.seed, pair.from) != relief.basin_of(world.seed, pair.to)
+  Seam { river, road: road_gate(world, pair, river), is_pass }
 }
 
 // A river crosses where the ground is low, but keeps off landmarks and out of the sea if it can.
@@ -61,6 +73,20 @@ fn river_gate(world: World, plan: Basin, pair: Link) -> RiverGate? {
   })
 
   RiverGate { link, level: river.level, flow: river.flow }
+}
+
+// A road crosses on dry, level ground near the middle of the side, and clear of the river.
+fn road_gate(world: World, pair: Link, river: RiverGate?) -> Link {
+  ends = tiling.center(pair.from).plus(tiling.center(pair.to))
+  middle = Hex { q: ends.q.floor_div(2), r: ends.r.floor_div(2) }
+  best = best_crossing(pair, link => {
+    (from, to) = (world.ground(link.from), world.ground(link.to))
+    is_by_river = river is some(gate) and gate.link.from.distance(link.from) <= 2
+    detour = link.from.distance(middle)
+    (min(from, to) < 0, is_by_river, (from - to).abs() + max(from, to) / 4 + 3 * detour)
+  })
+
+  Link.between(best.from, best.to)
 }
 
 fn best_crossing<K: Ordered + Plain>(pair: Link, drawbacks: fn(Link) -> K) -> Link {

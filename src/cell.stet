@@ -38,12 +38,13 @@ pub table Settlement | code: u8 | farm_radius: Int {
   city               | 3        | 3
 }
 
-pub type Site = empty | settlement(Settlement) | landmark(Landmark)
+pub type Site = empty | settlement(Settlement) | fort | landmark(Landmark)
 
 pub fn Site.code(self) -> u8 {
   match self {
     :empty => 0
     :settlement(size) => size.code
+    :fort => 4
     :landmark(landmark) => landmark.code
   }
 }
@@ -56,4 +57,5 @@ pub data Cell {
   inflows: List<Direction>,   // the neighbors that a river comes from
   outflows: List<Direction>,  // the neighbor that it goes on to, if any
   river_width: u8,            // in meters, or 0 if there's no river
+  roads: List<Direction>,
 }

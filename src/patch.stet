@@ -5,17 +5,18 @@ import ./cell { Cell, Terrain }
 import ./hex { Direction, Hex, Link }
 import ./relief
 import ./rivers { Rivers }
+import ./roads
 import ./sites { Sites }
 import ./tiling
 import ./world { World }
 
-data Layers { border: Border, rivers: Rivers, sites: Sites }
+data Layers { border: Border, rivers: Rivers, sites: Sites, roads: Set<Link> }
 
 pub fn generate(world: World, patch: Hex) -> List<Cell> uses nothing {
   border = Border.of(world, patch)
   rivers = Rivers.of(world, border)
-  sites = Sites.of(border, rivers)
-  layers = Layers { border, rivers, sites }
+  sites = Sites.of(world, border, rivers)
+  layers = Layers { border, rivers, sites, roads: roads.lay(border, rivers, sites) }
   tiling.cells(patch).map(at => layers.cell(world, at))
 }
 
@@ -28,6 +29,7 @@ fn Layers.cell(self, world: World, at: Hex) -> Cell {
     inflows: Direction.all.filter(way => @has_flow(at, way, Link { from: at.step(way), to: at })),
     outflows: Direction.all.filter(way => @has_flow(at, way, Link { from: at, to: at.step(way) })),
     river_width: @rivers.widths.get(at) else 0,
+    roads: Direction.all.filter(way => @has_road(at, at.step(way))),
   }
 }
 
@@ -35,6 +37,12 @@ fn Layers.cell(self, world: World, at: Hex) -> Cell {
 fn Layers.has_flow(self, at: Hex, way: Direction, link: Link) -> Bool {
   seam = @border.seam_at(at.step(way)) else return @rivers.links.has(link)
   seam.river?.link == link
+}
+
+fn Layers.has_road(self, at: Hex, next: Hex) -> Bool {
+  link = Link.between(at, next)
+  seam = @border.seam_at(next) else return @roads.has(link)
+  seam.road == link
 }
 
 fn Layers.terrain(self, world: World, at: Hex) -> Terrain {

@@ -23,6 +23,7 @@ fn expect_rules(world: World, cells: Region) {
     for way in Direction.all {
       next = cells.get(at.step(way)) else continue
       expect cell.outflows.has(way) == next.inflows.has(back(way))
+      expect cell.roads.has(way) == next.roads.has(back(way))
       if cell.outflows.has(way) { expect next.height <= cell.height }
       if cell.terrain is :lake and next.terrain is :lake { expect next.height == cell.height }
     }
@@ -33,6 +34,11 @@ fn expect_rules(world: World, cells: Region) {
     } else if not world.is_pinned(at) {
       expect cell.inflows.is_empty() or cell.outflows.size == 1
       expect (cell.river_width > 0) == (cell.outflows.size == 1)
+    }
+
+    if cell.roads.size == 1 { expect cell.site is not :empty }
+    if cell.site is :fort {
+      expect not cell.terrain.is_water and not cell.roads.is_empty()
     }
 
     if cell.site is :settlement(_) { expect cell.inflows.size >= 2 and cell.outflows.size == 1 }
@@ -92,6 +98,30 @@ test "a town grows in each patch where rivers join and flow on" {
     if Border.of(World(sample_seed), patch).outlet() is none { continue }
     expect towns.count(town => tiling.contains(patch, town.at)) == 1
   }
+}
+
+test "roads join the towns, and lead over the passes" {
+  cells = sample(World(sample_seed)).values()
+  expect cells.all(cell => cell.site is :empty or not cell.roads.is_empty())
+  expect cells.any(cell => cell.roads.any(way => {
+    basins =
+      [cell.at, cell.at.step(way)].map(at => relief.basin_of(sample_seed, tiling.patch_of(at)))
+    basins[0] != basins[1]
+  }))
+}
+
+test "bridges are narrower than the river beside them" {
+  cells = sample(World(sample_seed))
+  var at_bridges = 0, downstream = 0
+  for at, cell in cells {
+    if cell.river_width == 0 or cell.roads.is_empty() or cell.site is not :empty { continue }
+    next = cells.get(at.step(cell.outflows[0])) else continue
+    if next.river_width == 0 or next.inflows.size > 1 { continue }
+    at_bridges += cell.river_width
+    downstream += next.river_width
+  }
+
+  expect 0 < at_bridges < downstream
 }
 
 test "rivers go around landmarks that are pinned in their beds" {

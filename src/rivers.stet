@@ -58,6 +58,10 @@ pub fn Rivers.of(world: World, border: Border) -> Rivers {
   Rivers { heights, links, widths, lake }
 }
 
+pub fn Rivers.is_dry(self, cell: Hex) -> Bool {
+  @heights[cell] >= 0 and not @lake.has(cell) and not @widths.has(cell)
+}
+
 // Lists the inlets, largest first. A river that has none rises at a spring on high ground.
 fn find_sources(world: World, border: Border, ground: Map<Hex, Int>) -> List<Source> {
   inlets = border.inlets().map(inlet => Source { cell: inlet.link.to, flow: inlet.flow })

@@ -4,13 +4,20 @@ import ./border { Border }
 import ./cell { Settlement, Site }
 import ./hex { Hex }
 import ./rivers { Rivers }
+import ./tiling
 import ./world { World }
 
 pub data Town { at: Hex, size: Settlement }
 
-pub data Sites { town: Town? }
+pub data Sites { town: Town?, fort: Hex?, landmarks: List<Hex> }
 
-pub fn Sites.of(border: Border, rivers: Rivers) -> Sites { Sites { town: town(border, rivers) } }
+pub fn Sites.of(world: World, border: Border, rivers: Rivers) -> Sites {
+  Sites {
+    town: town(border, rivers),
+    fort: fort(world, border, rivers),
+    landmarks: tiling.cells(border.patch).filter(cell => world.is_pinned(cell)),
+  }
+}
 
 // A town grows where the last of a patch's rivers joins the rest, and the more water passes it, the
 // larger it gets.
@@ -27,10 +34,23 @@ table size_for(flow: Int) -> Settlement {
   else       => :city
 }
 
+// A fort guards each side of a pass, from the highest free ground in the middle of its patch.
+fn fort(world: World, border: Border, rivers: Rivers) -> Hex? {
+  if not border.seams.any((_, seam) => seam.is_pass) { return none }
+
+  tiling.cells(border.patch)
+    .filter(cell => cell.distance(tiling.center(border.patch)) <= 2)
+    .filter(cell => rivers.is_dry(cell) and not world.is_pinned(cell))
+    .max_by(cell => rivers.heights[cell])
+}
+
+pub fn Sites.cells(self) -> List<Hex> { [@town?.at, @fort].filter_map(cell => cell) + @landmarks }
+
 // A landmark comes before anything that's generated.
 pub fn Sites.at(self, world: World, cell: Hex) -> Site {
   if world.landmarks.get(cell) is some(landmark) { return :landmark(landmark) }
-  if @town is some(town) and town.at == cell { :settlement(town.size) } else { :empty }
+  if @town is some(town) and town.at == cell { return :settlement(town.size) }
+  if @fort == cell { :fort } else { :empty }
 }
 
 pub fn Sites.farms(self, cell: Hex) -> Bool {

@@ -1,0 +1,25 @@
+// Lays a patch's roads, between its gates and its sites.
+
+import ./border { Border }
+import ./hex { Hex, Link }
+import ./rivers { Rivers }
+import ./routes
+import ./sites { Sites }
+
+// Returns the roads within the patch, each as a `Link.between` its cells.
+pub fn lay(border: Border, rivers: Rivers, sites: Sites) -> Set<Link> {
+  gates = border.seams.filter_map((_, seam) => seam.road).map(link => border.own_end(link))
+  routes.network(gates + sites.cells(), link => step_cost(rivers, link))
+}
+
+fn step_cost(rivers: Rivers, link: Link) -> Int? {
+  (from, to) = (try rivers.heights.get(link.from), try rivers.heights.get(link.to))
+  climb = (max(from, 0) - max(to, 0)).abs()
+  20 + climb + water_cost(rivers, link.from) + water_cost(rivers, link.to)
+}
+
+// A bridge costs more the longer it is, so a road will go out of its way to a river's narrows.
+fn water_cost(rivers: Rivers, cell: Hex) -> Int {
+  if rivers.widths.get(cell) is some(width) { return 20 + 6 * Int(width) }
+  if rivers.is_dry(cell) { 0 } else { 400 }
+}
