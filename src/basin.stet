@@ -52,7 +52,7 @@ fn find_passes(world: World, surveys: Map<Hex, Survey>) -> List<Link> {
 // sea, a road is a ferry.
 fn road_cost(surveys: Map<Hex, Survey>, rivers: Map<Hex, River>, link: Link) -> Int? {
   (from, to) = (try surveys.get(link.from), try surveys.get(link.to))
-  var cost = 20 + (from.mean_height - to.mean_height).abs() / 10
+  var cost = 20 + (max(from.mean_height, 0) - max(to.mean_height, 0)).abs() / 10
   for end in [link.from, link.to] {
     height = surveys[end].mean_height
     cost += if height < 0 { 100 } else { height / 100 }

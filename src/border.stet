@@ -83,7 +83,8 @@ fn road_gate(world: World, pair: Link, river: RiverGate?) -> Link {
     (from, to) = (world.ground(link.from), world.ground(link.to))
     is_by_river = river is some(gate) and gate.link.from.distance(link.from) <= 2
     detour = link.from.distance(middle)
-    (min(from, to) < 0, is_by_river, (from - to).abs() + max(from, to) / 4 + 3 * detour)
+    (low, high) = (max(min(from, to), 0), max(max(from, to), 0))
+    (min(from, to) < 0, is_by_river, high - low + high / 4 + 3 * detour)
   })
 
   Link.between(best.from, best.to)

@@ -19,19 +19,21 @@ pub fn Sites.of(world: World, border: Border, rivers: Rivers) -> Sites {
   }
 }
 
-// A town grows where the last of a patch's rivers joins the rest, and the more water passes it, the
-// larger it gets.
+// A town grows where the last of a patch's rivers joins the rest, and it's only large where both
+// rivers are.
 fn town(border: Border, rivers: Rivers) -> Town? {
-  outlet = try border.outlet()
+  if border.outlet() is none { return none }
+
   arrivals = border.inlets().map(inlet => inlet.link.to) + rivers.links.map(link => link.to)
   at = try arrivals.last_where(cell => arrivals.count(other => other == cell) >= 2)
-  Town { at, size: size_for(outlet.flow) }
+  flows = border.inlets().map(inlet => inlet.flow).sorted()
+  Town { at, size: size_for(flows[flows.size - 2]) }
 }
 
-table size_for(flow: Int) -> Settlement {
-  0..=799    => :village
-  800..=2999 => :town
-  else       => :city
+table size_for(tributary_flow: Int) -> Settlement {
+  0..=299   => :village
+  300..=999 => :town
+  else      => :city
 }
 
 // A fort guards each side of a pass, from the highest free ground in the middle of its patch.
