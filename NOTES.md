@@ -23,3 +23,4 @@
   in a patch where rivers end. A landmark on that cell takes the settlement's place.
 - Roads join all of a basin's settlements, forts and landmarks. One road crosses the lowest dry pass
   into each neighboring basin, with a fort on each side. A road over water is a ferry.
+- Supply routes stay within their basin. A fort or a landmark in a basin with no settlement has none.

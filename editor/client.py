@@ -11,7 +11,7 @@ TERRAINS = "deep_sea shallows lake marsh grass farmland forest desert hills moun
 SITES = [None, "village", "town", "city", "fort", None, None, None]
 SITES += "castle temple mine ruin tower camp battlefield monument".split()
 
-Cell = namedtuple("Cell", "height terrain site inflows outflows roads river_width")
+Cell = namedtuple("Cell", "height terrain site inflows outflows roads supply river_width")
 
 
 def center(patch):
@@ -33,7 +33,7 @@ def decode(reply):
     cells = {}
     for (q, r), (height, kind, links) in zip(OFFSETS, struct.iter_unpack(">hBI", reply[24:])):
         at = center_q + q, center_r + r
-        ways = [neighbors(at, links >> shift & 63) for shift in (0, 6, 12)]
+        ways = [neighbors(at, links >> shift & 63) for shift in (0, 6, 12, 18)]
         cells[at] = Cell(height, TERRAINS[kind & 15], SITES[kind >> 4], *ways, links >> 24)
     return cells
 

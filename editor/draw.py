@@ -20,6 +20,7 @@ SITE_MARKS = {
     "city": (0.85, (250, 244, 226)), "fort": (0.45, (70, 70, 80)),
 }
 ROAD_COLOR = (104, 70, 40)
+SUPPLY_COLOR = (255, 150, 40)
 LANDMARK_MARK = (0.6, (214, 60, 214))
 
 
@@ -97,7 +98,10 @@ def draw_links(picture, cells):
             picture.spoke(at, neighbor, 0.12 + cell.river_width / 90, RIVER_COLOR)
     for at, cell in cells.items():
         for neighbor in cell.roads:
-            picture.spoke(at, neighbor, 0.26, ROAD_COLOR)
+            picture.spoke(at, neighbor, 0.3, ROAD_COLOR)
+    for at, cell in cells.items():
+        for neighbor in cell.supply:
+            picture.spoke(at, neighbor, 0.12, SUPPLY_COLOR)
 
 
 def draw_sites(picture, cells):

@@ -3,12 +3,14 @@
 import ./drainage { River, Survey }
 import ./hex { Hex, Link }
 import ./relief
-import ./routes
+import ./routes { Routes }
 import ./world { World }
 
 pub data Basin {
   rivers: Map<Hex, River>,  // by the patch that each one leaves
   roads: Set<Link>,         // these include the passes into other basins
+  barges: Set<Hex>,         // the patches whose river carries supplies as it leaves
+  wagons: Set<Link>,        // the roads that carry supplies
 }
 
 pub fn plan(world: World, basin: Hex) -> Basin {
@@ -20,9 +22,27 @@ pub fn plan(world: World, basin: Hex) -> Basin {
   garrisons =
     passes.map(pass => pass.from) + surveys.keys().filter(patch => world.has_pin_in(patch))
   var roads = routes.network(towns + garrisons, link => road_cost(surveys, rivers, link))
+  wagons = wagon_routes(towns, garrisons, roads)
   for pass in passes { roads.add(Link.between(pass.from, pass.to)) }
 
-  Basin { rivers, roads }
+  Basin { rivers, roads, barges: below(towns, rivers), wagons }
+}
+
+fn below(towns: [Hex], rivers: Map<Hex, River>) -> Set<Hex> {
+  var patches = Set<Hex>()
+  for town in towns {
+    var patch = town
+    while rivers.get(patch) is some(river) and patches.add(patch) { patch = river.to }
+  }
+
+  patches
+}
+
+// Each garrison is supplied from the town that's nearest by road, if its basin has one.
+fn wagon_routes(towns: [Hex], garrisons: [Hex], roads: Set<Link>) -> Set<Link> {
+  to_towns = Routes.toward(towns, link => routes.along(roads, link))
+  steps = garrisons.filter_map(patch => to_towns.path(patch)).flat_map(path => path)
+  Set.of(steps.map(link => Link.between(link.from, link.to)))
 }
 
 fn is_junction(rivers: Map<Hex, River>, patch: Hex) -> Bool {

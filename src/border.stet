@@ -9,13 +9,19 @@ import ./tiling
 import ./world { World }
 
 // Upstream of its gate a river is no lower than `level`, and downstream it's no higher.
-pub data RiverGate { link: Link, level: Int, flow: Int }
+pub data RiverGate { link: Link, level: Int, flow: Int, has_barges: Bool }
 
 // All that crosses one side of a patch.
 pub data Seam {
   river: RiverGate?,
-  road: Link?,    // a `Link.between` its cells
-  is_pass: Bool,  // whether the road crosses a divide
+  road: Link?,       // a `Link.between` its cells
+  is_pass: Bool,     // whether the road crosses a divide
+  has_wagons: Bool,  // whether it carries supplies
+}
+
+pub fn Seam.has_supply(self, link: Link) -> Bool {
+  if @has_wagons and @road == link { return true }
+  @river is some(gate) and gate.has_barges and Link.between(gate.link.from, gate.link.to) == link
 }
 
 // A patch's six seams, by the neighbor that shares each one.
@@ -55,10 +61,12 @@ pub fn Border.outlet(self) -> RiverGate? {
 
 fn seam(world: World, plan: Basin, pair: Link) -> Seam {
   river = river_gate(world, plan, pair) else river_gate(world, plan, pair.reversed())
-  if not plan.roads.has(pair) { return Seam { river, road: none, is_pass: false } }
+  if not plan.roads.has(pair) {
+    return Seam { river, road: none, is_pass: false, has_wagons: false }
+  }
 
   is_pass = relief.basin_of(world.seed, pair.from) != relief.basin_of(world.seed, pair.to)
-  Seam { river, road: road_gate(world, pair, river), is_pass }
+  Seam { river, road: road_gate(world, pair, river), is_pass, has_wagons: plan.wagons.has(pair) }
 }
 
 // A river crosses where the ground is low, but keeps off landmarks and out of the sea if it can.
@@ -72,7 +80,7 @@ fn river_gate(world: World, plan: Basin, pair: Link) -> RiverGate? {
     (world.is_pinned(link.from) or world.is_pinned(link.to), min(from, to) < 0, from + to + chance)
   })
 
-  RiverGate { link, level: river.level, flow: river.flow }
+  RiverGate { link, level: river.level, flow: river.flow, has_barges: plan.barges.has(pair.from) }
 }
 
 // A road crosses on dry, level ground near the middle of the side, and clear of the river.

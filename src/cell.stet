@@ -58,4 +58,5 @@ pub data Cell {
   outflows: List<Direction>,  // the neighbor that it goes on to, if any
   river_width: u8,            // in meters, or 0 if there's no river
   roads: List<Direction>,
+  supply: List<Direction>,  // the roads and rivers here that are supply routes
 }

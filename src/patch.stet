@@ -7,16 +7,25 @@ import ./relief
 import ./rivers { Rivers }
 import ./roads
 import ./sites { Sites }
+import ./supply
 import ./tiling
 import ./world { World }
 
-data Layers { border: Border, rivers: Rivers, sites: Sites, roads: Set<Link> }
+data Layers { border: Border, rivers: Rivers, sites: Sites, roads: Set<Link>, supply: Set<Link> }
 
 pub fn generate(world: World, patch: Hex) -> List<Cell> uses nothing {
   border = Border.of(world, patch)
   rivers = Rivers.of(world, border)
   sites = Sites.of(world, border, rivers)
-  layers = Layers { border, rivers, sites, roads: roads.lay(border, rivers, sites) }
+  laid = roads.lay(border, rivers, sites)
+  layers = Layers {
+    border,
+    rivers,
+    sites,
+    roads: laid,
+    supply: supply.mark(border, rivers, sites, laid),
+  }
+
   tiling.cells(patch).map(at => layers.cell(world, at))
 }
 
@@ -30,6 +39,7 @@ fn Layers.cell(self, world: World, at: Hex) -> Cell {
     outflows: Direction.all.filter(way => @has_flow(at, way, Link { from: at, to: at.step(way) })),
     river_width: @rivers.widths.get(at) else 0,
     roads: Direction.all.filter(way => @has_road(at, at.step(way))),
+    supply: Direction.all.filter(way => @has_supply(at, at.step(way))),
   }
 }
 
@@ -43,6 +53,12 @@ fn Layers.has_road(self, at: Hex, next: Hex) -> Bool {
   link = Link.between(at, next)
   seam = @border.seam_at(next) else return @roads.has(link)
   seam.road == link
+}
+
+fn Layers.has_supply(self, at: Hex, next: Hex) -> Bool {
+  link = Link.between(at, next)
+  seam = @border.seam_at(next) else return @supply.has(link)
+  seam.has_supply(link)
 }
 
 fn Layers.terrain(self, world: World, at: Hex) -> Terrain {

@@ -24,6 +24,7 @@ fn expect_rules(world: World, cells: Region) {
       next = cells.get(at.step(way)) else continue
       expect cell.outflows.has(way) == next.inflows.has(back(way))
       expect cell.roads.has(way) == next.roads.has(back(way))
+      expect cell.supply.has(way) == next.supply.has(back(way))
       if cell.outflows.has(way) { expect next.height <= cell.height }
       if cell.terrain is :lake and next.terrain is :lake { expect next.height == cell.height }
     }
@@ -36,6 +37,9 @@ fn expect_rules(world: World, cells: Region) {
       expect (cell.river_width > 0) == (cell.outflows.size == 1)
     }
 
+    expect cell.supply.all(way => (cell.roads + cell.inflows + cell.outflows).has(way))
+    if cell.supply.size == 1 { expect cell.site is not :empty or cell.terrain.is_water }
+    if cell.site is :settlement(_) { expect cell.supply.has(cell.outflows[0]) }
     if cell.roads.size == 1 { expect cell.site is not :empty }
     if cell.site is :fort {
       expect not cell.terrain.is_water and not cell.roads.is_empty()
@@ -122,6 +126,26 @@ test "bridges are narrower than the river beside them" {
   }
 
   expect 0 < at_bridges < downstream
+}
+
+test "supplies reach every fort and landmark in a basin from a town, and run down to the water" {
+  var world = World(sample_seed)
+  patches = relief.patches_in(sample_seed, relief.basin_of(sample_seed, Hex { q: -4, r: 12 }))
+  for at in 0..patches.size by 20 { world.pin(tiling.center(patches[at]), :camp) }
+  cells = Map.of(patches.flat_map(patch => generate(world, patch)), cell => (cell.at, cell))
+
+  var supplied = Set.of(cells.keys().filter(at => cells[at].site is :settlement(_))), next = 0
+  while next < supplied.size {
+    at = supplied.key_at(next)
+    supplied.extend(cells[at].supply.map(way => at.step(way)))
+    next += 1
+  }
+
+  expect cells.any((_, cell) => cell.site is :fort)
+  expect cells.all(
+    (at, cell) => supplied.has(at) == (cell.site is not :empty or not cell.supply.is_empty())
+  )
+  expect supplied.any(at => cells[at].terrain is :lake and not cells[at].inflows.is_empty())
 }
 
 test "rivers go around landmarks that are pinned in their beds" {

@@ -46,7 +46,8 @@ fn mask(ways: [Direction]) -> u32 {
 fn put_cell(edit bytes: List<u8>, cell: Cell) {
   bytes.put_be16(u16.wrap(cell.height))
   bytes.push(cell.site.code() * 16 + cell.terrain.code)
-  links = mask(cell.roads) << 12 | mask(cell.outflows) << 6 | mask(cell.inflows)
+  links =
+    mask(cell.supply) << 18 | mask(cell.roads) << 12 | mask(cell.outflows) << 6 | mask(cell.inflows)
   bytes.put_be32(u32(cell.river_width) << 24 | links)
 }
 

@@ -44,6 +44,11 @@ pub fn Routes.path(self, start: Hex) -> List<Link>? {
   links
 }
 
+// The cost of a step for a traveler who has to keep to a network.
+pub fn along(links: Set<Link>, step: Link) -> Int? {
+  if links.has(Link.between(step.from, step.to)) { 1 } else { none }
+}
+
 // Joins the stops in a cheap network with no loops, as far as they can reach each other. A step has
 // to cost the same either way, and each link in the result is a `Link.between` its ends.
 //

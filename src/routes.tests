@@ -26,13 +26,11 @@ test "a network joins all its stops, with no loop and no dead end" (places: [(Ne
     return
   }
 
-  along = Routes.toward([stops[0]], link => {
-    if links.has(Link.between(link.from, link.to)) { 1 } else { none }
-  })
+  reach = Routes.toward([stops[0]], link => along(links, link))
 
-  expect stops.all(stop => along.path(stop) is not none)
-  expect links.size == along.ways.size - 1
-  for at, _ in along.ways {
+  expect stops.all(stop => reach.path(stop) is not none)
+  expect links.size == reach.ways.size - 1
+  for at, _ in reach.ways {
     expect stops.has(at) or links.count(link => link.from == at or link.to == at) >= 2
   }
 }
