@@ -18,6 +18,7 @@ pub type Purpose =
   | narrows
   | gates
   | shores
+  | woods
 
 // A position on the plane, where neighboring cells are about 8 apart.
 pub data Point { x: Int, y: Int }

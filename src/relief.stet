@@ -76,7 +76,9 @@ pub fn height(seed: u64, cell: Hex) -> Int {
 
 // Returns how wet a cell is, from 0 to 100.
 pub fn rain(seed: u64, cell: Hex) -> Int {
-  (50 + Noise(seed, :rain).layers(Point.of(cell), 10, 6) / 24).clamp(0, 100)
+  climate = Noise(seed, :rain).layers(Point.of(cell), 10, 4) / 26
+  copses = Noise(seed, :woods).layers(Point.of(cell), 6, 2) / 50
+  (50 + climate + copses).clamp(0, 100)
 }
 
 pub fn terrain(height: Int, rain: Int) -> Terrain {

@@ -111,9 +111,11 @@ fn find_courses(
   for source in sources {
     routes = Routes.toward(destination + links.map(link => link.from), link => {
       climb = ground[link.to] - try ground.get(link.from)
-      var cost = 10 + max(climb, 0) + meanders.roll(link.to, 40)
-      if tiling.is_on_rim(patch, link.to) { cost += 150 }
-      if ground[link.from] < 0 { cost += 500 }
+
+      // A few very dear cells make a river bend, where an even spread would leave it straight.
+      var cost = 2 + 3 * max(climb, 0) + meanders.roll(link.to, 12).pow(3) / 4
+      if tiling.is_on_rim(patch, link.to) { cost += 400 }
+      if ground[link.from] < 0 { cost += 1500 }
       if world.is_pinned(link.to) { cost += 1_000_000 }
       cost
     })
