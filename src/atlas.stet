@@ -30,8 +30,19 @@ pub PinError is Shown {
 pub type Atlas { pub readonly worlds: Map<u64, World> }
 
 pub fn Atlas.new(pins: [Pin]) -> Atlas fails PinError {
+  // No pin is lost or overwritten by another.
+  claim if succeeds {
+    every pin in pins {
+      result.worlds.get(pin.seed) is some(world) and world.landmarks.get(pin.cell()) == pin.kind
+    }
+  }
+
   var worlds = Map<u64, World>()
   for index, pin in pins {
+    invariant every done in pins[..index] {
+      worlds.get(done.seed) is some(pinned) and pinned.landmarks.get(done.cell()) == done.kind
+    }
+
     patch = tiling.patch_of(pin.cell())
     if i32.of(patch.q) is none or i32.of(patch.r) is none { fail :off_the_map(index + 1) }
 

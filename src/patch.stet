@@ -14,6 +14,17 @@ import ./world { World }
 data Layers { border: Border, rivers: Rivers, sites: Sites, roads: Set<Link>, supply: Set<Link> }
 
 pub fn generate(world: World, patch: Hex) -> List<Cell> uses nothing {
+  claim result.map(cell => cell.at) == tiling.cells(patch)
+
+  // Each landmark is where it was pinned, and nowhere else.
+  claim every cell in result {
+    if world.landmarks.get(cell.at) is some(landmark) {
+      cell.site == :landmark(landmark)
+    } else {
+      cell.site is not :landmark(_)
+    }
+  }
+
   border = Border.of(world, patch)
   rivers = Rivers.of(world, border)
   sites = Sites.of(world, border, rivers)

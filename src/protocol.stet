@@ -44,6 +44,8 @@ fn mask(ways: [Direction]) -> u32 {
 }
 
 fn put_cell(edit bytes: List<u8>, cell: Cell) {
+  claim bytes.size == (old bytes).size + cell_size
+
   bytes.put_be16(u16.wrap(cell.height))
   bytes.push(cell.site.code() * 16 + cell.terrain.code)
   links =
@@ -52,9 +54,13 @@ fn put_cell(edit bytes: List<u8>, cell: Cell) {
 }
 
 fn patch_reply(world: World, request: Request) -> List<u8> {
+  claim result.size == reply_size
+
   var reply = header(patch_tag, request)
   reply.put_be32(world.stamp)
-  for cell in patch.generate(world, Hex { q: request.q, r: request.r }) {
+  for done, cell in patch.generate(world, Hex { q: request.q, r: request.r }) {
+    invariant reply.size == header_size + 4 + done * cell_size
+
     put_cell(edit reply, cell)
   }
 
@@ -63,6 +69,13 @@ fn patch_reply(world: World, request: Request) -> List<u8> {
 
 // Returns none for anything but a request, so that two servers can't keep replying to each other.
 pub fn answer(atlas: Atlas, packet: [u8]) -> List<u8>? uses nothing {
+  // A padded request always gets a whole patch, and nobody is sent more than was sent in their
+  // name.
+  claim (result is not none) == (packet.size >= 20 and packet.starts_with("HEX?"))
+  claim if result is some(reply) {
+    reply.size <= packet.size and reply.size == if packet.size >= 1207 { 1207 } else { 20 }
+  }
+
   request = try parse_request(packet)
 
   // A sender's address can be forged, and larger replies could be used to flood its real owner.

@@ -26,7 +26,12 @@ pub fn contains(patch: Hex, cell: Hex) -> Bool { center(patch).distance(cell) <=
 pub fn is_on_rim(patch: Hex, cell: Hex) -> Bool { center(patch).distance(cell) == radius }
 
 // Lists a patch's cells in rows from north to south, and each row from west to east.
-pub fn cells(patch: Hex) -> List<Hex> { offsets.map(offset => center(patch).plus(offset)) }
+pub fn cells(patch: Hex) -> List<Hex> {
+  claim result.size == cell_count
+  claim every cell in result { contains(patch, cell) }
+
+  offsets.map(offset => center(patch).plus(offset))
+}
 
 pub fn patch_of(cell: Hex) -> Hex {
   // This undoes `center`, rounding down, so the patch is here or one further along either axis.
