@@ -27,9 +27,28 @@ pub fn Seam.has_supply(self, link: Link) -> Bool {
 // A patch's six seams, by the neighbor that shares each one.
 pub data Border { patch: Hex, seams: Map<Hex, Seam> }
 
+// What a seam is. `Border.of` gets the same answers without planning a basin more than once.
+pub fn seam_between(world: World, pair: Link) -> Seam? {
+  seam(world, basin.plan(world, relief.basin_of(world.seed, pair.from)), pair)
+}
+
+pub spec fn Border.is_in(self, world: World) -> Bool {
+  every neighbor, found in @seams { seam_between(world, Link.between(@patch, neighbor)) == found }
+}
+
 pub fn Border.of(world: World, patch: Hex) -> Border {
+  claim result.patch == patch and result.is_in(world)
+
   var basins = Map<Hex, Basin>(), seams = Map<Hex, Seam>()
   for neighbor in patch.neighbors() {
+    invariant every name, plan in basins {
+      basin.plan(world, name) returns _ and identical(plan, basin.plan(world, name))
+    }
+
+    invariant every other, found in seams {
+      seam_between(world, Link.between(patch, other)) == found
+    }
+
     // A seam that's on a divide follows the plan of just one of its basins.
     pair = Link.between(patch, neighbor)
     owner = relief.basin_of(world.seed, pair.from)
@@ -42,7 +61,37 @@ pub fn Border.of(world: World, patch: Hex) -> Border {
 
 // Returns the seam that a cell just beyond the patch is behind, or none for a cell of the patch.
 pub fn Border.seam_at(self, cell: Hex) -> Seam? {
+  claim (result is none) == tiling.covers(@patch, cell)
+  claim if result is some(found) {
+    any neighbor, known in @seams { tiling.covers(neighbor, cell) and known == found }
+  }
+
   if tiling.contains(@patch, cell) { none } else { @seams[tiling.patch_of(cell)] }
+}
+
+// Two patches see the same seam between their cells `a` and `b`.
+pub proof fn sides_agree(world: World, near: Border, far: Border, a: Hex, b: Hex) {
+  require near.is_in(world) and far.is_in(world)
+  require tiling.covers(near.patch, a) and tiling.covers(far.patch, b)
+  require near.seam_at(b) returns _ and far.seam_at(a) returns _
+  claim near.seam_at(b) == far.seam_at(a)
+  claim (near.seam_at(b) is none) == (near.patch == far.patch)
+
+  tiling.no_overlap(near.patch, far.patch, a)
+  tiling.no_overlap(near.patch, far.patch, b)
+  prove every other: Hex {
+    if tiling.covers(other, a) { other == near.patch }
+  } by {
+    tiling.no_overlap(other, near.patch, a)
+  }
+
+  prove every other: Hex {
+    if tiling.covers(other, b) { other == far.patch }
+  } by {
+    tiling.no_overlap(other, far.patch, b)
+  }
+
+  prove Link.between(near.patch, far.patch) == Link.between(far.patch, near.patch)
 }
 
 pub fn Border.own_end(self, crossing: Link) -> Hex {

@@ -14,6 +14,13 @@ pub table Direction | q: Int | r: Int {
   north_east        | 1      | -1
 }
 
+pub fn directions_where(f: pure fn(Direction) -> Bool) -> List<Direction> {
+  claim every way: Direction { result.has(way) == f(way) }
+
+  prove every way: Direction { Direction.all.has(way) } by { cases way }
+  Direction.all.filter(f)
+}
+
 pub fn Hex.plus(self, offset: Hex) -> Hex { Hex { q: @q + offset.q, r: @r + offset.r } }
 
 pub fn Hex.step(self, direction: Direction) -> Hex {

@@ -25,51 +25,84 @@ pub fn generate(world: World, patch: Hex) -> List<Cell> uses nothing {
     }
   }
 
+  claim Layers.of(world, patch) returns _
+  claim every cell in result {
+    Layers.of(world, patch).cell(world, cell.at) returns _
+      and cell == Layers.of(world, patch).cell(world, cell.at)
+  }
+
+  layers = Layers.of(world, patch)
+  tiling.cells(patch).map(at => layers.cell(world, at))
+}
+
+fn Layers.of(world: World, patch: Hex) -> Layers {
+  claim result.border.patch == patch and result.border.is_in(world)
+
   border = Border.of(world, patch)
   rivers = Rivers.of(world, border)
   sites = Sites.of(world, border, rivers)
   laid = roads.lay(border, rivers, sites)
-  layers = Layers {
-    border,
-    rivers,
-    sites,
-    roads: laid,
-    supply: supply.mark(border, rivers, sites, laid),
-  }
+  Layers { border, rivers, sites, roads: laid, supply: supply.mark(border, rivers, sites, laid) }
+}
 
-  tiling.cells(patch).map(at => layers.cell(world, at))
+// What crosses one side of a cell.
+data Side { way: Direction, flows_in: Bool, flows_out: Bool, has_road: Bool, has_supply: Bool }
+
+spec fn shows(cell: Cell, side: Side) -> Bool {
+  cell.inflows.has(side.way) == side.flows_in
+    and cell.outflows.has(side.way) == side.flows_out
+    and cell.roads.has(side.way) == side.has_road
+    and cell.supply.has(side.way) == side.has_supply
 }
 
 fn Layers.cell(self, world: World, at: Hex) -> Cell {
+  claim result.at == at
+  claim every way: Direction { @side(at, way) returns _ and shows(result, @side(at, way)) }
+
+  sides = Direction.all.map(way => @side(at, way))
+  prove every way: Direction { Direction.all[Int(way)] == way } by { cases way }
+  prove every way: Direction {
+    @side(at, way) returns _ and sides[Int(way)] == @side(at, way)
+  } by {
+    cases way
+  }
+
   Cell {
     at,
     height: i16(@rivers.heights[at]),
     terrain: @terrain(world, at),
     site: @sites.at(world, at),
-    inflows: Direction.all.filter(way => @has_flow(at, way, Link { from: at.step(way), to: at })),
-    outflows: Direction.all.filter(way => @has_flow(at, way, Link { from: at, to: at.step(way) })),
+    inflows: hex.directions_where(way => sides[Int(way)].flows_in),
+    outflows: hex.directions_where(way => sides[Int(way)].flows_out),
     river_width: @rivers.widths.get(at) else 0,
-    roads: Direction.all.filter(way => @has_road(at, at.step(way))),
-    supply: Direction.all.filter(way => @has_supply(at, at.step(way))),
+    roads: hex.directions_where(way => sides[Int(way)].has_road),
+    supply: hex.directions_where(way => sides[Int(way)].has_supply),
   }
 }
 
 // Only a seam decides what crosses the border, and only the patch decides what's within it.
-fn Layers.has_flow(self, at: Hex, way: Direction, link: Link) -> Bool {
-  seam = @border.seam_at(at.step(way)) else return @rivers.links.has(link)
-  seam.river?.link == link
-}
+fn Layers.side(self, at: Hex, way: Direction) -> Side {
+  claim result.way == way
 
-fn Layers.has_road(self, at: Hex, next: Hex) -> Bool {
-  link = Link.between(at, next)
-  seam = @border.seam_at(next) else return @roads.has(link)
-  seam.road == link
-}
-
-fn Layers.has_supply(self, at: Hex, next: Hex) -> Bool {
-  link = Link.between(at, next)
-  seam = @border.seam_at(next) else return @supply.has(link)
-  seam.has_supply(link)
+  next = at.step(way)
+  (inward, outward) = (Link { from: next, to: at }, Link { from: at, to: next })
+  either = Link.between(at, next)
+  match @border.seam_at(next) {
+    some(seam) => Side {
+      way,
+      flows_in: seam.river?.link == inward,
+      flows_out: seam.river?.link == outward,
+      has_road: seam.road == either,
+      has_supply: seam.has_supply(either),
+    }
+    none => Side {
+      way,
+      flows_in: @rivers.links.has(inward),
+      flows_out: @rivers.links.has(outward),
+      has_road: @roads.has(either),
+      has_supply: @supply.has(either),
+    }
+  }
 }
 
 fn Layers.terrain(self, world: World, at: Hex) -> Terrain {
@@ -80,4 +113,35 @@ fn Layers.terrain(self, world: World, at: Hex) -> Terrain {
   rain = relief.rain(world.seed, at) + if is_watered { 8 } else { 0 }
   wild = relief.terrain(@rivers.heights[at], rain)
   if @sites.farms(at) and wild is :grass | :forest | :desert { :farmland } else { wild }
+}
+
+// Takes two neighboring cells, from one patch or from two. Whatever leaves one enters the other.
+pub proof fn neighbors_meet(
+  world: World,
+  here: Hex,
+  there: Hex,
+  a: Cell,
+  b: Cell,
+  way: Direction,
+  back: Direction,
+) {
+  require generate(world, here).has(a) and generate(world, there).has(b)
+  require a.at.step(way) == b.at and b.at.step(back) == a.at
+
+  claim a.outflows.has(way) == b.inflows.has(back)
+  claim a.roads.has(way) == b.roads.has(back)
+  claim a.supply.has(way) == b.supply.has(back)
+
+  near = Layers.of(world, here)
+  far = Layers.of(world, there)
+  prove tiling.covers(here, a.at) and tiling.covers(there, b.at)
+  prove a == near.cell(world, a.at) and b == far.cell(world, b.at)
+  prove near.side(a.at, way) returns _ and shows(a, near.side(a.at, way))
+  prove far.side(b.at, back) returns _ and shows(b, far.side(b.at, back))
+  prove near.border.seam_at(b.at) returns _
+  prove far.border.seam_at(a.at) returns _
+  prove Link.between(a.at, b.at) == Link.between(b.at, a.at)
+  border.sides_agree(world, near.border, far.border, a.at, b.at)
+  prove near.border.seam_at(b.at) == far.border.seam_at(a.at)
+  prove (near.border.seam_at(b.at) is none) == (here == there)
 }

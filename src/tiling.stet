@@ -21,24 +21,41 @@ pub fn center(patch: Hex) -> Hex {
   Hex { q: 15 * patch.q + 7 * patch.r, r: 8 * patch.r - 7 * patch.q }
 }
 
-pub fn contains(patch: Hex, cell: Hex) -> Bool { center(patch).distance(cell) <= radius }
+pub fn contains(patch: Hex, cell: Hex) -> Bool {
+  claim result == covers(patch, cell)
+
+  center(patch).distance(cell) <= radius
+}
+
+// This is `contains` for proofs, where nothing can overflow.
+pub spec fn covers(patch: Hex, cell: Hex) -> Bool {
+  q = cell.q - (15 * patch.q + 7 * patch.r)
+  r = cell.r - (8 * patch.r - 7 * patch.q)
+  -radius <= q <= radius and -radius <= r <= radius and -radius <= q + r <= radius
+}
 
 pub fn is_on_rim(patch: Hex, cell: Hex) -> Bool { center(patch).distance(cell) == radius }
 
 // Lists a patch's cells in rows from north to south, and each row from west to east.
 pub fn cells(patch: Hex) -> List<Hex> {
   claim result.size == cell_count
-  claim every cell in result { contains(patch, cell) }
+  claim every cell in result { covers(patch, cell) }
 
   offsets.map(offset => center(patch).plus(offset))
 }
 
 pub fn patch_of(cell: Hex) -> Hex {
+  claim covers(result, cell)
+
   // This undoes `center`, rounding down, so the patch is here or one further along either axis.
   q = (8 * cell.q - 7 * cell.r).floor_div(cell_count)
   r = (7 * cell.q + 15 * cell.r).floor_div(cell_count)
   corners = [Hex { q, r }, Hex { q: q + 1, r }, Hex { q, r: r + 1 }, Hex { q: q + 1, r: r + 1 }]
   corners.first_where(patch => contains(patch, cell)) else panic("patches cover every cell")
+}
+
+pub proof fn no_overlap(a: Hex, b: Hex, cell: Hex) {
+  claim if covers(a, cell) and covers(b, cell) { a == b }
 }
 
 fn is_corner(patch: Hex, cell: Hex) -> Bool {
