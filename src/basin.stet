@@ -14,6 +14,11 @@ pub data Basin {
 }
 
 pub fn plan(world: World, basin: Hex) -> Basin {
+  claim drainage.never_rise(result.rivers)
+  claim every from, river in result.rivers {
+    relief.is_in_basin(world.seed, from, basin) and relief.is_in_basin(world.seed, river.to, basin)
+  }
+
   surveys = drainage.survey_basin(world, basin)
   rivers = drainage.rivers(surveys)
   passes = find_passes(world, surveys)

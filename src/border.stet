@@ -2,6 +2,7 @@
 // same two patches in the same order, so they agree without either one seeing the other's cells.
 
 import ./basin { Basin }
+import ./drainage
 import ./hex { Hex, Link }
 import ./noise { Noise }
 import ./relief
@@ -25,7 +26,40 @@ pub fn Seam.has_supply(self, link: Link) -> Bool {
 }
 
 // A patch's six seams, by the neighbor that shares each one.
-pub data Border { patch: Hex, seams: Map<Hex, Seam> }
+pub data Border {
+  patch: Hex,
+  seams: Map<Hex, Seam>,
+
+  // These are the seams' river gates.
+  inlets: List<RiverGate>,
+  outlet: RiverGate?,
+}
+
+// At most one river leaves, and no higher than any that enters, so all of them can run down to it.
+pub spec fn Border.drains(self) -> Bool {
+  every _, found in @seams {
+    if found.river is some(gate) {
+      (if tiling.covers(@patch, gate.link.to) { @inlets.has(gate) })
+        and (if tiling.covers(@patch, gate.link.from) { @outlet == gate })
+    }
+  }
+    and every inlet in @inlets {
+      if @outlet is some(outlet) { outlet.level <= inlet.level }
+    }
+}
+
+// The gate is where the plan's river goes from one patch into the other.
+spec fn is_gate(gate: RiverGate, plan: Basin, from: Hex, to: Hex) -> Bool {
+  plan.rivers.get(from) is some(river)
+    and river.to == to
+    and river.level == gate.level
+    and tiling.covers(from, gate.link.from)
+    and tiling.covers(to, gate.link.to)
+}
+
+spec fn Seam.follows(self, plan: Basin, a: Hex, b: Hex) -> Bool {
+  if @river is some(gate) { is_gate(gate, plan, a, b) or is_gate(gate, plan, b, a) }
+}
 
 // What a seam is. `Border.of` gets the same answers without planning a basin more than once.
 pub fn seam_between(world: World, pair: Link) -> Seam? {
@@ -37,8 +71,10 @@ pub spec fn Border.is_in(self, world: World) -> Bool {
 }
 
 pub fn Border.of(world: World, patch: Hex) -> Border {
-  claim result.patch == patch and result.is_in(world)
+  claim result.patch == patch and result.is_in(world) and result.drains()
 
+  home = relief.basin_of(world.seed, patch)
+  home_plan = basin.plan(world, home)
   var basins = Map<Hex, Basin>(), seams = Map<Hex, Seam>()
   for neighbor in patch.neighbors() {
     invariant every name, plan in basins {
@@ -49,14 +85,63 @@ pub fn Border.of(world: World, patch: Hex) -> Border {
       seam_between(world, Link.between(patch, other)) == found
     }
 
+    invariant every other, found in seams { found.follows(home_plan, patch, other) }
+
     // A seam that's on a divide follows the plan of just one of its basins.
     pair = Link.between(patch, neighbor)
     owner = relief.basin_of(world.seed, pair.from)
-    if not basins.has(owner) { basins[owner] = basin.plan(world, owner) }
-    seams[neighbor] = seam(world, basins[owner], pair)
+    if owner == home {
+      seams[neighbor] = seam(world, home_plan, pair)
+    } else {
+      if not basins.has(owner) { basins[owner] = basin.plan(world, owner) }
+      found = seam(world, basins[owner], pair)
+      prove found.river is none
+      seams[neighbor] = found
+    }
   }
 
-  Border { patch, seams }
+  with_gates(patch, seams, proof_only(home_plan))
+}
+
+fn with_gates(patch: Hex, take seams: Map<Hex, Seam>, plan: ProofOnly<Basin>) -> Border {
+  proved require drainage.never_rise(plan.rivers)
+  proved require every other, found in seams { found.follows(plan, patch, other) }
+  claim result.patch == patch and identical(result.seams, old seams) and result.drains()
+
+  var inlets = List<RiverGate>(), outlet: RiverGate? = none
+  for other, found in seams {
+    invariant every inlet in inlets {
+      any from: Hex { is_gate(inlet, plan, from, patch) }
+    }
+
+    invariant if outlet is some(gate) {
+      plan.rivers.get(patch) is some(river)
+        and river.level == gate.level
+        and seams.get(river.to) is some(exit)
+        and exit.river == gate
+    }
+
+    invariant every done, known in seams {
+      if not _rest.has(done) and known.river is some(gate) {
+        (if tiling.covers(patch, gate.link.to) { inlets.has(gate) })
+          and (if tiling.covers(patch, gate.link.from) { outlet == gate })
+      }
+    }
+
+    gate = found.river else continue
+    proof tiling.no_overlap(patch, other, gate.link.from)
+    proof tiling.no_overlap(patch, other, gate.link.to)
+    prove every done: Hex, cell: Hex {
+      if tiling.covers(done, cell) and tiling.covers(patch, cell) { done == patch }
+    } by {
+      tiling.no_overlap(done, patch, cell)
+    }
+
+    if tiling.contains(patch, gate.link.to) { inlets.push(gate) }
+    if tiling.contains(patch, gate.link.from) { outlet = gate }
+  }
+
+  Border { patch, seams, inlets, outlet }
 }
 
 // Returns the seam that a cell just beyond the patch is behind, or none for a cell of the patch.
@@ -98,17 +183,9 @@ pub fn Border.own_end(self, crossing: Link) -> Hex {
   if tiling.contains(@patch, crossing.from) { crossing.from } else { crossing.to }
 }
 
-fn Border.river_gates(self) -> List<RiverGate> { @seams.filter_map((_, seam) => seam.river) }
-
-pub fn Border.inlets(self) -> List<RiverGate> {
-  @river_gates().filter(gate => tiling.contains(@patch, gate.link.to))
-}
-
-pub fn Border.outlet(self) -> RiverGate? {
-  @river_gates().first_where(gate => tiling.contains(@patch, gate.link.from))
-}
-
 fn seam(world: World, plan: Basin, pair: Link) -> Seam {
+  claim result.follows(plan, pair.from, pair.to)
+
   river = river_gate(world, plan, pair) else river_gate(world, plan, pair.reversed())
   if not plan.roads.has(pair) {
     return Seam { river, road: none, is_pass: false, has_wagons: false }
@@ -120,6 +197,8 @@ fn seam(world: World, plan: Basin, pair: Link) -> Seam {
 
 // A river crosses where the ground is low, but keeps off landmarks and out of the sea if it can.
 fn river_gate(world: World, plan: Basin, pair: Link) -> RiverGate? {
+  claim if result is some(gate) { is_gate(gate, plan, pair.from, pair.to) }
+
   river = try plan.rivers.get(pair.from)
   if river.to != pair.to { return none }
 
@@ -148,5 +227,7 @@ fn road_gate(world: World, pair: Link, river: RiverGate?) -> Link {
 }
 
 fn best_crossing<K: Ordered + Plain>(pair: Link, drawbacks: fn(Link) -> K) -> Link {
+  claim tiling.covers(pair.from, result.from) and tiling.covers(pair.to, result.to)
+
   tiling.crossings(pair).min_by(drawbacks) else panic("neighboring patches share a side")
 }

@@ -2,13 +2,39 @@
 
 import ./hex { Hex, Link }
 
+pub spec fn runs_downhill(heights: Map<Hex, Int>, links: [Link]) -> Bool {
+  every link in links {
+    heights.has(link.from) and heights.has(link.to) and heights[link.to] <= heights[link.from]
+  }
+}
+
+// Nothing has risen, and anything that has sunk is level with where some link used to start.
+pub spec fn is_cut_from(heights: Map<Hex, Int>, before: Map<Hex, Int>, links: [Link]) -> Bool {
+  every at: Hex {
+    heights.has(at) == before.has(at)
+      and if heights.has(at) {
+        heights[at] <= before[at]
+          and (heights[at] == before[at]
+            or any link in links { before.get(link.from) == heights[at] })
+      }
+  }
+}
+
 // Cuts through whatever stands in the water's way. It takes one pass if the links are listed from
 // upstream down.
 pub fn carve(edit heights: Map<Hex, Int>, links: [Link]) {
   require links.all(link => heights.has(link.from) and heights.has(link.to))
+  claim runs_downhill(heights, links)
+  claim is_cut_from(heights, old heights, links)
 
   while links.any(link => heights[link.to] > heights[link.from]) {
-    for link in links { heights[link.to] = min(heights[link.to], heights[link.from]) }
+    invariant is_cut_from(heights, old heights, links)
+
+    for link in links {
+      invariant is_cut_from(heights, old heights, links)
+
+      heights[link.to] = min(heights[link.to], heights[link.from])
+    }
   }
 }
 

@@ -28,6 +28,8 @@ pub fn survey(world: World, patch: Hex) -> Survey {
 }
 
 pub fn survey_basin(world: World, basin: Hex) -> Map<Hex, Survey> {
+  claim every patch, _ in result { relief.is_in_basin(world.seed, patch, basin) }
+
   Map.of(relief.patches_in(world.seed, basin), patch => (patch, survey(world, patch)))
 }
 
@@ -58,8 +60,17 @@ fn drains(surveys: Map<Hex, Survey>) -> List<Link> {
   }
 }
 
+pub spec fn never_rise(rivers: Map<Hex, River>) -> Bool {
+  every _, river in rivers {
+    if rivers.get(river.to) is some(next) { next.level <= river.level }
+  }
+}
+
 // Returns the river out of each patch that has one.
 pub fn rivers(surveys: Map<Hex, Survey>) -> Map<Hex, River> {
+  claim every from, river in result { surveys.has(from) and surveys.has(river.to) }
+  claim never_rise(result)
+
   links = drains(surveys)
 
   var flows = Map.of(surveys.keys(), patch => (patch, surveys[patch].rain))

@@ -1,5 +1,7 @@
 // Generates the cells of one patch, from its border and what lies within it.
 
+part patch_edges
+
 import ./border { Border }
 import ./cell { Cell, Terrain }
 import ./hex { Direction, Hex, Link }
@@ -26,17 +28,14 @@ pub fn generate(world: World, patch: Hex) -> List<Cell> uses nothing {
   }
 
   claim Layers.of(world, patch) returns _
-  claim every cell in result {
-    Layers.of(world, patch).cell(world, cell.at) returns _
-      and cell == Layers.of(world, patch).cell(world, cell.at)
-  }
+  claim every cell in result { Layers.of(world, patch).has(cell) }
 
   layers = Layers.of(world, patch)
   tiling.cells(patch).map(at => layers.cell(world, at))
 }
 
 fn Layers.of(world: World, patch: Hex) -> Layers {
-  claim result.border.patch == patch and result.border.is_in(world)
+  claim result.border.patch == patch and result.is_in(world)
 
   border = Border.of(world, patch)
   rivers = Rivers.of(world, border)
@@ -56,7 +55,7 @@ spec fn shows(cell: Cell, side: Side) -> Bool {
 }
 
 fn Layers.cell(self, world: World, at: Hex) -> Cell {
-  claim result.at == at
+  claim result.at == at and @rivers.heights.get(at) == Int(result.height)
   claim every way: Direction { @side(at, way) returns _ and shows(result, @side(at, way)) }
 
   sides = Direction.all.map(way => @side(at, way))
@@ -113,35 +112,4 @@ fn Layers.terrain(self, world: World, at: Hex) -> Terrain {
   rain = relief.rain(world.seed, at) + if is_watered { 8 } else { 0 }
   wild = relief.terrain(@rivers.heights[at], rain)
   if @sites.farms(at) and wild is :grass | :forest | :desert { :farmland } else { wild }
-}
-
-// Takes two neighboring cells, from one patch or from two. Whatever leaves one enters the other.
-pub proof fn neighbors_meet(
-  world: World,
-  here: Hex,
-  there: Hex,
-  a: Cell,
-  b: Cell,
-  way: Direction,
-  back: Direction,
-) {
-  require generate(world, here).has(a) and generate(world, there).has(b)
-  require a.at.step(way) == b.at and b.at.step(back) == a.at
-
-  claim a.outflows.has(way) == b.inflows.has(back)
-  claim a.roads.has(way) == b.roads.has(back)
-  claim a.supply.has(way) == b.supply.has(back)
-
-  near = Layers.of(world, here)
-  far = Layers.of(world, there)
-  prove tiling.covers(here, a.at) and tiling.covers(there, b.at)
-  prove a == near.cell(world, a.at) and b == far.cell(world, b.at)
-  prove near.side(a.at, way) returns _ and shows(a, near.side(a.at, way))
-  prove far.side(b.at, back) returns _ and shows(b, far.side(b.at, back))
-  prove near.border.seam_at(b.at) returns _
-  prove far.border.seam_at(a.at) returns _
-  prove Link.between(a.at, b.at) == Link.between(b.at, a.at)
-  border.sides_agree(world, near.border, far.border, a.at, b.at)
-  prove near.border.seam_at(b.at) == far.border.seam_at(a.at)
-  prove (near.border.seam_at(b.at) is none) == (here == there)
 }

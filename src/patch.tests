@@ -99,7 +99,7 @@ test "a town grows in each patch where rivers join and flow on" {
 
   for cell in cells.filter(cell => cell.inflows.size >= 2) {
     patch = tiling.patch_of(cell.at)
-    if Border.of(World(sample_seed), patch).outlet() is none { continue }
+    if Border.of(World(sample_seed), patch).outlet is none { continue }
     expect towns.count(town => tiling.contains(patch, town.at)) == 1
   }
 }

@@ -45,12 +45,22 @@ fn watershed(seed: u64, cell: Hex) -> Watershed {
 
 pub fn basin_of(seed: u64, patch: Hex) -> Hex { watershed(seed, tiling.center(patch)).basin }
 
+pub spec fn is_in_basin(seed: u64, patch: Hex, basin: Hex) -> Bool {
+  basin_of(seed, patch) returns _ and basin_of(seed, patch) == basin
+}
+
 // A basin never reaches beyond the squares around its own, since `watershed` looks no further. So
 // all of it can be planned at once, however large the world is.
 pub fn patches_in(seed: u64, basin: Hex) -> List<Hex> {
+  claim every patch in result { is_in_basin(seed, patch, basin) }
+
   var patches = List<Hex>()
   for r in (basin.r - 1) * basin_span..(basin.r + 2) * basin_span {
+    invariant every patch in patches { is_in_basin(seed, patch, basin) }
+
     for q in (basin.q - 1) * basin_span..(basin.q + 2) * basin_span {
+      invariant every patch in patches { is_in_basin(seed, patch, basin) }
+
       if basin_of(seed, Hex { q, r }) == basin { patches.push(Hex { q, r }) }
     }
   }

@@ -22,40 +22,96 @@ pub data Rivers {
   lake: Set<Hex>,
 }
 
-// Where a patch's rivers are going. None of them is lower than `level` until it's there.
-data Destination { cells: List<Hex>, level: Int, is_lake: Bool = false }
+// Where a patch's rivers are going.
+data Destination { cells: List<Hex>, lake_level: Int? = none }
 
 data Source { cell: Hex, flow: Int }
 
+// The water never climbs within the patch. It's no higher than a gate that it came in by, and no
+// lower than the one that it leaves by.
+pub spec fn descends(heights: Map<Hex, Int>, border: Border, links: [Link]) -> Bool {
+  downhill.runs_downhill(heights, links)
+    and every inlet in border.inlets {
+      heights.get(inlet.link.to) is some(height) and height <= inlet.level
+    }
+    and if border.outlet is some(outlet) {
+      heights.get(outlet.link.from) is some(height) and height >= outlet.level
+    }
+}
+
 pub fn Rivers.of(world: World, border: Border) -> Rivers {
+  proved require border.drains()
+  claim descends(result.heights, border, result.links)
+
   ground = Map.of(tiling.cells(border.patch), cell => (cell, world.ground(cell)))
-  sources = find_sources(world, border, ground)
-  if sources.is_empty() {
+  if border.inlets.is_empty() and border.outlet is none {
     return Rivers { heights: ground, links: [], widths: Map(), lake: Set() }
   }
 
+  sources = find_sources(world, border, ground)
   destination = find_destination(world, border, ground)
-  lake = Set.of(if destination.is_lake { destination.cells } else { [] })
   links = find_courses(world, border.patch, ground, sources, destination.cells)
 
-  // The rivers end in open water, unless they leave the patch.
-  var flows = flows_along(links, sources)
-  if border.outlet() is none {
-    flows.retain((cell, _) => ground[cell] >= 0 and not lake.has(cell))
+  var heights = ground, lake = Set<Hex>()
+  if destination.lake_level is some(level) {
+    lake.extend(destination.cells)
+    for cell in lake { heights[cell] = level }
   }
 
-  var heights = ground
-  for cell in lake { heights[cell] = destination.level }
-  for cell, _ in flows { heights[cell] = max(heights[cell], destination.level) }
-  for inlet in border.inlets() {
+  cut_beds(edit heights, border, links)
+  shape_banks(edit heights, beds(border, links).union(lake))
+
+  // A river's last cell is open water, unless it leaves the patch.
+  var flows = flows_along(links, sources)
+  flows.retain((cell, _) => heights[cell] >= 0 and not lake.has(cell))
+  widths = Map.of(flows.keys(), cell => (cell, width(world, cell, flows[cell])))
+  Rivers { heights, links, widths, lake }
+}
+
+// Fills any hollow that's below the outlet, and then cuts down through whatever is in the way.
+fn cut_beds(edit heights: Map<Hex, Int>, border: Border, links: [Link]) {
+  proved require border.drains()
+  claim descends(heights, border, links)
+
+  if border.outlet is some(outlet) {
+    for done, link in links {
+      invariant every earlier in links[..done] {
+        heights.get(earlier.from) is some(height) and height >= outlet.level
+      }
+
+      heights[link.from] = max(heights[link.from], outlet.level)
+    }
+
+    heights[outlet.link.from] = max(heights[outlet.link.from], outlet.level)
+  }
+
+  for done, inlet in border.inlets {
+    invariant every earlier in border.inlets[..done] {
+      heights.get(earlier.link.to) is some(height) and height <= earlier.level
+    }
+
+    invariant if border.outlet is some(outlet) {
+      heights.get(outlet.link.from) is some(last) and last >= outlet.level and every link in links {
+        heights.get(link.from) is some(height) and height >= outlet.level
+      }
+    }
+
     heights[inlet.link.to] = min(heights[inlet.link.to], inlet.level)
   }
 
   downhill.carve(edit heights, links)
-  shape_banks(edit heights, Set.of(flows.keys()).union(lake))
+}
 
-  widths = Map.of(flows.keys(), cell => (cell, width(world, cell, flows[cell])))
-  Rivers { heights, links, widths, lake }
+fn beds(border: Border, links: [Link]) -> Set<Hex> {
+  claim every link in links { result.has(link.from) and result.has(link.to) }
+  claim every inlet in border.inlets { result.has(inlet.link.to) }
+  claim if border.outlet is some(outlet) { result.has(outlet.link.from) }
+
+  var cells = Set.of(links.map(link => link.from))
+  cells.extend(links.map(link => link.to))
+  cells.extend(border.inlets.map(inlet => inlet.link.to))
+  if border.outlet is some(outlet) { cells.add(outlet.link.from) }
+  cells
 }
 
 pub fn Rivers.is_dry(self, cell: Hex) -> Bool {
@@ -64,8 +120,8 @@ pub fn Rivers.is_dry(self, cell: Hex) -> Bool {
 
 // Lists the inlets, largest first. A river that has none rises at a spring on high ground.
 fn find_sources(world: World, border: Border, ground: Map<Hex, Int>) -> List<Source> {
-  inlets = border.inlets().map(inlet => Source { cell: inlet.link.to, flow: inlet.flow })
-  if inlets.is_empty() and border.outlet() is some(outlet) {
+  inlets = border.inlets.map(inlet => Source { cell: inlet.link.to, flow: inlet.flow })
+  if inlets.is_empty() and border.outlet is some(outlet) {
     spring = ground.keys()
         .filter(cell => not tiling.is_on_rim(border.patch, cell))
         .max_by(cell => (not world.is_pinned(cell), ground[cell]))
@@ -77,12 +133,10 @@ fn find_sources(world: World, border: Border, ground: Map<Hex, Int>) -> List<Sou
 }
 
 fn find_destination(world: World, border: Border, ground: Map<Hex, Int>) -> Destination {
-  if border.outlet() is some(gate) {
-    return Destination { cells: [gate.link.from], level: gate.level }
-  }
+  if border.outlet is some(gate) { return Destination { cells: [gate.link.from] } }
 
   sea = ground.keys().filter(cell => ground[cell] < 0)
-  if not sea.is_empty() { return Destination { cells: sea, level: 0 } }
+  if not sea.is_empty() { return Destination { cells: sea } }
 
   center = tiling.center(border.patch)
   lake = ground.keys().filter(cell => {
@@ -90,12 +144,12 @@ fn find_destination(world: World, border: Border, ground: Map<Hex, Int>) -> Dest
     center.distance(cell) <= shore.clamp(1, tiling.radius - 1) and not world.is_pinned(cell)
   })
 
-  levels = border.inlets().map(inlet => inlet.level) + ground.values()
+  levels = border.inlets.map(inlet => inlet.level) + ground.values()
   level = levels.min() else panic("a patch has cells")
 
   // If landmarks cover the whole lake, the river goes underground among them.
-  if lake.is_empty() { return Destination { cells: [center], level } }
-  Destination { cells: lake, level, is_lake: true }
+  if lake.is_empty() { return Destination { cells: [center] } }
+  Destination { cells: lake, lake_level: level }
 }
 
 // Leads each source to the destination, or into a river that's already on its way there.
@@ -139,9 +193,13 @@ fn flows_along(links: [Link], sources: [Source]) -> Map<Hex, Int> {
 
 // Brings the land beside the water halfway down to it, and lifts any that it would spill over.
 fn shape_banks(edit heights: Map<Hex, Int>, water: Set<Hex>) {
+  claim every cell in water { heights.get(cell) == (old heights).get(cell) }
+
   for cell in heights.keys() {
+    invariant every wet in water { heights.get(wet) == (old heights).get(wet) }
+
     if water.has(cell) or heights[cell] < 0 { continue }
-    levels = cell.neighbors().filter(next => water.has(next)).map(next => heights[next])
+    levels = cell.neighbors().filter(next => water.has(next)).map(next => max(heights[next], 0))
     if levels.min() is some(level) { heights[cell] = max((heights[cell] + level) / 2, level) }
   }
 }

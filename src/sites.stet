@@ -22,11 +22,11 @@ pub fn Sites.of(world: World, border: Border, rivers: Rivers) -> Sites {
 // A town grows where the last of a patch's rivers joins the rest, and it's only large where both
 // rivers are.
 fn town(border: Border, rivers: Rivers) -> Town? {
-  if border.outlet() is none { return none }
+  if border.outlet is none { return none }
 
-  arrivals = border.inlets().map(inlet => inlet.link.to) + rivers.links.map(link => link.to)
+  arrivals = border.inlets.map(inlet => inlet.link.to) + rivers.links.map(link => link.to)
   at = try arrivals.last_where(cell => arrivals.count(other => other == cell) >= 2)
-  flows = border.inlets().map(inlet => inlet.flow).sorted()
+  flows = border.inlets.map(inlet => inlet.flow).sorted()
   Town { at, size: size_for(flows[flows.size - 2]) }
 }
 

@@ -13,7 +13,7 @@ pub fn mark(border: Border, rivers: Rivers, sites: Sites, roads: Set<Link>) -> S
 }
 
 fn barge_routes(border: Border, rivers: Rivers, sites: Sites) -> Set<Link> {
-  var afloat = Set.of(border.inlets().filter(inlet => inlet.has_barges).map(inlet => inlet.link.to))
+  var afloat = Set.of(border.inlets.filter(inlet => inlet.has_barges).map(inlet => inlet.link.to))
   if sites.town is some(town) { afloat.add(town.at) }
 
   var links = Set<Link>()

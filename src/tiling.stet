@@ -65,11 +65,30 @@ fn is_corner(patch: Hex, cell: Hex) -> Bool {
 // Lists the steps from one patch into its neighbor. Corners are left out, so that crossings on
 // different sides never share a cell.
 pub fn crossings(patches: Link) -> List<Link> {
-  cells(patches.from)
-    .filter(from => center(patches.to).distance(from) == radius + 1)
-    .flat_map(from => from.neighbors().map(to => Link { from, to }))
-    .filter(link => contains(patches.to, link.to))
-    .filter(link => not is_corner(patches.from, link.from) and not is_corner(patches.to, link.to))
+  claim every link in result {
+    covers(patches.from, link.from) and covers(patches.to, link.to)
+  }
+
+  var links = List<Link>()
+  for from in cells(patches.from) {
+    invariant every link in links {
+      covers(patches.from, link.from) and covers(patches.to, link.to)
+    }
+
+    if center(patches.to).distance(from) > radius + 1 or is_corner(patches.from, from) { continue }
+
+    for to in from.neighbors() {
+      invariant every link in links {
+        covers(patches.from, link.from) and covers(patches.to, link.to)
+      }
+
+      if contains(patches.to, to) and not is_corner(patches.to, to) {
+        links.push(Link { from, to })
+      }
+    }
+  }
+
+  links
 }
 
 test "each side has eleven crossings, on cells of its own" (q: i32, r: i32) {

@@ -1,0 +1,84 @@
+// The proof that patches fit together, and that their rivers run downhill.
+
+part of patch
+
+// Takes two neighboring cells, from one patch or from two. Whatever leaves one enters the other,
+// and no river climbs between them.
+pub proof fn neighbors_meet(
+  world: World,
+  here: Hex,
+  there: Hex,
+  a: Cell,
+  b: Cell,
+  way: Direction,
+  back: Direction,
+) {
+  require generate(world, here).has(a) and generate(world, there).has(b)
+  require a.at.step(way) == b.at and b.at.step(back) == a.at
+
+  claim a.outflows.has(way) == b.inflows.has(back)
+  claim a.roads.has(way) == b.roads.has(back)
+  claim a.supply.has(way) == b.supply.has(back)
+  claim if a.outflows.has(way) { b.height <= a.height }
+
+  near = Layers.of(world, here)
+  far = Layers.of(world, there)
+  prove near.has(a) and far.has(b)
+  sides_meet(world, near, far, a, b, way, back)
+}
+
+// The cell is one of this patch's, and shows what the layers say of it.
+spec fn Layers.has(self, cell: Cell) -> Bool {
+  tiling.covers(@border.patch, cell.at)
+    and @rivers.heights.get(cell.at) == Int(cell.height)
+    and every way: Direction {
+      @side(cell.at, way) returns _ and shows(cell, @side(cell.at, way))
+    }
+}
+
+spec fn Layers.is_in(self, world: World) -> Bool {
+  @border.is_in(world)
+    and @border.drains()
+    and rivers.descends(@rivers.heights, @border, @rivers.links)
+}
+
+proof fn sides_meet(
+  world: World,
+  near: Layers,
+  far: Layers,
+  a: Cell,
+  b: Cell,
+  way: Direction,
+  back: Direction,
+) {
+  require near.is_in(world) and far.is_in(world) and near.has(a) and far.has(b)
+  require if near.border.patch == far.border.patch { identical(near, far) }
+  require b.at.q == a.at.q + way.q and b.at.r == a.at.r + way.r
+  require a.at.q == b.at.q + back.q and a.at.r == b.at.r + back.r
+
+  claim a.outflows.has(way) == b.inflows.has(back)
+  claim a.roads.has(way) == b.roads.has(back)
+  claim a.supply.has(way) == b.supply.has(back)
+  claim if a.outflows.has(way) { b.height <= a.height }
+
+  prove near.side(a.at, way) returns _ and shows(a, near.side(a.at, way))
+  prove far.side(b.at, back) returns _ and shows(b, far.side(b.at, back))
+  prove near.border.seam_at(b.at) returns _
+  prove far.border.seam_at(a.at) returns _
+  prove Link.between(a.at, b.at) == Link.between(b.at, a.at)
+
+  border.sides_agree(world, near.border, far.border, a.at, b.at)
+  prove near.border.seam_at(b.at) == far.border.seam_at(a.at)
+  prove near.side(a.at, way).has_road == far.side(b.at, back).has_road
+  prove near.side(a.at, way).has_supply == far.side(b.at, back).has_supply
+  prove near.side(a.at, way).flows_out == far.side(b.at, back).flows_in
+  if near.border.seam_at(b.at) is some(seam) {
+    if a.outflows.has(way) {
+      prove seam.river is some(gate) and gate.link == Link { from: a.at, to: b.at }
+      prove seam.river is some(gate) and near.border.outlet == gate
+      prove seam.river is some(gate) and far.border.inlets.has(gate)
+    }
+  } else {
+    prove a.outflows.has(way) == near.rivers.links.has(Link { from: a.at, to: b.at })
+  }
+}
