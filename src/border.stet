@@ -95,6 +95,8 @@ pub fn Border.of(world: World, patch: Hex) -> Border {
     } else {
       if not basins.has(owner) { basins[owner] = basin.plan(world, owner) }
       found = seam(world, basins[owner], pair)
+
+      // Rivers never cross a divide.
       prove found.river is none
       seams[neighbor] = found
     }
@@ -109,7 +111,7 @@ fn with_gates(patch: Hex, take seams: Map<Hex, Seam>, plan: ProofOnly<Basin>) ->
   claim result.patch == patch and identical(result.seams, old seams) and result.drains()
 
   var inlets = List<RiverGate>(), outlet: RiverGate? = none
-  for other, found in seams {
+  for _, found in seams {
     invariant every inlet in inlets {
       any from: Hex { is_gate(inlet, plan, from, patch) }
     }
@@ -129,13 +131,6 @@ fn with_gates(patch: Hex, take seams: Map<Hex, Seam>, plan: ProofOnly<Basin>) ->
     }
 
     gate = found.river else continue
-    proof tiling.no_overlap(patch, other, gate.link.from)
-    proof tiling.no_overlap(patch, other, gate.link.to)
-    prove every done: Hex, cell: Hex {
-      if tiling.covers(done, cell) and tiling.covers(patch, cell) { done == patch }
-    } by {
-      tiling.no_overlap(done, patch, cell)
-    }
 
     if tiling.contains(patch, gate.link.to) { inlets.push(gate) }
     if tiling.contains(patch, gate.link.from) { outlet = gate }
@@ -164,19 +159,6 @@ pub proof fn sides_agree(world: World, near: Border, far: Border, a: Hex, b: Hex
 
   tiling.no_overlap(near.patch, far.patch, a)
   tiling.no_overlap(near.patch, far.patch, b)
-  prove every other: Hex {
-    if tiling.covers(other, a) { other == near.patch }
-  } by {
-    tiling.no_overlap(other, near.patch, a)
-  }
-
-  prove every other: Hex {
-    if tiling.covers(other, b) { other == far.patch }
-  } by {
-    tiling.no_overlap(other, far.patch, b)
-  }
-
-  prove Link.between(near.patch, far.patch) == Link.between(far.patch, near.patch)
 }
 
 pub fn Border.own_end(self, crossing: Link) -> Hex {

@@ -17,7 +17,6 @@ pub table Direction | q: Int | r: Int {
 pub fn directions_where(f: pure fn(Direction) -> Bool) -> List<Direction> {
   claim every way: Direction { result.has(way) == f(way) }
 
-  prove every way: Direction { Direction.all.has(way) } by { cases way }
   Direction.all.filter(f)
 }
 

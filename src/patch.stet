@@ -59,12 +59,6 @@ fn Layers.cell(self, world: World, at: Hex) -> Cell {
   claim every way: Direction { @side(at, way) returns _ and shows(result, @side(at, way)) }
 
   sides = Direction.all.map(way => @side(at, way))
-  prove every way: Direction { Direction.all[Int(way)] == way } by { cases way }
-  prove every way: Direction {
-    @side(at, way) returns _ and sides[Int(way)] == @side(at, way)
-  } by {
-    cases way
-  }
 
   Cell {
     at,

@@ -23,7 +23,6 @@ pub proof fn neighbors_meet(
 
   near = Layers.of(world, here)
   far = Layers.of(world, there)
-  prove near.has(a) and far.has(b)
   sides_meet(world, near, far, a, b, way, back)
 }
 
@@ -63,22 +62,17 @@ proof fn sides_meet(
 
   prove near.side(a.at, way) returns _ and shows(a, near.side(a.at, way))
   prove far.side(b.at, back) returns _ and shows(b, far.side(b.at, back))
-  prove near.border.seam_at(b.at) returns _
-  prove far.border.seam_at(a.at) returns _
-  prove Link.between(a.at, b.at) == Link.between(b.at, a.at)
 
   border.sides_agree(world, near.border, far.border, a.at, b.at)
-  prove near.border.seam_at(b.at) == far.border.seam_at(a.at)
   prove near.side(a.at, way).has_road == far.side(b.at, back).has_road
   prove near.side(a.at, way).has_supply == far.side(b.at, back).has_supply
   prove near.side(a.at, way).flows_out == far.side(b.at, back).flows_in
   if near.border.seam_at(b.at) is some(seam) {
     if a.outflows.has(way) {
       prove seam.river is some(gate) and gate.link == Link { from: a.at, to: b.at }
-      prove seam.river is some(gate) and near.border.outlet == gate
-      prove seam.river is some(gate) and far.border.inlets.has(gate)
+
+      // The gate is one patch's outlet and the other's inlet, so its level is between the heights.
+      prove seam.river is some(gate) and near.border.outlet == gate and far.border.inlets.has(gate)
     }
-  } else {
-    prove a.outflows.has(way) == near.rivers.links.has(Link { from: a.at, to: b.at })
   }
 }

@@ -56,11 +56,7 @@ pub fn patches_in(seed: u64, basin: Hex) -> List<Hex> {
 
   var patches = List<Hex>()
   for r in (basin.r - 1) * basin_span..(basin.r + 2) * basin_span {
-    invariant every patch in patches { is_in_basin(seed, patch, basin) }
-
     for q in (basin.q - 1) * basin_span..(basin.q + 2) * basin_span {
-      invariant every patch in patches { is_in_basin(seed, patch, basin) }
-
       if basin_of(seed, Hex { q, r }) == basin { patches.push(Hex { q, r }) }
     }
   }

@@ -196,8 +196,6 @@ fn shape_banks(edit heights: Map<Hex, Int>, water: Set<Hex>) {
   claim every cell in water { heights.get(cell) == (old heights).get(cell) }
 
   for cell in heights.keys() {
-    invariant every wet in water { heights.get(wet) == (old heights).get(wet) }
-
     if water.has(cell) or heights[cell] < 0 { continue }
     levels = cell.neighbors().filter(next => water.has(next)).map(next => max(heights[next], 0))
     if levels.min() is some(level) { heights[cell] = max((heights[cell] + level) / 2, level) }

@@ -78,10 +78,6 @@ pub fn crossings(patches: Link) -> List<Link> {
     if center(patches.to).distance(from) > radius + 1 or is_corner(patches.from, from) { continue }
 
     for to in from.neighbors() {
-      invariant every link in links {
-        covers(patches.from, link.from) and covers(patches.to, link.to)
-      }
-
       if contains(patches.to, to) and not is_corner(patches.to, to) {
         links.push(Link { from, to })
       }
