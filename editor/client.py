@@ -38,7 +38,7 @@ def decode(reply):
     return cells
 
 
-def fetch(address, seed, patches, window=32):
+def fetch(address, seed, patches, window=32, tries=5):
     """Returns the reply for each patch. It asks for a few at a time, and again if any are lost."""
     replies = {}
     with socket.socket(socket.AF_INET, socket.SOCK_DGRAM) as link:
@@ -46,7 +46,7 @@ def fetch(address, seed, patches, window=32):
         link.settimeout(2)
         for start in range(0, len(patches), window):
             missing = set(patches[start : start + window])
-            for _ in range(5):
+            for _ in range(tries):
                 for patch in missing:
                     link.send(request(seed, patch))
                 try:

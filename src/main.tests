@@ -66,3 +66,13 @@ test "the server won't start with a file that it can't honor in full" {
     expect result.exit_code == 2 and result.stderr.contains(complaint)
   })
 }
+
+test "a patch is the same whichever patches were asked for before it" {
+  with_server(() => {
+    first = send("ann", editor.request(10, -4, 12))
+    for (seed, q, r) in [(10, -3, 12), (10, -4, 11), (11, -4, 12), (10, 900, -900)] {
+      expect send("bob", editor.request(u64(seed), i32(q), i32(r))) != first
+      expect send("ann", editor.request(10, -4, 12)) == first
+    }
+  })
+}
