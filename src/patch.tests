@@ -170,3 +170,11 @@ test "the rules hold where every cell is pinned" {
   for at, _ in region(world, patch, 1) { world.pin(at, :camp) }
   expect_rules(world, region(world, patch, 2))
 }
+
+test "a pass beside a lake still has a fort for its supply route to end at" {
+  world = World(5_755_475_091_224_586_851)
+  patch = tiling.patch_of(Hex { q: -12_018_375_527, r: -1_972_077_038 })
+  expect generate(world, patch).any(cell => cell.terrain is :lake)
+  expect generate(world, patch).any(cell => cell.site is :fort)
+  expect_rules(world, region(world, patch, 1))
+}

@@ -36,14 +36,14 @@ table size_for(tributary_flow: Int) -> Settlement {
   else      => :city
 }
 
-// A fort guards each side of a pass, from the highest free ground in the middle of its patch.
+// A fort guards each side of a pass, from the highest free ground in the middle of its patch, or
+// as near it as a lake allows.
 fn fort(world: World, border: Border, rivers: Rivers) -> Hex? {
   if not border.seams.any((_, seam) => seam.is_pass) { return none }
 
   tiling.cells(border.patch)
-    .filter(cell => cell.distance(tiling.center(border.patch)) <= 2)
     .filter(cell => rivers.is_dry(cell) and not world.is_pinned(cell))
-    .max_by(cell => rivers.heights[cell])
+    .min_by(cell => (max(cell.distance(tiling.center(border.patch)), 2), -rivers.heights[cell]))
 }
 
 pub fn Sites.cells(self) -> List<Hex> { [@town?.at, @fort].filter_map(cell => cell) + @landmarks }
