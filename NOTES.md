@@ -13,7 +13,8 @@
 3. A river never flows uphill, within a patch or between two.
 4. A pinned landmark is never overwritten.
 5. A reply is a whole patch in one packet, and is never larger than its request.
-6. A river runs on until it reaches a sea or a lake, and every town stands where rivers join.
+6. A river runs on until it reaches a sea or a lake (unless landmarks cover all of that), and every
+   town stands where rivers join.
 
 ## Other rules
 - A landmark that's pinned at sea gets an island of one cell.
@@ -24,3 +25,5 @@
 - Roads join all of a basin's settlements, forts and landmarks. One road crosses the lowest dry pass
   into each neighboring basin, with a fort on each side. A road over water is a ferry.
 - Supply routes stay within their basin. A fort or a landmark in a basin with no settlement has none.
+- A river never leaves its basin. One that has no coast drains to a lake.
+- The map goes on past the last patch that can be asked for, so a river or a road may lead off it.

@@ -1,6 +1,77 @@
 # Endless Campaign Map Tiles
 
-A UDP server that generates any patch of a hexagonal strategy map on demand.
+A UDP server that generates any patch of a hexagonal strategy map on demand. An editor sends a seed
+and a position, and gets 169 cells back in one packet: terrain, rivers, towns, roads and supply
+routes, which all meet those of the next patch. Nothing is stored.
 
     stet build
-    tmp/main --listen 127.0.0.1:7400
+    tmp/main --listen 127.0.0.1:7400 --landmarks editor/landmarks.json
+
+Then, in another terminal, draw part of a world. This needs only Python 3.10 or later.
+
+    editor/draw.py 127.0.0.1:7400 map.png --seed 10 --patch -1 4
+
+A patch takes about 5 ms, and the server uses every core. Anyone who can reach it may ask for any
+patch, and an editor that floods it slows the others down, so keep it on a network that you trust.
+
+## Landmarks
+`--landmarks` is optional, and names a JSON file that's read once, at the start.
+
+    [{ "seed": 10, "q": 40, "r": 95, "kind": "castle", "name": "Greywatch" }]
+
+`q` and `r` are a cell's position, and `kind` is one of sites 8 to 15 below. `name` is optional, and
+isn't sent. If the file has a mistake, or two landmarks on one cell, the server says so and exits
+with 2. Pinning a landmark can move the roads and rivers of its basin, and the passes out of it.
+
+## The protocol
+Cells and patches both have axial positions (q, r), with q to the east and r to the south-east. The
+patch (q, r) is all cells within 7 steps of the cell (15q + 7r, 8r - 7q). Numbers are big-endian.
+editor/client.py is a whole client.
+
+| Bytes | Request | Reply |
+|-|-|-|
+| 0-3 | `HEX?` | `HEX!` |
+| 4-11 | the seed, a u64 | the same |
+| 12-19 | the patch's q and r, each an i32 | the same |
+| 20-23 | padding | a stamp of that seed's landmarks. If it changes, drop the patches that you kept |
+| 24-1206 | padding | 169 cells, in rows from north to south, and each row from west to east |
+
+Pad a request to at least 1,207 bytes, and at most 1,500. That way nobody can use the server to
+multiply forged traffic. A shorter request gets its first 20 bytes back, under the tag `HEX<`. Any
+other packet is ignored. If no reply comes, ask again.
+
+| A cell's bytes | Meaning |
+|-|-|
+| 0-1 | its height above the sea in meters, an i16. On a river or a lake, that's the water's |
+| 2, high 4 bits | its site: 0 none, 1 village, 2 town, 3 city, 4 fort, 8 castle, 9 temple, 10 mine, 11 ruin, 12 tower, 13 camp, 14 battlefield, 15 monument |
+| 2, low 4 bits | its terrain: 0 deep sea, 1 shallows, 2 lake, 3 marsh, 4 grass, 5 farmland, 6 forest, 7 desert, 8 hills, 9 mountain, 10 snow |
+| 3 | its river's width in meters, up to 255, or 0 for no river |
+| 4-6 | four sets of 6 bits. From the highest: supply routes, roads, the river out, and rivers in |
+
+In each set, bits 0 to 5 are the neighbors at (+1, 0), (0, +1), (-1, +1), (-1, 0), (0, -1) and
+(+1, -1).
+
+## How a patch is made
+1. **The land** (relief) is divided into basins of about 256 patches, with ranges on the divides.
+2. **A basin** (drainage, basin) is planned in whole patches: which drains into which, where rivers
+   join, and how roads and supplies get there.
+3. **A border** (border) turns that plan into the cells where each river and road crosses a side.
+4. **The cells** (rivers, sites, roads, supply, patch) join those crossings up.
+
+## What's proved, and what's tested
+These are proved for every seed, position and set of landmarks:
+- Any river, road or supply route that leaves a cell enters the next one from the matching side,
+  whether they're in one patch or two.
+- No river flows into a higher cell, within a patch or between two.
+- A patch shows each landmark that's pinned in it on its own cell, and no others. No landmark in an
+  accepted file replaces another.
+- A padded request's reply is 1,207 bytes, and no reply is larger than its request.
+
+The compiler checks that a reply depends only on its request and the landmarks, so it can't depend
+on earlier requests. Tests also compare replies across orders, restarts and editors that ask at once.
+
+The proofs cover the patches that are produced. That every patch can be produced, without a panic,
+is only tested. So are reading the file and finding a request's landmarks in it, and packing the
+cells into bytes. It's also only tested that there are rivers and roads at all, that rivers reach a
+sea or a lake, that towns stand at junctions, that roads prefer narrow crossings and end at a site,
+that supplies reach the garrisons, and that landmarks are on dry land and rivers avoid them.
