@@ -76,3 +76,14 @@ test "a patch is the same whichever patches were asked for before it" {
     }
   })
 }
+
+// These requests are cheap to answer, so the simulation gets through many more orders.
+test "replies never go to the wrong editor" {
+  with_server(() => {
+    replies = simulate(only: [], () => {
+      tasks.map_index(3, i => send("editor-{i}", editor.header("HEX?", 7, i32(i), 0)))
+    })
+
+    expect replies == List.filled_by(3, i => editor.header("HEX<", 7, i32(i), 0))
+  })
+}
