@@ -18,12 +18,14 @@
 
 ## Other rules
 - A landmark that's pinned at sea gets an island of one cell.
-- A river passes through a pinned cell only where landmarks leave it no way around. The landmark
-  stays. If they cover a river's whole lake, the river ends at one of them.
+- A river passes through a pinned cell only where landmarks block every way between the cells at
+  which it enters and leaves a patch, or every crossing on a side. The landmark stays. If they cover
+  a river's whole lake, the river ends at one of them.
 - A patch has at most one settlement, at the last junction before its river leaves. So there's none
   in a patch where rivers end. A landmark on that cell takes the settlement's place.
 - Roads join all of a basin's settlements, forts and landmarks. One road crosses the lowest dry pass
   into each neighboring basin, with a fort on each side. A road over water is a ferry.
 - Supply routes stay within their basin. A fort or a landmark in a basin with no settlement has none.
-- A river never leaves its basin. One that has no coast drains to a lake.
+- A river never leaves its basin. One that has no coast drains to a lake. A piece of a basin
+  that is cut off from the rest has rivers and roads of its own.
 - The map goes on past the last patch that can be asked for, so a river or a road may lead off it.

@@ -63,15 +63,16 @@ These are proved for every seed, position and set of landmarks:
 - Any river, road or supply route that leaves a cell enters the next one from the matching side,
   whether they're in one patch or two.
 - No river flows into a higher cell, within a patch or between two.
-- A patch shows each landmark that's pinned in it on its own cell, and no others. No landmark in an
-  accepted file replaces another.
+- Each of a patch's cells shows the landmark that's pinned there, and none shows one that isn't. No
+  landmark in an accepted file replaces another.
 - A padded request's reply is 1,207 bytes, and no reply is larger than its request.
 
 The compiler checks that a reply depends only on its request and the landmarks, so it can't depend
 on earlier requests. Tests also compare replies across orders, restarts and editors that ask at once.
 
 The proofs cover the patches that are produced. That every patch can be produced, without a panic,
-is only tested. So are reading the file and finding a request's landmarks in it, and packing the
-cells into bytes. It's also only tested that there are rivers and roads at all, that rivers reach a
-sea or a lake, that towns stand at junctions, that roads prefer narrow crossings and end at a site,
-that supplies reach the garrisons, and that landmarks are on dry land and rivers avoid them.
+is only tested. So are reading the file, finding a request's landmarks in it, listing each of a
+patch's 169 cells once, and packing them into bytes. It's also only tested that there are rivers and
+roads at all, that rivers reach a sea or a lake, that towns stand at junctions, that roads prefer
+narrow crossings and end at a site, that supplies reach the garrisons, and that landmarks are on dry
+land and rivers avoid them.
