@@ -22,7 +22,8 @@
   which it enters and leaves a patch, or every crossing on a side. The landmark stays. If they cover
   a river's whole lake, the river ends at one of them.
 - A patch has at most one settlement, at the last junction before its river leaves. So there's none
-  in a patch where rivers end. A landmark on that cell takes the settlement's place.
+  in a patch where rivers end. A landmark on that cell takes the settlement's place, and supplies
+  set out from it.
 - Roads join all of a basin's settlements, forts and landmarks. One road crosses the lowest dry pass
   into each neighboring basin, with a fort on each side. A road over water is a ferry.
 - Supply routes stay within their basin. A fort or a landmark in a basin with no settlement has none.
