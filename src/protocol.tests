@@ -1,4 +1,6 @@
 import crc
+import ./atlas { Pin }
+import ./cell { Landmark, Terrain }
 import ./editor
 
 fn ask(packet: [u8]) -> List<u8>? { answer(Atlas([]), packet) }
@@ -43,4 +45,51 @@ test "a cell's fields are packed where README.md says" {
 test "a seed's map stays the same from one release to the next" {
   replies = List.filled_by(12, q => ask(editor.request(10, i32(q - 10), 11)) else [])
   expect crc.crc32(0, replies.flat_map(reply => reply)) == 3750114212
+}
+
+// Lists the 64 patches to the south-east of a corner.
+fn square(corner: Hex) -> List<Hex> {
+  List.filled_by(64, i => corner.plus(Hex { q: i % 8, r: i / 8 }))
+}
+
+// Pins one in every `spacing` of the cells of a square.
+fn scatter(seed: u64, corner: Hex, spacing: Int) -> List<Pin> {
+  cells = square(corner).flat_map(tiling.cells)
+  List.filled_by(cells.size / spacing, i => {
+    Pin { seed, q: cells[i * spacing].q, r: cells[i * spacing].r, kind: Landmark.all[i % 8] }
+  })
+}
+
+fn replies_for_square(seed: u64, corner: Hex, pins: [Pin]) -> List<List<u8>> {
+  atlas = Atlas(pins)
+  square(corner).map(at => answer(atlas, editor.request(seed, i32(at.q), i32(at.r))) else [])
+}
+
+fn checksum(seed: u64, q: Int, r: Int, spacing: Int) -> u32 {
+  corner = Hex { q, r }
+  replies = replies_for_square(seed, corner, scatter(seed, corner, spacing))
+  crc.crc32(0, replies.flat_map(reply => reply))
+}
+
+// The same goes for where landmarks move rivers and roads to, and for their stamp. The spacings
+// give no landmarks, a few, one or two in each patch, a crowd, and no cell without one.
+test checksum {
+  10, -7, -33, 99_999                                 => 4233802734
+  10, -7, -33, 1_201                                  => 1574321587
+  10, -7, -33, 101                                    => 3882618126
+  10, -7, -33, 2                                      => 4216584016
+  10, -7, -33, 1                                      => 2285322962
+  0, -4, -4, 401                                      => 3178458527
+  u64.max_value(), -2_147_483_648, 2_147_483_640, 401 => 3609485081
+  1 << 32, 2_147_483_640, -2_147_483_648, 401         => 79856899
+}
+
+test "the checksums cover every kind of terrain and site" {
+  corner = Hex { q: -7, r: -33 }
+  replies = replies_for_square(10, corner, scatter(10, corner, 1_201))
+  kinds = replies.flat_map(reply => List.filled_by(169, i => reply[24 + 7 * i + 2]))
+
+  expect Set.of(kinds.map(kind => kind & 15)).keys().sorted() == Terrain.all.map(kind => kind.code)
+  expect Set.of(kinds.map(kind => kind >> 4)).keys().sorted()
+    == [0, 1, 2, 3, 4, 8, 9, 10, 11, 12, 13, 14, 15]
 }
