@@ -28,13 +28,52 @@ pub PinError is Shown {
 
 // Only seeds that have a landmark are here.
 pub type Atlas { pub readonly worlds: Map<u64, World> }
+  claim every seed, world in @worlds { world.seed == seed }
+
+// The world that a request for this seed is about.
+pub spec fn Atlas.world(self, seed: u64) -> World {
+  claim result.seed == seed
+
+  @worlds.get(seed) else World(seed)
+}
+
+spec fn Pin.is_at(self, seed: u64, cell: Hex) -> Bool {
+  @seed == seed and @q == cell.q and @r == cell.r
+}
+
+// Each landmark in `worlds` is one of the pins, for that seed and cell.
+spec fn are_from(worlds: Map<u64, World>, pins: [Pin]) -> Bool {
+  every seed, world in worlds {
+    every cell, kind in world.landmarks {
+      any pin in pins { pin.is_at(seed, cell) and pin.kind == kind }
+    }
+  }
+}
+
+spec fn Pin.is_on_the_map(self) -> Bool {
+  any q: i32, r: i32 { tiling.covers(Hex { q, r }, Hex { q: @q, r: @r }) }
+}
 
 pub fn Atlas.new(pins: [Pin]) -> Atlas fails PinError {
   // No pin is lost or overwritten by another.
   claim if succeeds {
     every pin in pins {
-      result.worlds.get(pin.seed) is some(world) and world.landmarks.get(pin.cell()) == pin.kind
+      result.worlds.get(pin.seed) is some(world)
+        and world.landmarks.get(Hex { q: pin.q, r: pin.r }) == pin.kind
     }
+  }
+
+  // No world has a landmark that wasn't pinned in it.
+  claim if succeeds { are_from(result.worlds, pins) }
+
+  // A file is only refused for a real mistake, in the landmark that the error names.
+  claim if fails :pinned_twice(number) {
+    1 <= number <= pins.size
+      and any earlier in pins[..number - 1] { pins[number - 1].is_at(earlier.seed, earlier.cell()) }
+  }
+
+  claim if fails :off_the_map(number) {
+    1 <= number <= pins.size and not pins[number - 1].is_on_the_map()
   }
 
   var worlds = Map<u64, World>()
@@ -42,6 +81,9 @@ pub fn Atlas.new(pins: [Pin]) -> Atlas fails PinError {
     invariant every done in pins[..index] {
       worlds.get(done.seed) is some(pinned) and pinned.landmarks.get(done.cell()) == done.kind
     }
+
+    invariant are_from(worlds, pins[..index])
+    invariant every seed, known in worlds { known.seed == seed }
 
     patch = tiling.patch_of(pin.cell())
     if i32.of(patch.q) is none or i32.of(patch.r) is none { fail :off_the_map(index + 1) }

@@ -15,15 +15,33 @@ pub type World {
   // doesn't depend on the order that they were pinned in.
   pub readonly stamp: u32 = 0,
 }
+  claim every cell, _ in @landmarks {
+    any patch in @pinned_patches { tiling.covers(patch, cell) }
+  }
+  claim every patch in @pinned_patches {
+    any cell, _ in @landmarks { tiling.covers(patch, cell) }
+  }
 
-pub fn World.new(seed: u64) -> World { World { seed } }
+pub fn World.new(seed: u64) -> World {
+  claim result.seed == seed and result.landmarks.is_empty() and result.stamp == 0
+
+  World { seed }
+}
 
 pub fn World.is_pinned(self, cell: Hex) -> Bool { @landmarks.has(cell) }
 
-pub fn World.has_pin_in(self, patch: Hex) -> Bool { @pinned_patches.has(patch) }
+pub fn World.has_pin_in(self, patch: Hex) -> Bool {
+  claim result == any cell, _ in @landmarks { tiling.covers(patch, cell) }
+
+  @pinned_patches.has(patch)
+}
 
 pub fn World.pin(edit self, cell: Hex, landmark: Landmark) {
   require not @is_pinned(cell)
+  claim @seed == old @seed
+  claim every at: Hex {
+    @landmarks.get(at) == if at == cell { landmark } else { (old @landmarks).get(at) }
+  }
 
   @landmarks[cell] = landmark
   @pinned_patches.add(tiling.patch_of(cell))
