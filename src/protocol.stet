@@ -1,7 +1,9 @@
 // The packets that an editor and the server exchange. README.md gives their layout.
 
+part protocol_layout
+
 import ./atlas { Atlas }
-import ./cell { Cell }
+import ./cell { Cell, Site, Terrain }
 import ./hex { Direction, Hex }
 import ./patch
 import ./tiling
@@ -30,6 +32,12 @@ fn parse_request(packet: [u8]) -> Request? {
 
 // A reply repeats its request's seed and position, since packets can arrive in any order.
 fn header(tag: Str, request: Request) -> List<u8> {
+  claim result
+    == tag
+      + big_endian_bytes(request.seed, 8)
+      + big_endian_bytes(u32.wrap(request.q), 4)
+      + big_endian_bytes(u32.wrap(request.r), 4)
+
   var bytes = copy tag.bytes
   bytes.put_be64(request.seed)
   bytes.put_be32(u32.wrap(request.q))
@@ -38,13 +46,21 @@ fn header(tag: Str, request: Request) -> List<u8> {
 }
 
 fn mask(ways: [Direction]) -> u32 {
+  claim result == set_number(ways)
+
   var bits: u32 = 0
-  for way in ways { bits |= 1 << Int(way) }
+  for done, way in ways {
+    invariant bits == set_number(ways[..done])
+
+    bits |= 1 << Int(way)
+  }
+
   bits
 }
 
 fn put_cell(edit bytes: List<u8>, cell: Cell) {
-  claim bytes.size == (old bytes).size + cell_size
+  claim bytes.size == (old bytes).size + cell_size and bytes[..(old bytes).size] == old bytes
+  claim spells(bytes[(old bytes).size..], cell)
 
   bytes.put_be16(u16.wrap(cell.height))
   bytes.push(cell.site.code() * 16 + cell.terrain.code)
@@ -55,11 +71,15 @@ fn put_cell(edit bytes: List<u8>, cell: Cell) {
 
 fn patch_reply(world: World, request: Request) -> List<u8> {
   claim result.size == reply_size
+  claim result[..20] == header(patch_tag, request)
+  claim shows_patch(result, world, Hex { q: request.q, r: request.r })
 
   var reply = header(patch_tag, request)
   reply.put_be32(world.stamp)
-  for done, cell in patch.generate(world, Hex { q: request.q, r: request.r }) {
-    invariant reply.size == header_size + 4 + done * cell_size
+  spec start = reply
+  cells = patch.generate(world, Hex { q: request.q, r: request.r })
+  for done, cell in cells {
+    invariant holds_cells(reply, cells[..done]) and reply[..24] == start
 
     put_cell(edit reply, cell)
   }
@@ -75,6 +95,13 @@ pub fn answer(atlas: Atlas, packet: [u8]) -> List<u8>? uses nothing {
   claim if result is some(reply) {
     reply.size <= packet.size and reply.size == if packet.size >= 1207 { 1207 } else { 20 }
   }
+
+  claim if result is some(reply) {
+    reply[..4] == (if packet.size >= 1207 { "HEX!" } else { "HEX<" })
+      and reply[4..20] == packet[4..20]
+  }
+
+  claim if packet.size >= 1207 and result is some(reply) { replies_to(reply, packet, atlas) }
 
   request = try parse_request(packet)
 

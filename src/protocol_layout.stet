@@ -1,0 +1,88 @@
+// What a reply's bytes mean, as README.md gives it. This takes none of its numbers from the code
+// that packs them.
+
+part of protocol
+
+// The reply is the patch that the request names, in the world of the seed that it names.
+spec fn replies_to(reply: [u8], packet: [u8], atlas: Atlas) -> Bool {
+  seed = packet.be64(4) else return false
+  q = packet.be32(12) else return false
+  r = packet.be32(16) else return false
+  shows_patch(reply, atlas.world(seed), Hex { q: i32.wrap(q), r: i32.wrap(r) })
+}
+
+spec fn shows_patch(reply: [u8], world: World, at: Hex) -> Bool {
+  reply.be32(20) == world.stamp
+    and patch.generate(world, at) returns _
+    and holds_cells(reply, patch.generate(world, at))
+}
+
+spec fn holds_cells(reply: [u8], cells: [Cell]) -> Bool {
+  reply.size == 24 + 7 * cells.size
+    and every i, cell in cells { spells(reply[24 + 7 * i..31 + 7 * i], cell) }
+}
+
+spec fn spells(bytes: [u8], cell: Cell) -> Bool {
+  opaque
+
+  if bytes.size != 7 { return false }
+  height = 256 * Int(bytes[0]) + bytes[1]
+  sets = 65_536 * Int(bytes[4]) + 256 * Int(bytes[5]) + bytes[6]
+  cell.height == (if height < 32_768 { height } else { height - 65_536 })
+    and bytes[2] / 16 == site_number(cell.site)
+    and bytes[2] % 16 == terrain_number(cell.terrain)
+    and bytes[3] == cell.river_width
+    and sets / 262_144 == set_number(cell.supply)
+    and sets / 4096 % 64 == set_number(cell.roads)
+    and sets / 64 % 64 == set_number(cell.outflows)
+    and sets % 64 == set_number(cell.inflows)
+}
+
+spec fn set_number(ways: [Direction]) -> Int {
+  claim 0 <= result < 64
+
+  bit(ways, 1, 0)
+    + 2 * bit(ways, 0, 1)
+    + 4 * bit(ways, -1, 1)
+    + 8 * bit(ways, -1, 0)
+    + 16 * bit(ways, 0, -1)
+    + 32 * bit(ways, 1, -1)
+}
+
+spec fn bit(ways: [Direction], q: Int, r: Int) -> Int {
+  if any way in ways { way.q == q and way.r == r } { 1 } else { 0 }
+}
+
+spec fn site_number(site: Site) -> Int {
+  match site {
+    :empty => 0
+    :settlement(:village) => 1
+    :settlement(:town) => 2
+    :settlement(:city) => 3
+    :fort => 4
+    :landmark(:castle) => 8
+    :landmark(:temple) => 9
+    :landmark(:mine) => 10
+    :landmark(:ruin) => 11
+    :landmark(:tower) => 12
+    :landmark(:camp) => 13
+    :landmark(:battlefield) => 14
+    :landmark(:monument) => 15
+  }
+}
+
+spec fn terrain_number(terrain: Terrain) -> Int {
+  match terrain {
+    :deep_sea => 0
+    :shallows => 1
+    :lake => 2
+    :marsh => 3
+    :grass => 4
+    :farmland => 5
+    :forest => 6
+    :desert => 7
+    :hills => 8
+    :mountain => 9
+    :snow => 10
+  }
+}
