@@ -11,6 +11,9 @@ import tasks
 import ./atlas { Atlas, Pin }
 import ./protocol
 
+claim never uses Udp.reply except [handle_datagram]
+claim never uses Udp.send
+
 // A larger datagram is dropped.
 const max_request_size = 1500
 
@@ -35,6 +38,12 @@ fn next_datagram(socket: net.Socket) -> tasks.Next<Datagram> {
 
 // A reply that can't be made or sent now is like any lost packet: the editor asks again.
 fn handle_datagram(socket: net.Socket, atlas: Atlas, datagram: Datagram) {
+  claim before Udp.reply(_, to, bytes) {
+    to == datagram.sender and protocol.answer(atlas, datagram.bytes) == bytes
+  }
+
+  claim Udp.reply.calls.size <= 1
+
   answer = cores.compute(() => protocol.answer(atlas, datagram.bytes)) else return
   if answer is some(reply) { _ = Udp.reply(socket, datagram.sender, reply) }
 }
@@ -52,6 +61,12 @@ fn serve(socket: net.Socket, atlas: Atlas) -> Bool {
 
 // The file is read just once. Reloading it would change patches that editors have already seen.
 fn load_atlas(landmarks: cli.File?) -> Atlas {
+  claim if succeeds and landmarks is not none {
+    any settings.json_file<List<Pin>>(_, _) returned pins {
+      Atlas(pins) returns atlas and identical(result, atlas)
+    }
+  }
+
   file = landmarks else return Atlas([])
   Atlas(settings.json_file<List<Pin>>(file.path()))
 }
