@@ -6,15 +6,49 @@ import ./hex { Hex, Link }
 pub const radius = 7
 pub const cell_count = 169
 
-const offsets: List<Hex> = offsets_by_row()
+type Shape { offsets: List<Hex> }
+  claim lists(@offsets, Hex { q: 0, r: 0 })
 
-fn offsets_by_row() -> List<Hex> {
+const shape = Shape.new()
+
+// This only runs while the program is built.
+fn Shape.new() -> Shape {
   var found = List<Hex>()
   for r in -radius..=radius {
     for q in max(-radius, -radius - r)..=min(radius, radius - r) { found.push(Hex { q, r }) }
   }
 
-  found
+  if not lists_first_patch(found) { panic("the rows aren't a patch") }
+  Shape { offsets: found }
+}
+
+fn lists_first_patch(listed: [Hex]) -> Bool {
+  claim if result { lists(listed, Hex { q: 0, r: 0 }) }
+
+  if listed.size != cell_count or not listed.all(cell => contains(Hex { q: 0, r: 0 }, cell)) {
+    return false
+  }
+
+  for i in 1..cell_count {
+    if not is_before(listed[i - 1], listed[i]) { return false }
+  }
+
+  for q in -radius..radius + 1 {
+    for r in -radius..radius + 1 {
+      if (q + r).abs() <= radius and not listed.has(Hex { q, r }) { return false }
+    }
+  }
+
+  true
+}
+
+// These are all of the patch's cells and no others, each once and in README.md's order.
+pub spec fn lists(listed: [Hex], patch: Hex) -> Bool {
+  opaque
+
+  listed.size == cell_count
+    and (every cell: Hex { listed.has(cell) == covers(patch, cell) })
+    and every i in 1..cell_count { is_before(listed[i - 1], listed[i]) }
 }
 
 pub fn center(patch: Hex) -> Hex {
@@ -40,9 +74,29 @@ pub fn is_on_rim(patch: Hex, cell: Hex) -> Bool { center(patch).distance(cell) =
 pub fn cells(patch: Hex) -> List<Hex> {
   claim result.size == cell_count
   claim every cell in result { covers(patch, cell) }
+  claim every cell: Hex { result.has(cell) == covers(patch, cell) }
+  claim lists(result, patch)
 
-  offsets.map(offset => center(patch).plus(offset))
+  shifted(shape, patch)
 }
+
+fn shifted(outline: Shape, patch: Hex) -> List<Hex> {
+  claim result.size == cell_count
+  claim every cell: Hex { result.has(cell) == covers(patch, cell) }
+  claim lists(result, patch)
+
+  middle = center(patch)
+  moved = outline.offsets.map(offset => middle.plus(offset))
+  prove every cell: Hex {
+    if covers(patch, cell) { moved.has(cell) }
+  } by {
+    prove outline.offsets.has(Hex { q: cell.q - middle.q, r: cell.r - middle.r })
+  }
+
+  moved
+}
+
+fn is_before(a: Hex, b: Hex) -> Bool { a.r < b.r or (a.r == b.r and a.q < b.q) }
 
 pub fn patch_of(cell: Hex) -> Hex {
   claim covers(result, cell)
