@@ -5,12 +5,12 @@ import ./basin { Basin }
 import ./drainage
 import ./hex { Hex, Link }
 import ./noise { Noise }
-import ./relief
+import ./relief { Height }
 import ./tiling
 import ./world { World }
 
 // Upstream of its gate a river is no lower than `level`, and downstream it's no higher.
-pub data RiverGate { link: Link, level: Int, flow: Int, has_barges: Bool }
+pub data RiverGate { link: Link, level: Height, flow: Int, has_barges: Bool }
 
 // All that crosses one side of a patch.
 pub data Seam {

@@ -2,7 +2,7 @@
 
 import ./downhill
 import ./hex { Hex, Link }
-import ./relief
+import ./relief { Height, Rain }
 import ./tiling
 import ./world { World }
 
@@ -10,14 +10,14 @@ import ./world { World }
 const min_river_flow = 105
 
 // A patch, as it looks from seven of its cells.
-pub data Survey { mean_height: Int, lowest: Int, rain: Int }
+pub data Survey { mean_height: Height, lowest: Height, rain: Rain }
 
 pub fn Survey.has_sea(self) -> Bool { @lowest < 0 }
 
 pub fn survey(world: World, patch: Hex) -> Survey {
   center = tiling.center(patch)
   var lowest = world.ground(center)
-  var total = lowest
+  var total: Int = lowest
   for offset in Hex { q: 0, r: 0 }.neighbors() {
     height = world.ground(center.plus(Hex { q: 5 * offset.q, r: 5 * offset.r }))
     lowest = min(lowest, height)
@@ -34,7 +34,7 @@ pub fn survey_basin(world: World, basin: Hex) -> Map<Hex, Survey> {
 }
 
 // The river that leaves a patch. `level` is the height at which it does.
-pub data River { to: Hex, level: Int, flow: Int }
+pub data River { to: Hex, level: Height, flow: Int }
 
 // Floods a basin from its coast, lowest patch first, and has each patch drain the way that the
 // flood came. Land that it can't reach drains to its own lowest patch. Returns the links from
@@ -73,11 +73,11 @@ pub fn rivers(surveys: Map<Hex, Survey>) -> Map<Hex, River> {
 
   links = drains(surveys)
 
-  var flows = Map.of(surveys.keys(), patch => (patch, surveys[patch].rain))
+  var flows = Map.of(surveys.keys(), patch => (patch, Int(surveys[patch].rain)))
   for link in links { flows[link.to] += flows[link.from] }
 
   river_links = links.filter(link => flows[link.from] >= min_river_flow)
-  var levels = Map.of(surveys.keys(), patch => (patch, max(surveys[patch].lowest, 0)))
+  var levels = Map.of(surveys.keys(), patch => (patch, Height(max(surveys[patch].lowest, 0))))
   downhill.carve(edit levels, river_links)
 
   Map.of(river_links, link => {

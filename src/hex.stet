@@ -26,7 +26,26 @@ pub fn Hex.step(self, direction: Direction) -> Hex {
   Hex { q: @q + direction.q, r: @r + direction.r }
 }
 
-pub fn Hex.neighbors(self) -> List<Hex> { Direction.all.map(direction => @step(direction)) }
+pub spec fn Hex.is_within(self, limit: Int) -> Bool {
+  -limit <= @q <= limit and -limit <= @r <= limit
+}
+
+pub spec fn Hex.touches(self, other: Hex) -> Bool {
+  (q, r) = (other.q - @q, other.r - @r)
+  -1 <= q <= 1 and -1 <= r <= 1 and q != r
+}
+
+pub fn Hex.neighbors(self) -> List<Hex> {
+  proved require @is_within(1 << 62)
+  claim never panics
+  claim result.size == 6
+  claim every other in result { @touches(other) }
+  claim every other: Hex {
+    if @touches(other) { result.has(other) }
+  }
+
+  Direction.all.map(direction => @step(direction))
+}
 
 // Counts the steps from here to `other`.
 pub fn Hex.distance(self, other: Hex) -> Int {

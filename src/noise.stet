@@ -28,6 +28,9 @@ pub fn Point.of(cell: Hex) -> Point { Point { x: 8 * cell.q + 4 * cell.r, y: 7 *
 // Smooth noise mostly lies between -unit and unit.
 pub const unit = 1024
 
+// It never goes beyond this, even if every layer is as steep as it can be.
+const max_noise = 9362
+
 pub type Noise { key: u64 }
 
 pub fn Noise.new(seed: u64, purpose: Purpose) -> Noise {
@@ -49,9 +52,14 @@ pub fn Noise.roll(self, at: Hex, sides: Int) -> Int {
 // as fine and a little over half as strong.
 pub fn Noise.layers(self, at: Point, scale: Int, count: Int) -> Int {
   require 1 <= count <= scale <= 20
+  proved require at.x.abs() <= 1 << 50 and at.y.abs() <= 1 << 50
+  claim never panics
+  claim -max_noise <= result <= max_noise
 
   var total = 0, strength = unit
   for layer in 0..count {
+    invariant 0 <= strength <= unit and 7 * total.abs() <= 64 * (unit - strength)
+
     // Each layer is shifted, or they would all be zero at the same points.
     shifted = Point { x: at.x + 7919 * layer, y: at.y + 4567 * layer }
     total += @gradient(shifted, scale - layer) * strength / unit
@@ -64,6 +72,9 @@ pub fn Noise.layers(self, at: Point, scale: Int, count: Int) -> Int {
 // Perlin's noise: each corner of a square has a random slope, and those are blended across it.
 fn Noise.gradient(self, at: Point, scale: Int) -> Int {
   require 1 <= scale <= 20
+  proved require at.x.abs() <= 1 << 51 and at.y.abs() <= 1 << 51
+  claim never panics
+  claim -4 * unit <= result <= 4 * unit
 
   (column, row) = (at.x >> scale, at.y >> scale)
   x = ((at.x - (column << scale)) * unit) >> scale
@@ -76,12 +87,21 @@ fn Noise.gradient(self, at: Point, scale: Int) -> Int {
 
 // Returns how far a corner's slope rises over the offset (x, y).
 fn Noise.slope(self, column: Int, row: Int, x: Int, y: Int) -> Int {
+  proved require -unit <= x <= unit and -unit <= y <= unit
+  claim never panics
+  claim -4 * unit <= result <= 4 * unit
+
   bits = @hash(column, row)
   ((Int(bits & 255) - 128) * x + (Int((bits >> 8) & 255) - 128) * y) / 64
 }
 
 // Eases from `from` to `to`, as `part` goes from 0 to `unit`.
 fn blend(from: Int, to: Int, part: Int) -> Int {
+  proved require -4 * unit <= from <= 4 * unit and -4 * unit <= to <= 4 * unit and 0 <= part <= unit
+  claim never panics
+  claim -4 * unit <= result <= 4 * unit
+
+  prove 0 <= part * part * (3 * unit - 2 * part) <= unit * unit * unit
   from + (to - from) * part * part * (3 * unit - 2 * part) / (unit * unit * unit)
 }
 

@@ -5,13 +5,14 @@ import ./border { Border }
 import ./downhill
 import ./hex { Hex, Link }
 import ./noise { Noise, Point, unit }
+import ./relief { Height }
 import ./routes { Routes }
 import ./tiling
 import ./world { World }
 
 pub data Rivers {
   // The height of each of the patch's cells.
-  heights: Map<Hex, Int>,
+  heights: Map<Hex, Height>,
 
   // The steps that water takes within the patch.
   links: List<Link>,
@@ -23,13 +24,13 @@ pub data Rivers {
 }
 
 // Where a patch's rivers are going.
-data Destination { cells: List<Hex>, lake_level: Int? = none }
+data Destination { cells: List<Hex>, lake_level: Height? = none }
 
 data Source { cell: Hex, flow: Int }
 
 // The water never climbs within the patch. It's no higher than a gate that it came in by, and no
 // lower than the one that it leaves by.
-pub spec fn descends(heights: Map<Hex, Int>, border: Border, links: [Link]) -> Bool {
+pub spec fn descends(heights: Map<Hex, Height>, border: Border, links: [Link]) -> Bool {
   downhill.runs_downhill(heights, links)
     and every inlet in border.inlets {
       heights.get(inlet.link.to) is some(height) and height <= inlet.level
@@ -69,7 +70,7 @@ pub fn Rivers.of(world: World, border: Border) -> Rivers {
 }
 
 // Fills any hollow that's below the outlet, and then cuts down through whatever is in the way.
-fn cut_beds(edit heights: Map<Hex, Int>, border: Border, links: [Link]) {
+fn cut_beds(edit heights: Map<Hex, Height>, border: Border, links: [Link]) {
   proved require border.drains()
   claim descends(heights, border, links)
 
@@ -119,7 +120,7 @@ pub fn Rivers.is_dry(self, cell: Hex) -> Bool {
 }
 
 // Lists the inlets, largest first. A river that has none rises at a spring on high ground.
-fn find_sources(world: World, border: Border, ground: Map<Hex, Int>) -> List<Source> {
+fn find_sources(world: World, border: Border, ground: Map<Hex, Height>) -> List<Source> {
   inlets = border.inlets.map(inlet => Source { cell: inlet.link.to, flow: inlet.flow })
   if inlets.is_empty() and border.outlet is some(outlet) {
     spring = ground.keys()
@@ -132,7 +133,7 @@ fn find_sources(world: World, border: Border, ground: Map<Hex, Int>) -> List<Sou
   inlets.sorted_by(source => -source.flow)
 }
 
-fn find_destination(world: World, border: Border, ground: Map<Hex, Int>) -> Destination {
+fn find_destination(world: World, border: Border, ground: Map<Hex, Height>) -> Destination {
   if border.outlet is some(gate) { return Destination { cells: [gate.link.from] } }
 
   sea = ground.keys().filter(cell => ground[cell] < 0)
@@ -156,7 +157,7 @@ fn find_destination(world: World, border: Border, ground: Map<Hex, Int>) -> Dest
 fn find_courses(
   world: World,
   patch: Hex,
-  ground: Map<Hex, Int>,
+  ground: Map<Hex, Height>,
   sources: [Source],
   destination: [Hex],
 ) -> List<Link> {
@@ -192,7 +193,7 @@ fn flows_along(links: [Link], sources: [Source]) -> Map<Hex, Int> {
 }
 
 // Brings the land beside the water halfway down to it, and lifts any that it would spill over.
-fn shape_banks(edit heights: Map<Hex, Int>, water: Set<Hex>) {
+fn shape_banks(edit heights: Map<Hex, Height>, water: Set<Hex>) {
   claim every cell in water { heights.get(cell) == (old heights).get(cell) }
 
   for cell in heights.keys() {

@@ -6,6 +6,14 @@ import ./hex { Hex, Link }
 pub const radius = 7
 pub const cell_count = 169
 
+// These are the patches that a request can name.
+pub spec fn is_on_map(patch: Hex) -> Bool { patch.is_within(1 << 31) }
+
+// Making a patch looks at land beyond it, and so beyond the map. Nothing overflows this far out.
+pub spec fn is_patch_in_range(patch: Hex) -> Bool { patch.is_within(1 << 35) }
+
+pub spec fn is_cell_in_range(cell: Hex) -> Bool { cell.is_within(1 << 40) }
+
 type Shape { offsets: List<Hex> }
   claim lists(@offsets, Hex { q: 0, r: 0 })
 
@@ -72,6 +80,8 @@ pub fn is_on_rim(patch: Hex, cell: Hex) -> Bool { center(patch).distance(cell) =
 
 // Lists a patch's cells in rows from north to south, and each row from west to east.
 pub fn cells(patch: Hex) -> List<Hex> {
+  proved require is_patch_in_range(patch)
+  claim never panics
   claim result.size == cell_count
   claim every cell in result { covers(patch, cell) }
   claim every cell: Hex { result.has(cell) == covers(patch, cell) }
@@ -81,6 +91,8 @@ pub fn cells(patch: Hex) -> List<Hex> {
 }
 
 fn shifted(outline: Shape, patch: Hex) -> List<Hex> {
+  proved require is_patch_in_range(patch)
+  claim never panics
   claim result.size == cell_count
   claim every cell: Hex { result.has(cell) == covers(patch, cell) }
   claim lists(result, patch)
@@ -99,6 +111,8 @@ fn shifted(outline: Shape, patch: Hex) -> List<Hex> {
 fn is_before(a: Hex, b: Hex) -> Bool { a.r < b.r or (a.r == b.r and a.q < b.q) }
 
 pub fn patch_of(cell: Hex) -> Hex {
+  proved require is_cell_in_range(cell)
+  claim never panics
   claim covers(result, cell)
 
   // This undoes `center`, rounding down, so the patch is here or one further along either axis.
@@ -112,26 +126,57 @@ pub proof fn no_overlap(a: Hex, b: Hex, cell: Hex) {
   claim if covers(a, cell) and covers(b, cell) { a == b }
 }
 
+pub proof fn steps_reach_neighbors(near: Hex, far: Hex, from: Hex, to: Hex) {
+  require covers(near, from) and covers(far, to) and from.touches(to)
+  claim near == far or near.touches(far)
+}
+
 fn is_corner(patch: Hex, cell: Hex) -> Bool {
+  proved require is_patch_in_range(patch) and covers(patch, cell)
+  claim never panics
+  claim if result {
+    (cell.q - center(patch).q) % 7 == 0 and (cell.r - center(patch).r) % 7 == 0
+  }
+
   cell.neighbors().count(next => contains(patch, next)) == 3
 }
 
 // Lists the steps from one patch into its neighbor. Corners are left out, so that crossings on
 // different sides never share a cell.
 pub fn crossings(patches: Link) -> List<Link> {
+  proved require is_patch_in_range(patches.from) and is_patch_in_range(patches.to)
+  claim never panics
+  claim if patches.from.touches(patches.to) { not result.is_empty() }
   claim every link in result {
     covers(patches.from, link.from) and covers(patches.to, link.to)
   }
 
+  spec middle = middle_crossing(patches)
   var links = List<Link>()
-  for from in cells(patches.from) {
+  near = cells(patches.from)
+  for done, from in near {
+    invariant if patches.from.touches(patches.to) and near[..done].has(middle.from) {
+      not links.is_empty()
+    }
+
     invariant every link in links {
       covers(patches.from, link.from) and covers(patches.to, link.to)
     }
 
     if center(patches.to).distance(from) > radius + 1 or is_corner(patches.from, from) { continue }
 
-    for to in from.neighbors() {
+    around = from.neighbors()
+    spec before = links
+    for tried, to in around {
+      invariant links.size >= before.size
+      invariant every link in links {
+        covers(patches.from, link.from) and covers(patches.to, link.to)
+      }
+
+      invariant if patches.from.touches(patches.to) and around[..tried].has(middle.to) {
+        not links.is_empty()
+      }
+
       if contains(patches.to, to) and not is_corner(patches.to, to) {
         links.push(Link { from, to })
       }
@@ -139,6 +184,15 @@ pub fn crossings(patches: Link) -> List<Link> {
   }
 
   links
+}
+
+// One of the steps between two neighboring patches, which shows that there are some.
+spec fn middle_crossing(patches: Link) -> Link {
+  require is_patch_in_range(patches.from) and is_patch_in_range(patches.to)
+
+  (q, r) = (patches.to.q - patches.from.q, patches.to.r - patches.from.r)
+  from = center(patches.from).plus(Hex { q: 7 * q + 3 * r, r: 4 * r - 3 * q })
+  Link { from, to: from.plus(Hex { q, r }) }
 }
 
 test "each side has eleven crossings, on cells of its own" (q: i32, r: i32) {

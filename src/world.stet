@@ -3,7 +3,7 @@
 import splitmix
 import ./cell { Landmark }
 import ./hex { Hex }
-import ./relief
+import ./relief { Height }
 import ./tiling
 
 pub type World {
@@ -38,6 +38,7 @@ pub fn World.has_pin_in(self, patch: Hex) -> Bool {
 
 pub fn World.pin(edit self, cell: Hex, landmark: Landmark) {
   require not @is_pinned(cell)
+  proved require tiling.is_cell_in_range(cell)
   claim @seed == old @seed
   claim every at: Hex {
     @landmarks.get(at) == if at == cell { landmark } else { (old @landmarks).get(at) }
@@ -50,7 +51,11 @@ pub fn World.pin(edit self, cell: Hex, landmark: Landmark) {
 }
 
 // Returns a cell's height before any river cuts it. A landmark at sea gets an island.
-pub fn World.ground(self, cell: Hex) -> Int {
+pub fn World.ground(self, cell: Hex) -> Height {
+  proved require tiling.is_cell_in_range(cell)
+  claim never panics
+  claim if @is_pinned(cell) { result >= 0 }
+
   height = relief.height(@seed, cell)
   if @is_pinned(cell) { max(height, 0) } else { height }
 }
