@@ -3,7 +3,8 @@
 import ./drainage { River, Survey }
 import ./hex { Hex, Link }
 import ./relief
-import ./routes { Routes }
+import ./routes { Cost, Routes }
+import ./tiling
 import ./world { World }
 
 pub data Basin {
@@ -14,6 +15,8 @@ pub data Basin {
 }
 
 pub fn plan(world: World, basin: Hex) -> Basin {
+  proved require relief.is_basin_in_range(basin)
+  claim never panics
   claim drainage.never_rise(result.rivers)
   claim every from, river in result.rivers {
     relief.is_in_basin(world.seed, from, basin) and relief.is_in_basin(world.seed, river.to, basin)
@@ -45,22 +48,40 @@ fn below(towns: [Hex], rivers: Map<Hex, River>) -> Set<Hex> {
 
 // Each garrison is supplied from the town that's nearest by road, if its basin has one.
 fn wagon_routes(towns: [Hex], garrisons: [Hex], roads: Set<Link>) -> Set<Link> {
+  proved require every town in towns { tiling.is_patch_in_range(town) }
+  claim never panics
+
   to_towns = Routes.toward(towns, link => routes.along(roads, link))
   steps = garrisons.filter_map(patch => to_towns.path(patch)).flat_map(path => path)
   Set.of(steps.map(link => Link.between(link.from, link.to)))
 }
 
 fn is_junction(rivers: Map<Hex, River>, patch: Hex) -> Bool {
+  proved require tiling.is_patch_in_range(patch)
+  claim never panics
+
   patch.neighbors().count(next => rivers.get(next)?.to == patch) >= 2
 }
 
 // Finds the lowest dry step over the divide into each neighboring basin. That basin finds the same
 // one, since it ranks the same steps in the same way.
 fn find_passes(world: World, surveys: Map<Hex, Survey>) -> List<Link> {
+  proved require drainage.are_in_range(surveys)
+  claim never panics
+  claim every pass in result { surveys.has(pass.from) }
+
   var steps = Map<Hex, List<(Int, Link)>>()
   for from, here in surveys {
+    invariant every _, choices in steps {
+      every choice in choices { surveys.has(choice.1.from) }
+    }
+
     if here.has_sea() { continue }
     for to in from.neighbors().filter(next => not surveys.has(next)) {
+      invariant every _, choices in steps {
+        every choice in choices { surveys.has(choice.1.from) }
+      }
+
       there = drainage.survey(world, to)
       if there.has_sea() { continue }
       step = (here.mean_height + there.mean_height, Link { from, to })
@@ -75,7 +96,9 @@ fn find_passes(world: World, surveys: Map<Hex, Survey>) -> List<Link> {
 
 // Roads keep to low, level ground, and would rather cross a small river than a large one. Over the
 // sea, a road is a ferry.
-fn road_cost(surveys: Map<Hex, Survey>, rivers: Map<Hex, River>, link: Link) -> Int? {
+fn road_cost(surveys: Map<Hex, Survey>, rivers: Map<Hex, River>, link: Link) -> Cost? {
+  claim never panics
+
   (from, to) = (try surveys.get(link.from), try surveys.get(link.to))
   var cost = 20 + (max(from.mean_height, 0) - max(to.mean_height, 0)).abs() / 10
   for end in [link.from, link.to] {

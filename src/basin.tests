@@ -1,5 +1,3 @@
-import ./tiling
-
 test "two basins choose the same pass between them" (seed: u64, q: i16, r: i16) {
   world = World(seed)
   for pass in find_passes(world, drainage.survey_basin(world, Hex { q, r })) {

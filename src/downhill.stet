@@ -29,6 +29,7 @@ pub spec fn is_cut_from(
 // upstream down.
 pub fn carve(edit heights: Map<Hex, Height>, links: [Link]) {
   require links.all(link => heights.has(link.from) and heights.has(link.to))
+  claim never panics
   claim runs_downhill(heights, links)
   claim is_cut_from(heights, old heights, links)
 
@@ -41,6 +42,45 @@ pub fn carve(edit heights: Map<Hex, Height>, links: [Link]) {
       heights[link.to] = min(heights[link.to], heights[link.from])
     }
   }
+}
+
+// Returns how much water passes each hex, given how much springs from it or falls on it. The links
+// have to be listed from upstream down.
+pub fn gather(sources: Map<Hex, Int>, links: [Link]) -> Map<Hex, Int> {
+  proved require every _, flow in sources { flow >= 0 }
+  proved require sources.values().sum() <= 1 << 60
+  claim never panics
+  claim every at, _ in sources { result.has(at) }
+  claim every at, _ in result {
+    sources.has(at) or any link in links { link.to == at }
+  }
+
+  // No water comes from nowhere.
+  claim every _, flow in result { 0 <= flow <= sources.values().sum() }
+
+  var flows = sources, standing = sources
+  for link in links {
+    invariant every _, water in standing { water >= 0 }
+    invariant standing.values().sum() == sources.values().sum()
+    invariant every at, _ in sources { flows.has(at) }
+    invariant every at, flow in flows {
+      0 <= flow <= sources.values().sum()
+        and (sources.has(at) or any other in links { other.to == at })
+    }
+
+    moved = standing.swap_remove(link.from) else 0
+    standing.get_or_insert(link.to, 0) += moved
+    flows[link.to] = standing[link.to]
+  }
+
+  flows
+}
+
+test "water gathers where links join" {
+  hexes = List.filled_by(4, q => Hex { q, r: 0 })
+  links = [(0, 2), (1, 2), (2, 3)].map(((from, to)) => Link { from: hexes[from], to: hexes[to] })
+  flows = gather(Map.of_pairs([(hexes[0], 5), (hexes[1], 30), (hexes[3], 100)]), links)
+  expect hexes.map(at => flows[at]) == [5, 30, 35, 135]
 }
 
 test "a ridge is cut to the level above it, in whichever order the links come" {

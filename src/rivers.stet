@@ -6,7 +6,7 @@ import ./downhill
 import ./hex { Hex, Link }
 import ./noise { Noise, Point, unit }
 import ./relief { Height }
-import ./routes { Routes }
+import ./routes { Cost, Routes }
 import ./tiling
 import ./world { World }
 
@@ -161,25 +161,40 @@ fn find_courses(
   sources: [Source],
   destination: [Hex],
 ) -> List<Link> {
-  meanders = Noise(world.seed, :meanders)
+  tolls = Map.of(ground.keys(), cell => (cell, toll(world, patch, cell)))
   var links = List<Link>()
   for source in sources {
-    routes = Routes.toward(destination + links.map(link => link.from), link => {
-      climb = ground[link.to] - try ground.get(link.from)
-
-      // A few very dear cells make a river bend, where an even spread would leave it straight.
-      var cost = 2 + 3 * max(climb, 0) + meanders.roll(link.to, 12).pow(3) / 4
-      if tiling.is_on_rim(patch, link.to) { cost += 400 }
-      if ground[link.from] < 0 { cost += 1500 }
-      if world.is_pinned(link.to) { cost += 1_000_000 }
-      cost
-    })
+    goals = destination + links.map(link => link.from)
+    routes = Routes.toward(goals, link => step_cost(ground, tolls, link))
 
     // A tributary goes in front, which keeps the links in order from upstream down.
     links = (routes.path(source.cell) else panic("a patch is all in one piece")) + links
   }
 
   links
+}
+
+type Toll = Int where 0 <= it <= 1_001_000
+
+// What a river pays to enter a cell, whichever way it comes.
+fn toll(world: World, patch: Hex, cell: Hex) -> Toll {
+  proved require tiling.is_on_map(patch) and tiling.covers(patch, cell)
+  claim never panics
+
+  // A few very dear cells make a river bend, where an even spread would leave it straight.
+  var cost = Noise(world.seed, :meanders).roll(cell, 12).pow(3) / 4
+  if tiling.is_on_rim(patch, cell) { cost += 400 }
+  if world.is_pinned(cell) { cost += 1_000_000 }
+  cost
+}
+
+fn step_cost(ground: Map<Hex, Height>, tolls: Map<Hex, Toll>, link: Link) -> Cost? {
+  claim never panics
+  claim (result is not none)
+    == (ground.has(link.from) and ground.has(link.to) and tolls.has(link.to))
+
+  (from, to) = (try ground.get(link.from), try ground.get(link.to))
+  2 + 3 * max(to - from, 0) + (try tolls.get(link.to)) + if from < 0 { 1500 } else { 0 }
 }
 
 fn flows_along(links: [Link], sources: [Source]) -> Map<Hex, Int> {

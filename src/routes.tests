@@ -1,7 +1,7 @@
 const origin = Hex { q: 0, r: 0 }
 
 // A small field, with a dear hex just east of its middle.
-fn field_cost(link: Link) -> Int? {
+fn field_cost(link: Link) -> Cost? {
   if link.from.distance(origin) > 3 { return none }
   if link.from == Hex { q: 1, r: 0 } or link.to == Hex { q: 1, r: 0 } { 10 } else { 1 }
 }
