@@ -2,7 +2,7 @@
 // same two patches in the same order, so they agree without either one seeing the other's cells.
 
 import ./basin { Basin }
-import ./drainage
+import ./drainage { Flow }
 import ./hex { Hex, Link }
 import ./noise { Noise }
 import ./relief { Height }
@@ -10,7 +10,7 @@ import ./tiling
 import ./world { World }
 
 // Upstream of its gate a river is no lower than `level`, and downstream it's no higher.
-pub data RiverGate { link: Link, level: Height, flow: Int, has_barges: Bool }
+pub data RiverGate { link: Link, level: Height, flow: Flow, has_barges: Bool }
 
 // All that crosses one side of a patch.
 pub data Seam {
@@ -33,6 +33,26 @@ pub data Border {
   // These are the seams' river gates.
   inlets: List<RiverGate>,
   outlet: RiverGate?,
+}
+
+// It has all six seams, and whatever crosses them does so beside the patch.
+pub spec fn Border.is_whole(self) -> Bool {
+  tiling.is_on_map(@patch)
+    and (every neighbor: Hex { @seams.has(neighbor) == @patch.touches(neighbor) })
+    and (every _, found in @seams { found.is_in_range() })
+    and (every inlet in @inlets { tiling.covers(@patch, inlet.link.to) })
+    and if @outlet is some(outlet) { tiling.covers(@patch, outlet.link.from) }
+}
+
+spec fn Seam.is_in_range(self) -> Bool {
+  if @road is some(link) {
+    tiling.is_cell_in_range(link.from) and tiling.is_cell_in_range(link.to)
+  }
+}
+
+// The two patches are neighbors, on the map or just off it.
+spec fn is_side(pair: Link) -> Bool {
+  pair.from.touches(pair.to) and pair.from.is_within(1 << 32) and pair.to.is_within(1 << 32)
 }
 
 // At most one river leaves, and no higher than any that enters, so all of them can run down to it.
@@ -63,26 +83,41 @@ spec fn Seam.follows(self, plan: Basin, a: Hex, b: Hex) -> Bool {
 
 // What a seam is. `Border.of` gets the same answers without planning a basin more than once.
 pub fn seam_between(world: World, pair: Link) -> Seam? {
+  proved require is_side(pair)
+
   seam(world, basin.plan(world, relief.basin_of(world.seed, pair.from)), pair)
 }
 
 pub spec fn Border.is_in(self, world: World) -> Bool {
-  every neighbor, found in @seams { seam_between(world, Link.between(@patch, neighbor)) == found }
+  every neighbor, found in @seams {
+    is_side(Link.between(@patch, neighbor))
+      and seam_between(world, Link.between(@patch, neighbor)) == found
+  }
 }
 
 pub fn Border.of(world: World, patch: Hex) -> Border {
+  proved require tiling.is_on_map(patch)
+  claim never panics
   claim result.patch == patch and result.is_in(world) and result.drains()
+  claim result.is_whole()
 
   home = relief.basin_of(world.seed, patch)
   home_plan = basin.plan(world, home)
   var basins = Map<Hex, Basin>(), seams = Map<Hex, Seam>()
-  for neighbor in patch.neighbors() {
+  neighbors = patch.neighbors()
+  for done, neighbor in neighbors {
+    invariant every other in neighbors[..done] { seams.has(other) }
+    invariant every other, found in seams { patch.touches(other) and found.is_in_range() }
     invariant every name, plan in basins {
-      basin.plan(world, name) returns _ and identical(plan, basin.plan(world, name))
+      relief.is_basin_in_range(name)
+        and basin.plan(world, name) returns _
+        and identical(plan, basin.plan(world, name))
     }
 
     invariant every other, found in seams {
-      seam_between(world, Link.between(patch, other)) == found
+      patch.touches(other)
+        and seam_between(world, Link.between(patch, other)) returns _
+        and seam_between(world, Link.between(patch, other)) == found
     }
 
     invariant every other, found in seams { found.follows(home_plan, patch, other) }
@@ -108,7 +143,12 @@ pub fn Border.of(world: World, patch: Hex) -> Border {
 fn with_gates(patch: Hex, take seams: Map<Hex, Seam>, plan: ProofOnly<Basin>) -> Border {
   proved require drainage.never_rise(plan.rivers)
   proved require every other, found in seams { found.follows(plan, patch, other) }
+  proved require tiling.is_on_map(patch)
+  proved require every _, found in seams { found.is_in_range() }
+  proved require every other: Hex { seams.has(other) == patch.touches(other) }
+  claim never panics
   claim result.patch == patch and identical(result.seams, old seams) and result.drains()
+  claim result.is_whole()
 
   var inlets = List<RiverGate>(), outlet: RiverGate? = none
   for _, found in seams {
@@ -141,11 +181,14 @@ fn with_gates(patch: Hex, take seams: Map<Hex, Seam>, plan: ProofOnly<Basin>) ->
 
 // Returns the seam that a cell just beyond the patch is behind, or none for a cell of the patch.
 pub fn Border.seam_at(self, cell: Hex) -> Seam? {
+  proved require @is_whole() and tiling.is_at_hand(@patch, cell)
+  claim never panics
   claim (result is none) == tiling.covers(@patch, cell)
   claim if result is some(found) {
     any neighbor, known in @seams { tiling.covers(neighbor, cell) and known == found }
   }
 
+  proof tiling.neighbors_surround(@patch, tiling.patch_of(cell), cell)
   if tiling.contains(@patch, cell) { none } else { @seams[tiling.patch_of(cell)] }
 }
 
@@ -153,6 +196,7 @@ pub fn Border.seam_at(self, cell: Hex) -> Seam? {
 pub proof fn sides_agree(world: World, near: Border, far: Border, a: Hex, b: Hex) {
   require near.is_in(world) and far.is_in(world)
   require tiling.covers(near.patch, a) and tiling.covers(far.patch, b)
+  require near.is_whole() and far.is_whole() and a.touches(b)
   require near.seam_at(b) returns _ and far.seam_at(a) returns _
   claim near.seam_at(b) == far.seam_at(a)
   claim (near.seam_at(b) is none) == (near.patch == far.patch)
@@ -161,12 +205,28 @@ pub proof fn sides_agree(world: World, near: Border, far: Border, a: Hex, b: Hex
   tiling.no_overlap(near.patch, far.patch, b)
 }
 
-pub fn Border.own_end(self, crossing: Link) -> Hex {
-  if tiling.contains(@patch, crossing.from) { crossing.from } else { crossing.to }
+// Returns the patch's own cell at each seam that has a road and passes the test.
+pub fn Border.road_ends(self, is_wanted: fn(Seam) -> Bool) -> List<Hex> {
+  proved require @is_whole()
+  claim never panics
+  claim every end in result { tiling.is_cell_in_range(end) }
+
+  var ends = List<Hex>()
+  for _, found in @seams {
+    invariant every end in ends { tiling.is_cell_in_range(end) }
+
+    if found.road is some(road) and is_wanted(found) {
+      ends.push(if tiling.contains(@patch, road.from) { road.from } else { road.to })
+    }
+  }
+
+  ends
 }
 
 fn seam(world: World, plan: Basin, pair: Link) -> Seam {
-  claim result.follows(plan, pair.from, pair.to)
+  proved require is_side(pair)
+  claim never panics
+  claim result.follows(plan, pair.from, pair.to) and result.is_in_range()
 
   river = river_gate(world, plan, pair) else river_gate(world, plan, pair.reversed())
   if not plan.roads.has(pair) {
@@ -179,6 +239,8 @@ fn seam(world: World, plan: Basin, pair: Link) -> Seam {
 
 // A river crosses where the ground is low, but keeps off landmarks and out of the sea if it can.
 fn river_gate(world: World, plan: Basin, pair: Link) -> RiverGate? {
+  proved require is_side(pair)
+  claim never panics
   claim if result is some(gate) { is_gate(gate, plan, pair.from, pair.to) }
 
   river = try plan.rivers.get(pair.from)
@@ -195,6 +257,11 @@ fn river_gate(world: World, plan: Basin, pair: Link) -> RiverGate? {
 
 // A road crosses on dry, level ground near the middle of the side, and clear of the river.
 fn road_gate(world: World, pair: Link, river: RiverGate?) -> Link {
+  proved require is_side(pair)
+  proved require if river is some(gate) { tiling.is_cell_in_range(gate.link.from) }
+  claim never panics
+  claim tiling.is_cell_in_range(result.from) and tiling.is_cell_in_range(result.to)
+
   ends = tiling.center(pair.from).plus(tiling.center(pair.to))
   middle = Hex { q: ends.q.floor_div(2), r: ends.r.floor_div(2) }
   best = best_crossing(pair, link => {
@@ -209,6 +276,7 @@ fn road_gate(world: World, pair: Link, river: RiverGate?) -> Link {
 }
 
 fn best_crossing<K: Ordered + Plain>(pair: Link, drawbacks: fn(Link) -> K) -> Link {
+  proved require is_side(pair)
   claim tiling.covers(pair.from, result.from) and tiling.covers(pair.to, result.to)
 
   tiling.crossings(pair).min_by(drawbacks) else panic("neighboring patches share a side")

@@ -10,7 +10,7 @@ import ./world { World }
 const min_river_flow = 105
 
 // An amount of rain. No river gathers more than falls on its basin.
-pub type Flow = Int where 0 <= it <= 100 << 32
+pub type Flow = Int where 0 <= it <= 100 * relief.max_basin_size
 
 // A patch, as it looks from seven of its cells.
 pub data Survey { mean_height: Height, lowest: Height, rain: Rain }
@@ -37,7 +37,7 @@ pub fn survey(world: World, patch: Hex) -> Survey {
 
 // This leaves room for the patches around these, too.
 pub spec fn are_in_range(surveys: Map<Hex, Survey>) -> Bool {
-  every patch, _ in surveys { patch.is_within(1 << 34) }
+  surveys.size <= relief.max_basin_size and every patch, _ in surveys { patch.is_within(1 << 34) }
 }
 
 pub fn survey_basin(world: World, basin: Hex) -> Map<Hex, Survey> {
@@ -109,6 +109,7 @@ pub fn rivers(surveys: Map<Hex, Survey>) -> Map<Hex, River> {
   for patch, here in surveys {
     invariant every done, _ in surveys { _rest.has(done) or (rains.has(done) and levels.has(done)) }
     invariant every _, rain in rains { 0 <= rain <= 100 }
+    invariant rains.size + _rest.size() <= surveys.size
 
     rains[patch] = here.rain
     levels[patch] = max(here.lowest, 0)

@@ -16,6 +16,8 @@ import ./world { World }
 data Layers { border: Border, rivers: Rivers, sites: Sites, roads: Set<Link>, supply: Set<Link> }
 
 pub fn generate(world: World, patch: Hex) -> List<Cell> uses nothing {
+  proved require tiling.is_on_map(patch)
+  claim never panics
   claim result.map(cell => cell.at) == tiling.cells(patch)
 
   // Each landmark is where it was pinned, and nowhere else.
@@ -34,8 +36,14 @@ pub fn generate(world: World, patch: Hex) -> List<Cell> uses nothing {
   tiling.cells(patch).map(at => layers.cell(world, at))
 }
 
+spec fn Layers.are_whole(self) -> Bool {
+  @border.is_whole() and @rivers.are_in(@border.patch) and @sites.are_in(@border.patch)
+}
+
 fn Layers.of(world: World, patch: Hex) -> Layers {
-  claim result.border.patch == patch and result.is_in(world)
+  proved require tiling.is_on_map(patch)
+  claim never panics
+  claim result.border.patch == patch and result.is_in(world) and result.are_whole()
 
   border = Border.of(world, patch)
   rivers = Rivers.of(world, border)
@@ -55,6 +63,8 @@ spec fn shows(cell: Cell, side: Side) -> Bool {
 }
 
 fn Layers.cell(self, world: World, at: Hex) -> Cell {
+  proved require @are_whole() and tiling.covers(@border.patch, at)
+  claim never panics
   claim result.at == at and @rivers.heights.get(at) == Int(result.height)
   claim every way: Direction { @side(at, way) returns _ and shows(result, @side(at, way)) }
 
@@ -75,6 +85,8 @@ fn Layers.cell(self, world: World, at: Hex) -> Cell {
 
 // Only a seam decides what crosses the border, and only the patch decides what's within it.
 fn Layers.side(self, at: Hex, way: Direction) -> Side {
+  proved require @border.is_whole() and tiling.covers(@border.patch, at)
+  claim never panics
   claim result.way == way
 
   next = at.step(way)
@@ -99,6 +111,9 @@ fn Layers.side(self, at: Hex, way: Direction) -> Side {
 }
 
 fn Layers.terrain(self, world: World, at: Hex) -> Terrain {
+  proved require @are_whole() and tiling.covers(@border.patch, at)
+  claim never panics
+
   if @rivers.lake.has(at) { return :lake }
 
   // The land is greener beside a river.

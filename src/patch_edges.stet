@@ -13,6 +13,7 @@ pub proof fn neighbors_meet(
   way: Direction,
   back: Direction,
 ) {
+  require tiling.is_on_map(here) and tiling.is_on_map(there)
   require generate(world, here).has(a) and generate(world, there).has(b)
   require a.at.step(way) == b.at and b.at.step(back) == a.at
 
@@ -28,7 +29,8 @@ pub proof fn neighbors_meet(
 
 // The cell is one of this patch's, and shows what the layers say of it.
 spec fn Layers.has(self, cell: Cell) -> Bool {
-  tiling.covers(@border.patch, cell.at)
+  @border.is_whole()
+    and tiling.covers(@border.patch, cell.at)
     and @rivers.heights.get(cell.at) == Int(cell.height)
     and every way: Direction {
       @side(cell.at, way) returns _ and shows(cell, @side(cell.at, way))

@@ -70,6 +70,7 @@ fn put_cell(edit bytes: List<u8>, cell: Cell) {
 }
 
 fn patch_reply(world: World, request: Request) -> List<u8> {
+  claim never panics
   claim result.size == reply_size
   claim result[..20] == header(patch_tag, request)
   claim shows_patch(result, world, Hex { q: request.q, r: request.r })
@@ -89,6 +90,8 @@ fn patch_reply(world: World, request: Request) -> List<u8> {
 
 // Returns none for anything but a request, so that two servers can't keep replying to each other.
 pub fn answer(atlas: Atlas, packet: [u8]) -> List<u8>? uses nothing {
+  claim never panics
+
   // A padded request always gets a whole patch, and nobody is sent more than was sent in their
   // name.
   claim (result is not none) == (packet.size >= 20 and packet.starts_with("HEX?"))

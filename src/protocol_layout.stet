@@ -12,7 +12,8 @@ spec fn replies_to(reply: [u8], packet: [u8], atlas: Atlas) -> Bool {
 }
 
 spec fn shows_patch(reply: [u8], world: World, at: Hex) -> Bool {
-  reply.be32(20) == world.stamp
+  tiling.is_on_map(at)
+    and reply.be32(20) == world.stamp
     and patch.generate(world, at) returns _
     and holds_cells(reply, patch.generate(world, at))
 }

@@ -14,6 +14,8 @@ pub type Rain = Int where 0 <= it <= 100
 // position names that basin.
 const basin_span = 16
 
+pub const max_basin_size = 9 * basin_span * basin_span
+
 // Mountains rise within this distance of a divide, in a Point's units.
 const range_width = 520
 
@@ -89,11 +91,17 @@ pub fn patches_in(seed: u64, basin: Hex) -> List<Hex> {
   proved require is_basin_in_range(basin)
   claim never panics
   claim terminates
+  claim result.size <= max_basin_size
   claim every patch in result { is_in_basin(seed, patch, basin) and is_beside(basin, patch) }
 
   var patches = List<Hex>()
   for r in (basin.r - 1) * basin_span..(basin.r + 2) * basin_span {
+    invariant patches.size <= 3 * basin_span * (r - (basin.r - 1) * basin_span)
+
+    spec before = patches.size
     for q in (basin.q - 1) * basin_span..(basin.q + 2) * basin_span {
+      invariant patches.size <= before + q - (basin.q - 1) * basin_span
+
       if basin_of(seed, Hex { q, r }) == basin { patches.push(Hex { q, r }) }
     }
   }

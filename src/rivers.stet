@@ -3,6 +3,7 @@
 
 import ./border { Border }
 import ./downhill
+import ./drainage { Flow }
 import ./hex { Hex, Link }
 import ./noise { Noise, Point, unit }
 import ./relief { Height }
@@ -26,7 +27,22 @@ pub data Rivers {
 // Where a patch's rivers are going.
 data Destination { cells: List<Hex>, lake_level: Height? = none }
 
-data Source { cell: Hex, flow: Int }
+data Source { cell: Hex, flow: Flow }
+
+pub spec fn Rivers.are_in(self, patch: Hex) -> Bool {
+  spans(@heights, patch) and stay_in(@links, patch)
+}
+
+// There's a height for each of the patch's cells, and for no other.
+pub spec fn spans(heights: Map<Hex, Height>, patch: Hex) -> Bool {
+  every cell: Hex { heights.has(cell) == tiling.covers(patch, cell) }
+}
+
+pub spec fn stay_in(links: [Link], patch: Hex) -> Bool {
+  every link in links {
+    tiling.covers(patch, link.from) and tiling.covers(patch, link.to)
+  }
+}
 
 // The water never climbs within the patch. It's no higher than a gate that it came in by, and no
 // lower than the one that it leaves by.
@@ -41,10 +57,12 @@ pub spec fn descends(heights: Map<Hex, Height>, border: Border, links: [Link]) -
 }
 
 pub fn Rivers.of(world: World, border: Border) -> Rivers {
-  proved require border.drains()
+  proved require border.drains() and border.is_whole()
+  claim never panics
   claim descends(result.heights, border, result.links)
+  claim result.are_in(border.patch)
 
-  ground = Map.of(tiling.cells(border.patch), cell => (cell, world.ground(cell)))
+  ground = uncut_ground(world, border.patch)
   if border.inlets.is_empty() and border.outlet is none {
     return Rivers { heights: ground, links: [], widths: Map(), lake: Set() }
   }
@@ -56,26 +74,44 @@ pub fn Rivers.of(world: World, border: Border) -> Rivers {
   var heights = ground, lake = Set<Hex>()
   if destination.lake_level is some(level) {
     lake.extend(destination.cells)
-    for cell in lake { heights[cell] = level }
+    for cell in destination.cells {
+      invariant spans(heights, border.patch)
+
+      heights[cell] = level
+    }
   }
 
   cut_beds(edit heights, border, links)
   shape_banks(edit heights, beds(border, links).union(lake))
 
   // A river's last cell is open water, unless it leaves the patch.
-  var flows = flows_along(links, sources)
-  flows.retain((cell, _) => heights[cell] >= 0 and not lake.has(cell))
-  widths = Map.of(flows.keys(), cell => (cell, width(world, cell, flows[cell])))
+  var widths = Map<Hex, u8>()
+  for cell, flow in flows_along(links, sources) {
+    if heights[cell] >= 0 and not lake.has(cell) { widths[cell] = width(world, cell, flow) }
+  }
+
   Rivers { heights, links, widths, lake }
+}
+
+fn uncut_ground(world: World, patch: Hex) -> Map<Hex, Height> {
+  proved require tiling.is_on_map(patch)
+  claim never panics
+  claim spans(result, patch)
+
+  Map.of(tiling.cells(patch), cell => (cell, world.ground(cell)))
 }
 
 // Fills any hollow that's below the outlet, and then cuts down through whatever is in the way.
 fn cut_beds(edit heights: Map<Hex, Height>, border: Border, links: [Link]) {
-  proved require border.drains()
+  proved require border.drains() and border.is_whole()
+  proved require spans(heights, border.patch) and stay_in(links, border.patch)
+  claim never panics
   claim descends(heights, border, links)
+  claim spans(heights, border.patch)
 
   if border.outlet is some(outlet) {
     for done, link in links {
+      invariant spans(heights, border.patch)
       invariant every earlier in links[..done] {
         heights.get(earlier.from) is some(height) and height >= outlet.level
       }
@@ -87,6 +123,7 @@ fn cut_beds(edit heights: Map<Hex, Height>, border: Border, links: [Link]) {
   }
 
   for done, inlet in border.inlets {
+    invariant spans(heights, border.patch)
     invariant every earlier in border.inlets[..done] {
       heights.get(earlier.link.to) is some(height) and height <= earlier.level
     }
@@ -104,6 +141,13 @@ fn cut_beds(edit heights: Map<Hex, Height>, border: Border, links: [Link]) {
 }
 
 fn beds(border: Border, links: [Link]) -> Set<Hex> {
+  claim never panics
+  claim every cell in result {
+    (any link in links { cell == link.from or cell == link.to })
+      or (any inlet in border.inlets { cell == inlet.link.to })
+      or border.outlet?.link.from == cell
+  }
+
   claim every link in links { result.has(link.from) and result.has(link.to) }
   claim every inlet in border.inlets { result.has(inlet.link.to) }
   claim if border.outlet is some(outlet) { result.has(outlet.link.from) }
@@ -121,6 +165,11 @@ pub fn Rivers.is_dry(self, cell: Hex) -> Bool {
 
 // Lists the inlets, largest first. A river that has none rises at a spring on high ground.
 fn find_sources(world: World, border: Border, ground: Map<Hex, Height>) -> List<Source> {
+  proved require border.is_whole() and spans(ground, border.patch)
+  claim never panics
+  claim every source in result { tiling.covers(border.patch, source.cell) }
+
+  prove ground.has(tiling.center(border.patch))
   inlets = border.inlets.map(inlet => Source { cell: inlet.link.to, flow: inlet.flow })
   if inlets.is_empty() and border.outlet is some(outlet) {
     spring = ground.keys()
@@ -134,6 +183,11 @@ fn find_sources(world: World, border: Border, ground: Map<Hex, Height>) -> List<
 }
 
 fn find_destination(world: World, border: Border, ground: Map<Hex, Height>) -> Destination {
+  proved require border.is_whole() and spans(ground, border.patch)
+  claim never panics
+  claim not result.cells.is_empty()
+  claim every cell in result.cells { tiling.covers(border.patch, cell) }
+
   if border.outlet is some(gate) { return Destination { cells: [gate.link.from] } }
 
   sea = ground.keys().filter(cell => ground[cell] < 0)
@@ -145,6 +199,7 @@ fn find_destination(world: World, border: Border, ground: Map<Hex, Height>) -> D
     center.distance(cell) <= shore.clamp(1, tiling.radius - 1) and not world.is_pinned(cell)
   })
 
+  prove ground.has(center)
   levels = border.inlets.map(inlet => inlet.level) + ground.values()
   level = levels.min() else panic("a patch has cells")
 
@@ -161,17 +216,64 @@ fn find_courses(
   sources: [Source],
   destination: [Hex],
 ) -> List<Link> {
-  tolls = Map.of(ground.keys(), cell => (cell, toll(world, patch, cell)))
+  proved require tiling.is_on_map(patch) and spans(ground, patch)
+  proved require every source in sources { tiling.covers(patch, source.cell) }
+  proved require not destination.is_empty()
+  proved require every cell in destination { tiling.covers(patch, cell) }
+  claim never panics
+  claim stay_in(result, patch)
+
+  tolls = Map.of(tiling.cells(patch), cell => (cell, toll(world, patch, cell)))
+  prove every cell: Hex {
+    if tiling.covers(patch, cell) { tolls.has(cell) }
+  }
+
   var links = List<Link>()
   for source in sources {
+    invariant stay_in(links, patch)
+
     goals = destination + links.map(link => link.from)
     routes = Routes.toward(goals, link => step_cost(ground, tolls, link))
+    prove routes.reaches(destination[0])
+    proof {
+      reached_like_center(routes, patch, destination[0])
+      reached_like_center(routes, patch, source.cell)
+    }
 
     // A tributary goes in front, which keeps the links in order from upstream down.
     links = (routes.path(source.cell) else panic("a patch is all in one piece")) + links
   }
 
   links
+}
+
+// If any step within a patch can be taken, a search reaches all of its cells or none.
+proof fn reached_like_center(routes: Routes, patch: Hex, cell: Hex) {
+  require tiling.is_on_map(patch) and tiling.covers(patch, cell)
+  require every step: Link {
+    if tiling.covers(patch, step.from)
+        and tiling.covers(patch, step.to)
+        and step.to.touches(step.from)
+        and routes.reaches(step.to) {
+      routes.reaches(step.from)
+    }
+  }
+
+  decreases (cell.q - tiling.center(patch).q).abs() + (cell.r - tiling.center(patch).r).abs()
+  claim routes.reaches(cell) == routes.reaches(tiling.center(patch))
+
+  (q, r) = (cell.q - tiling.center(patch).q, cell.r - tiling.center(patch).r)
+  if q != 0 or r != 0 {
+    inner = if q.sign() == r.sign() {
+      Hex { q: cell.q - q.sign(), r: cell.r }
+    } else {
+      Hex { q: cell.q - q.sign(), r: cell.r - r.sign() }
+    }
+
+    reached_like_center(routes, patch, inner)
+    (inward, outward) = (Link { from: cell, to: inner }, Link { from: inner, to: cell })
+    prove routes.reaches(inward.from) == routes.reaches(outward.from)
+  }
 }
 
 type Toll = Int where 0 <= it <= 1_001_000
@@ -198,20 +300,30 @@ fn step_cost(ground: Map<Hex, Height>, tolls: Map<Hex, Toll>, link: Link) -> Cos
 }
 
 fn flows_along(links: [Link], sources: [Source]) -> Map<Hex, Int> {
-  var flows = Map.of(sources, source => (source.cell, source.flow))
-  for link in links {
-    flow = flows[link.from]
-    flows.get_or_insert(link.to, 0) += flow
+  claim never panics
+  claim every cell, flow in result {
+    flow >= 0
+      and ((any source in sources { source.cell == cell }) or any link in links { link.to == cell })
   }
 
-  flows
+  springs = Map.of(sources, source => (source.cell, Int(source.flow)))
+  prove every _, flow in springs { 0 <= flow <= 100 * relief.max_basin_size }
+  prove springs.values().sum() <= 100 * relief.max_basin_size * springs.size
+  downhill.gather(springs, links)
 }
 
 // Brings the land beside the water halfway down to it, and lifts any that it would spill over.
 fn shape_banks(edit heights: Map<Hex, Height>, water: Set<Hex>) {
+  proved require every cell, _ in heights { tiling.is_cell_in_range(cell) }
+  proved require every cell in water { heights.has(cell) }
+  claim never panics
   claim every cell in water { heights.get(cell) == (old heights).get(cell) }
+  claim every cell: Hex { heights.has(cell) == (old heights).has(cell) }
 
   for cell in heights.keys() {
+    invariant every other: Hex { heights.has(other) == (old heights).has(other) }
+    invariant every other in water { heights.get(other) == (old heights).get(other) }
+
     if water.has(cell) or heights[cell] < 0 { continue }
     levels = cell.neighbors().filter(next => water.has(next)).map(next => max(heights[next], 0))
     if levels.min() is some(level) { heights[cell] = max((heights[cell] + level) / 2, level) }
@@ -220,6 +332,9 @@ fn shape_banks(edit heights: Map<Hex, Height>, water: Set<Hex>) {
 
 // A river widens as it grows, but has narrows and broads along the way.
 fn width(world: World, cell: Hex, flow: Int) -> u8 {
+  proved require tiling.is_cell_in_range(cell) and flow >= 0
+  claim never panics
+
   spread = unit + Noise(world.seed, :narrows).layers(Point.of(cell), 5, 2)
   u8((flow.isqrt() * spread / unit).clamp(1, 255))
 }

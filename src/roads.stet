@@ -8,8 +8,10 @@ import ./sites { Sites }
 
 // Returns the roads within the patch, each as a `Link.between` its cells.
 pub fn lay(border: Border, rivers: Rivers, sites: Sites) -> Set<Link> {
-  gates = border.seams.filter_map((_, seam) => seam.road).map(link => border.own_end(link))
-  routes.network(gates + sites.cells(), link => step_cost(rivers, link))
+  proved require border.is_whole() and sites.are_in(border.patch)
+  claim never panics
+
+  routes.network(border.road_ends(_ => true) + sites.cells(), link => step_cost(rivers, link))
 }
 
 fn step_cost(rivers: Rivers, link: Link) -> Cost? {

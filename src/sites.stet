@@ -11,7 +11,17 @@ pub data Town { at: Hex, size: Settlement }
 
 pub data Sites { town: Town?, fort: Hex?, landmarks: List<Hex> }
 
+pub spec fn Sites.are_in(self, patch: Hex) -> Bool {
+  (if @town is some(found) { tiling.covers(patch, found.at) })
+    and (if @fort is some(cell) { tiling.covers(patch, cell) })
+    and every cell in @landmarks { tiling.covers(patch, cell) }
+}
+
 pub fn Sites.of(world: World, border: Border, rivers: Rivers) -> Sites {
+  proved require border.is_whole() and rivers.are_in(border.patch)
+  claim never panics
+  claim result.are_in(border.patch)
+
   Sites {
     town: town(border, rivers),
     fort: fort(world, border, rivers),
@@ -22,7 +32,11 @@ pub fn Sites.of(world: World, border: Border, rivers: Rivers) -> Sites {
 // A town grows where the last of a patch's rivers joins the rest, and it's only large where both
 // rivers are.
 fn town(border: Border, rivers: Rivers) -> Town? {
-  if border.outlet is none { return none }
+  proved require border.is_whole() and rivers.are_in(border.patch)
+  claim never panics
+  claim if result is some(found) { tiling.covers(border.patch, found.at) }
+
+  if border.outlet is none or border.inlets.size < 2 { return none }
 
   arrivals = border.inlets.map(inlet => inlet.link.to) + rivers.links.map(link => link.to)
   at = try arrivals.last_where(cell => arrivals.count(other => other == cell) >= 2)
@@ -39,6 +53,10 @@ table size_for(tributary_flow: Int) -> Settlement {
 // A fort guards each side of a pass, from the highest free ground in the middle of its patch, or
 // as near it as a lake allows.
 fn fort(world: World, border: Border, rivers: Rivers) -> Hex? {
+  proved require border.is_whole() and rivers.are_in(border.patch)
+  claim never panics
+  claim if result is some(cell) { tiling.covers(border.patch, cell) }
+
   if not border.seams.any((_, seam) => seam.is_pass) { return none }
 
   tiling.cells(border.patch)
@@ -46,7 +64,12 @@ fn fort(world: World, border: Border, rivers: Rivers) -> Hex? {
     .min_by(cell => (max(cell.distance(tiling.center(border.patch)), 2), -rivers.heights[cell]))
 }
 
-pub fn Sites.cells(self) -> List<Hex> { [@town?.at, @fort].filter_map(cell => cell) + @landmarks }
+pub fn Sites.cells(self) -> List<Hex> {
+  claim never panics
+  claim every cell in result { @town?.at == cell or @fort == cell or @landmarks.has(cell) }
+
+  [@town?.at, @fort].filter_map(cell => cell) + @landmarks
+}
 
 // A landmark comes before anything that's generated.
 pub fn Sites.at(self, world: World, cell: Hex) -> Site {

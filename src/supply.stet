@@ -9,6 +9,9 @@ import ./sites { Sites }
 
 // Returns the routes within the patch, each as a `Link.between` its cells.
 pub fn mark(border: Border, rivers: Rivers, sites: Sites, roads: Set<Link>) -> Set<Link> {
+  proved require border.is_whole() and sites.are_in(border.patch)
+  claim never panics
+
   barge_routes(border, rivers, sites).union(wagon_routes(border, sites, roads))
 }
 
@@ -28,9 +31,11 @@ fn barge_routes(border: Border, rivers: Rivers, sites: Sites) -> Set<Link> {
 }
 
 fn wagon_routes(border: Border, sites: Sites, roads: Set<Link>) -> Set<Link> {
-  gates = border.seams.filter_map((_, seam) => if seam.has_wagons { seam.road } else { none })
+  proved require border.is_whole() and sites.are_in(border.patch)
+  claim never panics
+
+  gates = border.road_ends(seam => seam.has_wagons)
   if gates.is_empty() and sites.town is none { return Set() }
 
-  stops = gates.map(gate => border.own_end(gate)) + sites.cells()
-  routes.network(stops, link => routes.along(roads, link))
+  routes.network(gates + sites.cells(), link => routes.along(roads, link))
 }

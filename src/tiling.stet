@@ -126,9 +126,17 @@ pub proof fn no_overlap(a: Hex, b: Hex, cell: Hex) {
   claim if covers(a, cell) and covers(b, cell) { a == b }
 }
 
-pub proof fn steps_reach_neighbors(near: Hex, far: Hex, from: Hex, to: Hex) {
-  require covers(near, from) and covers(far, to) and from.touches(to)
-  claim near == far or near.touches(far)
+// The cell is in the patch, or one step outside it.
+pub spec fn is_at_hand(patch: Hex, cell: Hex) -> Bool {
+  q = cell.q - (15 * patch.q + 7 * patch.r)
+  r = cell.r - (8 * patch.r - 7 * patch.q)
+  q.abs() <= radius + 1 and r.abs() <= radius + 1 and (q + r).abs() <= radius + 1
+}
+
+pub proof fn neighbors_surround(patch: Hex, other: Hex, cell: Hex) {
+  claim if is_at_hand(patch, cell) and covers(other, cell) {
+    patch == other or patch.touches(other)
+  }
 }
 
 fn is_corner(patch: Hex, cell: Hex) -> Bool {
