@@ -17,6 +17,7 @@ pub data Basin {
 pub fn plan(world: World, basin: Hex) -> Basin {
   proved require relief.is_basin_in_range(basin)
   claim never panics
+  claim terminates
   claim drainage.never_rise(result.rivers)
   claim every from, river in result.rivers {
     relief.is_in_basin(world.seed, from, basin) and relief.is_in_basin(world.seed, river.to, basin)
@@ -26,9 +27,8 @@ pub fn plan(world: World, basin: Hex) -> Basin {
   rivers = drainage.rivers(surveys)
   passes = find_passes(world, surveys)
 
-  towns = rivers.keys().filter(patch => is_junction(rivers, patch))
-  garrisons =
-    passes.map(pass => pass.from) + surveys.keys().filter(patch => world.has_pin_in(patch))
+  towns = junctions(rivers)
+  garrisons = passes.map(pass => pass.from) + pinned_patches(world, surveys)
   var roads = routes.network(towns + garrisons, link => road_cost(surveys, rivers, link))
   wagons = wagon_routes(towns, garrisons, roads)
   for pass in passes { roads.add(Link.between(pass.from, pass.to)) }
@@ -36,11 +36,26 @@ pub fn plan(world: World, basin: Hex) -> Basin {
   Basin { rivers, roads, barges: below(towns, rivers), wagons }
 }
 
+fn pinned_patches(world: World, surveys: Map<Hex, Survey>) -> List<Hex> {
+  claim never panics
+  claim terminates
+  claim every patch in result { surveys.has(patch) }
+
+  surveys.keys().filter(patch => world.has_pin_in(patch))
+}
+
 fn below(towns: [Hex], rivers: Map<Hex, River>) -> Set<Hex> {
+  claim never panics
+  claim terminates
+
   var patches = Set<Hex>()
   for town in towns {
     var patch = town
-    while rivers.get(patch) is some(river) and patches.add(patch) { patch = river.to }
+    while rivers.get(patch) is some(river) and patches.add(patch) {
+      decreases rivers.keys().count(other => not patches.has(other))
+
+      patch = river.to
+    }
   }
 
   patches
@@ -50,17 +65,20 @@ fn below(towns: [Hex], rivers: Map<Hex, River>) -> Set<Hex> {
 fn wagon_routes(towns: [Hex], garrisons: [Hex], roads: Set<Link>) -> Set<Link> {
   proved require every town in towns { tiling.is_patch_in_range(town) }
   claim never panics
+  claim terminates
 
   to_towns = Routes.toward(towns, link => routes.along(roads, link))
   steps = garrisons.filter_map(patch => to_towns.path(patch)).flat_map(path => path)
   Set.of(steps.map(link => Link.between(link.from, link.to)))
 }
 
-fn is_junction(rivers: Map<Hex, River>, patch: Hex) -> Bool {
-  proved require tiling.is_patch_in_range(patch)
+fn junctions(rivers: Map<Hex, River>) -> List<Hex> {
+  proved require every patch, _ in rivers { tiling.is_patch_in_range(patch) }
   claim never panics
+  claim terminates
+  claim every patch in result { rivers.has(patch) }
 
-  patch.neighbors().count(next => rivers.get(next)?.to == patch) >= 2
+  rivers.keys().filter(patch => patch.neighbors().count(next => rivers.get(next)?.to == patch) >= 2)
 }
 
 // Finds the lowest dry step over the divide into each neighboring basin. That basin finds the same
@@ -68,6 +86,7 @@ fn is_junction(rivers: Map<Hex, River>, patch: Hex) -> Bool {
 fn find_passes(world: World, surveys: Map<Hex, Survey>) -> List<Link> {
   proved require drainage.are_in_range(surveys)
   claim never panics
+  claim terminates
   claim every pass in result { surveys.has(pass.from) }
 
   var steps = Map<Hex, List<(Int, Link)>>()
@@ -98,6 +117,7 @@ fn find_passes(world: World, surveys: Map<Hex, Survey>) -> List<Link> {
 // sea, a road is a ferry.
 fn road_cost(surveys: Map<Hex, Survey>, rivers: Map<Hex, River>, link: Link) -> Cost? {
   claim never panics
+  claim terminates
 
   (from, to) = (try surveys.get(link.from), try surveys.get(link.to))
   var cost = 20 + (max(from.mean_height, 0) - max(to.mean_height, 0)).abs() / 10

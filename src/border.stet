@@ -98,6 +98,7 @@ pub spec fn Border.is_in(self, world: World) -> Bool {
 pub fn Border.of(world: World, patch: Hex) -> Border {
   proved require tiling.is_on_map(patch)
   claim never panics
+  claim terminates
   claim result.patch == patch and result.is_in(world) and result.drains()
   claim result.is_whole()
 
@@ -147,6 +148,7 @@ fn with_gates(patch: Hex, take seams: Map<Hex, Seam>, plan: ProofOnly<Basin>) ->
   proved require every _, found in seams { found.is_in_range() }
   proved require every other: Hex { seams.has(other) == patch.touches(other) }
   claim never panics
+  claim terminates
   claim result.patch == patch and identical(result.seams, old seams) and result.drains()
   claim result.is_whole()
 
@@ -183,6 +185,7 @@ fn with_gates(patch: Hex, take seams: Map<Hex, Seam>, plan: ProofOnly<Basin>) ->
 pub fn Border.seam_at(self, cell: Hex) -> Seam? {
   proved require @is_whole() and tiling.is_at_hand(@patch, cell)
   claim never panics
+  claim terminates
   claim (result is none) == tiling.covers(@patch, cell)
   claim if result is some(found) {
     any neighbor, known in @seams { tiling.covers(neighbor, cell) and known == found }
@@ -209,6 +212,7 @@ pub proof fn sides_agree(world: World, near: Border, far: Border, a: Hex, b: Hex
 pub fn Border.road_ends(self, is_wanted: fn(Seam) -> Bool) -> List<Hex> {
   proved require @is_whole()
   claim never panics
+  claim terminates
   claim every end in result { tiling.is_cell_in_range(end) }
 
   var ends = List<Hex>()
@@ -226,6 +230,7 @@ pub fn Border.road_ends(self, is_wanted: fn(Seam) -> Bool) -> List<Hex> {
 fn seam(world: World, plan: Basin, pair: Link) -> Seam {
   proved require is_side(pair)
   claim never panics
+  claim terminates
   claim result.follows(plan, pair.from, pair.to) and result.is_in_range()
 
   river = river_gate(world, plan, pair) else river_gate(world, plan, pair.reversed())
@@ -241,6 +246,7 @@ fn seam(world: World, plan: Basin, pair: Link) -> Seam {
 fn river_gate(world: World, plan: Basin, pair: Link) -> RiverGate? {
   proved require is_side(pair)
   claim never panics
+  claim terminates
   claim if result is some(gate) { is_gate(gate, plan, pair.from, pair.to) }
 
   river = try plan.rivers.get(pair.from)
@@ -260,6 +266,7 @@ fn road_gate(world: World, pair: Link, river: RiverGate?) -> Link {
   proved require is_side(pair)
   proved require if river is some(gate) { tiling.is_cell_in_range(gate.link.from) }
   claim never panics
+  claim terminates
   claim tiling.is_cell_in_range(result.from) and tiling.is_cell_in_range(result.to)
 
   ends = tiling.center(pair.from).plus(tiling.center(pair.to))

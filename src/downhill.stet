@@ -30,14 +30,23 @@ pub spec fn is_cut_from(
 pub fn carve(edit heights: Map<Hex, Height>, links: [Link]) {
   require links.all(link => heights.has(link.from) and heights.has(link.to))
   claim never panics
+  claim terminates
   claim runs_downhill(heights, links)
   claim is_cut_from(heights, old heights, links)
 
   while links.any(link => heights[link.to] > heights[link.from]) {
     invariant is_cut_from(heights, old heights, links)
+    decreases heights.values().sum(height => height + 32_768)
 
-    for link in links {
+    spec before = heights
+    for done, link in links {
       invariant is_cut_from(heights, old heights, links)
+      invariant heights.values().sum(height => height + 32_768)
+          < before.values().sum(height => height + 32_768)
+        or (heights.values().sum(height => height + 32_768)
+            == before.values().sum(height => height + 32_768)
+          and (every at: Hex { heights.get(at) == before.get(at) })
+          and runs_downhill(before, links[..done]))
 
       heights[link.to] = min(heights[link.to], heights[link.from])
     }

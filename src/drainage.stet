@@ -20,6 +20,7 @@ pub fn Survey.has_sea(self) -> Bool { @lowest < 0 }
 pub fn survey(world: World, patch: Hex) -> Survey {
   proved require tiling.is_patch_in_range(patch)
   claim never panics
+  claim terminates
 
   center = tiling.center(patch)
   var lowest = world.ground(center)
@@ -59,6 +60,7 @@ pub data River { to: Hex, level: Height, flow: Flow }
 fn drains(surveys: Map<Hex, Survey>) -> List<Link> {
   proved require are_in_range(surveys)
   claim never panics
+  claim terminates
   claim every link in result { surveys.has(link.from) and surveys.has(link.to) }
 
   var reached = Set.of(surveys.keys().filter(patch => surveys[patch].has_sea()))
@@ -67,12 +69,19 @@ fn drains(surveys: Map<Hex, Survey>) -> List<Link> {
   loop {
     invariant every entry in shore.items() { surveys.has(entry.1) }
     invariant every link in links { surveys.has(link.from) and surveys.has(link.to) }
+    decreases count_unreached(surveys, reached)
 
+    spec at_first = count_unreached(surveys, reached)
     while shore.pop((a, b) => a < b) is some((_, patch)) {
       invariant every entry in shore.items() { surveys.has(entry.1) }
       invariant every link in links { surveys.has(link.from) and surveys.has(link.to) }
+      invariant count_unreached(surveys, reached) <= at_first
+      decreases count_unreached(surveys, reached) + shore.size
 
+      spec left = count_unreached(surveys, reached) + shore.size
       for next in patch.neighbors() {
+        invariant count_unreached(surveys, reached) + shore.size <= left
+        invariant count_unreached(surveys, reached) <= at_first
         invariant every entry in shore.items() { surveys.has(entry.1) }
         invariant every link in links { surveys.has(link.from) and surveys.has(link.to) }
 
@@ -85,9 +94,16 @@ fn drains(surveys: Map<Hex, Survey>) -> List<Link> {
 
     unreached = surveys.keys().filter(patch => not reached.has(patch))
     lake = unreached.min_by(patch => surveys[patch].mean_height) else return links.reversed()
+    prove surveys.keys().has(lake) and not reached.has(lake)
+    spec so_far = count_unreached(surveys, reached)
     reached.add(lake)
+    prove count_unreached(surveys, reached) < so_far
     shore.push((surveys[lake].mean_height, lake), (a, b) => a < b)
   }
+}
+
+spec fn count_unreached(surveys: Map<Hex, Survey>, reached: Set<Hex>) -> Int {
+  surveys.keys().count(patch => not reached.has(patch))
 }
 
 pub spec fn never_rise(rivers: Map<Hex, River>) -> Bool {
@@ -100,6 +116,7 @@ pub spec fn never_rise(rivers: Map<Hex, River>) -> Bool {
 pub fn rivers(surveys: Map<Hex, Survey>) -> Map<Hex, River> {
   proved require are_in_range(surveys)
   claim never panics
+  claim terminates
   claim every from, river in result { surveys.has(from) and surveys.has(river.to) }
   claim never_rise(result)
 

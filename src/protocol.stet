@@ -91,6 +91,7 @@ fn patch_reply(world: World, request: Request) -> List<u8> {
 // Returns none for anything but a request, so that two servers can't keep replying to each other.
 pub fn answer(atlas: Atlas, packet: [u8]) -> List<u8>? uses nothing {
   claim never panics
+  claim terminates
 
   // A padded request always gets a whole patch, and nobody is sent more than was sent in their
   // name.

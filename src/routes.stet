@@ -38,6 +38,7 @@ pub spec fn Routes.takes(self, step: Link) -> Bool {
 pub fn Routes.toward(goals: [Hex], cost: fn(Link) -> Cost?) -> Routes {
   proved require every goal in goals { tiling.is_cell_in_range(goal) }
   claim never panics
+  claim terminates
   claim every goal in goals { result.reaches(goal) }
   claim every step: Link {
     if result.takes(step) { cost(step) is not none }
@@ -69,11 +70,18 @@ pub fn Routes.toward(goals: [Hex], cost: fn(Link) -> Cost?) -> Routes {
       }
     }
 
+    decreases ((1 << 32) - ways.size, ways.values().sum(way => way.cost), frontier.size)
+
     here = ways[to]
     if here.cost < so_far { continue }
 
+    spec (size, total, waiting) = (ways.size, ways.values().sum(way => way.cost), frontier.size)
     around = to.neighbors()
     for done, from in around {
+      invariant ways.size > size
+        or (ways.size == size
+          and (ways.values().sum(way => way.cost) < total
+            or (ways.values().sum(way => way.cost) == total and frontier.size == waiting)))
       invariant are_sound(ways) and ways.get(to) == here
       invariant every goal in goals { ways.has(goal) }
       invariant every at, way in ways {
@@ -135,6 +143,7 @@ pub fn Routes.path(self, start: Hex) -> List<Link>? {
 fn Routes.goal_number(self, start: Hex) -> Size {
   proved require @reaches(start)
   claim never panics
+  claim terminates
   claim result < 1 << 32
 
   @ways.position(@ways[start].goal) else panic("a goal has a route")
@@ -153,6 +162,7 @@ pub fn along(links: Set<Link>, step: Link) -> Cost? {
 pub fn network(stops: [Hex], cost: fn(Link) -> Cost?) -> Set<Link> {
   proved require every stop in stops { tiling.is_cell_in_range(stop) }
   claim never panics
+  claim terminates
 
   if stops.size < 2 { return Set() }
 
