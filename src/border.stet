@@ -2,15 +2,15 @@
 // same two patches in the same order, so they agree without either one seeing the other's cells.
 
 import ./basin { Basin }
-import ./drainage { Flow }
+import ./drainage { Flow, Level }
 import ./hex { Hex, Link }
 import ./noise { Noise }
-import ./relief { Height }
+import ./relief
 import ./tiling
 import ./world { World }
 
 // Upstream of its gate a river is no lower than `level`, and downstream it's no higher.
-pub data RiverGate { link: Link, level: Height, flow: Flow, has_barges: Bool }
+pub data RiverGate { link: Link, level: Level, flow: Flow, has_barges: Bool }
 
 // All that crosses one side of a patch.
 pub data Seam {

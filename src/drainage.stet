@@ -9,6 +9,9 @@ import ./world { World }
 // A patch has a river once this much rain has gathered in it, which takes two or three patches.
 const min_river_flow = 105
 
+// The height of a river's surface, which is never below the sea.
+pub type Level = Height where it >= 0
+
 // An amount of rain. No river gathers more than falls on its basin.
 pub type Flow = Int where 0 <= it <= 100 * relief.max_basin_size
 
@@ -52,7 +55,7 @@ pub fn survey_basin(world: World, basin: Hex) -> Map<Hex, Survey> {
 }
 
 // The river that leaves a patch. `level` is the height at which it does.
-pub data River { to: Hex, level: Height, flow: Flow }
+pub data River { to: Hex, level: Level, flow: Flow }
 
 // Floods a basin from its coast, lowest patch first, and has each patch drain the way that the
 // flood came. Land that it can't reach drains to its own lowest patch. Returns the links from
@@ -126,6 +129,7 @@ pub fn rivers(surveys: Map<Hex, Survey>) -> Map<Hex, River> {
   for patch, here in surveys {
     invariant every done, _ in surveys { _rest.has(done) or (rains.has(done) and levels.has(done)) }
     invariant every _, rain in rains { 0 <= rain <= 100 }
+    invariant every _, level in levels { level >= 0 }
     invariant rains.size + _rest.size() <= surveys.size
 
     rains[patch] = here.rain

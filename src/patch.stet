@@ -20,10 +20,12 @@ pub fn generate(world: World, patch: Hex) -> List<Cell> uses nothing {
   claim never panics
   claim result.map(cell => cell.at) == tiling.cells(patch)
 
-  // Each landmark is where it was pinned, and nowhere else.
+  // Each landmark is where it was pinned, on dry land, and nowhere else.
   claim every cell in result {
     if world.landmarks.get(cell.at) is some(landmark) {
       cell.site == :landmark(landmark)
+        and cell.height >= 0
+        and cell.terrain is not :deep_sea | :shallows | :lake
     } else {
       cell.site is not :landmark(_)
     }
@@ -44,6 +46,7 @@ fn Layers.of(world: World, patch: Hex) -> Layers {
   proved require tiling.is_on_map(patch)
   claim never panics
   claim result.border.patch == patch and result.is_in(world) and result.are_whole()
+  claim result.rivers.spare_landmarks(world)
 
   border = Border.of(world, patch)
   rivers = Rivers.of(world, border)

@@ -33,6 +33,19 @@ pub spec fn Rivers.are_in(self, patch: Hex) -> Bool {
   spans(@heights, patch) and stay_in(@links, patch)
 }
 
+pub spec fn Rivers.spare_landmarks(self, world: World) -> Bool {
+  every cell, height in @heights {
+    if world.is_pinned(cell) { height >= 0 and not @lake.has(cell) }
+  }
+}
+
+// No cell that was above the sea has sunk below it.
+spec fn stays_dry(heights: Map<Hex, Height>, before: Map<Hex, Height>) -> Bool {
+  every cell, height in before {
+    if height >= 0 { heights.has(cell) and heights[cell] >= 0 }
+  }
+}
+
 // There's a height for each of the patch's cells, and for no other.
 pub spec fn spans(heights: Map<Hex, Height>, patch: Hex) -> Bool {
   every cell: Hex { heights.has(cell) == tiling.covers(patch, cell) }
@@ -61,6 +74,7 @@ pub fn Rivers.of(world: World, border: Border) -> Rivers {
   claim never panics
   claim descends(result.heights, border, result.links)
   claim result.are_in(border.patch)
+  claim result.spare_landmarks(world)
 
   ground = uncut_ground(world, border.patch)
   if border.inlets.is_empty() and border.outlet is none {
@@ -71,11 +85,12 @@ pub fn Rivers.of(world: World, border: Border) -> Rivers {
   destination = find_destination(world, border, ground)
   links = find_courses(world, border.patch, ground, sources, destination.cells)
 
+  spec uncut = ground
   var heights = ground, lake = Set<Hex>()
   if destination.lake_level is some(level) {
     lake.extend(destination.cells)
     for cell in destination.cells {
-      invariant spans(heights, border.patch)
+      invariant spans(heights, border.patch) and stays_dry(heights, uncut)
 
       heights[cell] = level
     }
@@ -97,6 +112,9 @@ fn uncut_ground(world: World, patch: Hex) -> Map<Hex, Height> {
   proved require tiling.is_on_map(patch)
   claim never panics
   claim spans(result, patch)
+  claim every cell, height in result {
+    if world.is_pinned(cell) { height >= 0 }
+  }
 
   Map.of(tiling.cells(patch), cell => (cell, world.ground(cell)))
 }
@@ -105,13 +123,15 @@ fn uncut_ground(world: World, patch: Hex) -> Map<Hex, Height> {
 fn cut_beds(edit heights: Map<Hex, Height>, border: Border, links: [Link]) {
   proved require border.drains() and border.is_whole()
   proved require spans(heights, border.patch) and stay_in(links, border.patch)
+  proved require border.outlet is not none or every link in links { heights[link.from] >= 0 }
   claim never panics
   claim descends(heights, border, links)
+  claim stays_dry(heights, old heights)
   claim spans(heights, border.patch)
 
   if border.outlet is some(outlet) {
     for done, link in links {
-      invariant spans(heights, border.patch)
+      invariant spans(heights, border.patch) and stays_dry(heights, old heights)
       invariant every earlier in links[..done] {
         heights.get(earlier.from) is some(height) and height >= outlet.level
       }
@@ -123,7 +143,8 @@ fn cut_beds(edit heights: Map<Hex, Height>, border: Border, links: [Link]) {
   }
 
   for done, inlet in border.inlets {
-    invariant spans(heights, border.patch)
+    invariant spans(heights, border.patch) and stays_dry(heights, old heights)
+    invariant every link in links { heights[link.from] >= 0 }
     invariant every earlier in border.inlets[..done] {
       heights.get(earlier.link.to) is some(height) and height <= earlier.level
     }
@@ -186,6 +207,14 @@ fn find_destination(world: World, border: Border, ground: Map<Hex, Height>) -> D
   proved require border.is_whole() and spans(ground, border.patch)
   claim never panics
   claim not result.cells.is_empty()
+  claim if border.outlet is none {
+    every cell, height in ground { height >= 0 or result.cells.has(cell) }
+  }
+
+  claim if result.lake_level is some(level) {
+    level >= 0 and every cell in result.cells { not world.is_pinned(cell) }
+  }
+
   claim every cell in result.cells { tiling.covers(border.patch, cell) }
 
   if border.outlet is some(gate) { return Destination { cells: [gate.link.from] } }
@@ -200,7 +229,7 @@ fn find_destination(world: World, border: Border, ground: Map<Hex, Height>) -> D
   })
 
   prove ground.has(center)
-  levels = border.inlets.map(inlet => inlet.level) + ground.values()
+  levels = border.inlets.map(inlet => Height(inlet.level)) + ground.values()
   level = levels.min() else panic("a patch has cells")
 
   // If landmarks cover the whole lake, the river goes underground among them.
@@ -222,6 +251,7 @@ fn find_courses(
   proved require every cell in destination { tiling.covers(patch, cell) }
   claim never panics
   claim stay_in(result, patch)
+  claim every link in result { not destination.has(link.from) }
 
   tolls = Map.of(tiling.cells(patch), cell => (cell, toll(world, patch, cell)))
   prove every cell: Hex {
@@ -230,7 +260,7 @@ fn find_courses(
 
   var links = List<Link>()
   for source in sources {
-    invariant stay_in(links, patch)
+    invariant stay_in(links, patch) and every link in links { not destination.has(link.from) }
 
     goals = destination + links.map(link => link.from)
     routes = Routes.toward(goals, link => step_cost(ground, tolls, link))
@@ -317,11 +347,13 @@ fn shape_banks(edit heights: Map<Hex, Height>, water: Set<Hex>) {
   proved require every cell, _ in heights { tiling.is_cell_in_range(cell) }
   proved require every cell in water { heights.has(cell) }
   claim never panics
+  claim stays_dry(heights, old heights)
   claim every cell in water { heights.get(cell) == (old heights).get(cell) }
   claim every cell: Hex { heights.has(cell) == (old heights).has(cell) }
 
   for cell in heights.keys() {
     invariant every other: Hex { heights.has(other) == (old heights).has(other) }
+    invariant stays_dry(heights, old heights)
     invariant every other in water { heights.get(other) == (old heights).get(other) }
 
     if water.has(cell) or heights[cell] < 0 { continue }

@@ -41,7 +41,7 @@ pub fn Routes.toward(goals: [Hex], cost: fn(Link) -> Cost?) -> Routes {
   claim terminates
   claim every goal in goals { result.reaches(goal) }
   claim every step: Link {
-    if result.takes(step) { cost(step) is not none }
+    if result.takes(step) { cost(step) is not none and not goals.has(step.from) }
   }
 
   // The search never gives up while there's a step that it could take.
@@ -55,7 +55,7 @@ pub fn Routes.toward(goals: [Hex], cost: fn(Link) -> Cost?) -> Routes {
   var frontier = Heap.of(goals.map(goal => (0, goal)), (a, b) => a < b)
   while frontier.pop((a, b) => a < b) is some((so_far, to)) {
     invariant are_sound(ways)
-    invariant every goal in goals { ways.has(goal) }
+    invariant every goal in goals { ways.has(goal) and ways[goal].cost == 0 }
     invariant every at, way in ways {
       if way.next is some(next) { cost(Link { from: at, to: next }) is not none }
     }
@@ -83,7 +83,7 @@ pub fn Routes.toward(goals: [Hex], cost: fn(Link) -> Cost?) -> Routes {
           and (ways.values().sum(way => way.cost) < total
             or (ways.values().sum(way => way.cost) == total and frontier.size == waiting)))
       invariant are_sound(ways) and ways.get(to) == here
-      invariant every goal in goals { ways.has(goal) }
+      invariant every goal in goals { ways.has(goal) and ways[goal].cost == 0 }
       invariant every at, way in ways {
         if way.next is some(next) { cost(Link { from: at, to: next }) is not none }
       }
