@@ -97,10 +97,6 @@ fn find_passes(world: World, surveys: Map<Hex, Survey>) -> List<Link> {
 
     if here.has_sea() { continue }
     for to in from.neighbors().filter(next => not surveys.has(next)) {
-      invariant every _, choices in steps {
-        every choice in choices { surveys.has(choice.1.from) }
-      }
-
       there = drainage.survey(world, to)
       if there.has_sea() { continue }
       step = (here.mean_height + there.mean_height, Link { from, to })

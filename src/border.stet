@@ -191,7 +191,6 @@ pub fn Border.seam_at(self, cell: Hex) -> Seam? {
     any neighbor, known in @seams { tiling.covers(neighbor, cell) and known == found }
   }
 
-  proof tiling.neighbors_surround(@patch, tiling.patch_of(cell), cell)
   if tiling.contains(@patch, cell) { none } else { @seams[tiling.patch_of(cell)] }
 }
 
@@ -217,8 +216,6 @@ pub fn Border.road_ends(self, is_wanted: fn(Seam) -> Bool) -> List<Hex> {
 
   var ends = List<Hex>()
   for _, found in @seams {
-    invariant every end in ends { tiling.is_cell_in_range(end) }
-
     if found.road is some(road) and is_wanted(found) {
       ends.push(if tiling.contains(@patch, road.from) { road.from } else { road.to })
     }

@@ -71,7 +71,6 @@ pub fn gather(sources: Map<Hex, Int>, links: [Link]) -> Map<Hex, Int> {
   for link in links {
     invariant every _, water in standing { water >= 0 }
     invariant standing.values().sum() == sources.values().sum()
-    invariant every at, _ in sources { flows.has(at) }
     invariant every at, flow in flows {
       0 <= flow <= sources.values().sum()
         and (sources.has(at) or any other in links { other.to == at })

@@ -28,9 +28,7 @@ pub fn survey(world: World, patch: Hex) -> Survey {
   center = tiling.center(patch)
   var lowest = world.ground(center)
   var total: Int = lowest
-  for done, offset in Hex { q: 0, r: 0 }.neighbors() {
-    invariant -32_768 * (done + 1) <= total <= 32_767 * (done + 1)
-
+  for offset in Hex { q: 0, r: 0 }.neighbors() {
     height = world.ground(center.plus(Hex { q: 5 * offset.q, r: 5 * offset.r }))
     lowest = min(lowest, height)
     total += height

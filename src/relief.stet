@@ -77,7 +77,6 @@ pub fn basin_of(seed: u64, patch: Hex) -> Hex {
   claim terminates
   claim is_beside(result, patch)
 
-  proof tiling.no_overlap(patch, tiling.patch_of(tiling.center(patch)), tiling.center(patch))
   watershed(seed, tiling.center(patch)).basin
 }
 

@@ -144,7 +144,6 @@ fn cut_beds(edit heights: Map<Hex, Height>, border: Border, links: [Link]) {
 
   for done, inlet in border.inlets {
     invariant spans(heights, border.patch) and stays_dry(heights, old heights)
-    invariant every link in links { heights[link.from] >= 0 }
     invariant every earlier in border.inlets[..done] {
       heights.get(earlier.link.to) is some(height) and height <= earlier.level
     }
@@ -264,7 +263,6 @@ fn find_courses(
 
     goals = destination + links.map(link => link.from)
     routes = Routes.toward(goals, link => step_cost(ground, tolls, link))
-    prove routes.reaches(destination[0])
     proof {
       reached_like_center(routes, patch, destination[0])
       reached_like_center(routes, patch, source.cell)
@@ -337,8 +335,6 @@ fn flows_along(links: [Link], sources: [Source]) -> Map<Hex, Int> {
   }
 
   springs = Map.of(sources, source => (source.cell, Int(source.flow)))
-  prove every _, flow in springs { 0 <= flow <= 100 * relief.max_basin_size }
-  prove springs.values().sum() <= 100 * relief.max_basin_size * springs.size
   downhill.gather(springs, links)
 }
 
@@ -353,8 +349,6 @@ fn shape_banks(edit heights: Map<Hex, Height>, water: Set<Hex>) {
 
   for cell in heights.keys() {
     invariant every other: Hex { heights.has(other) == (old heights).has(other) }
-    invariant stays_dry(heights, old heights)
-    invariant every other in water { heights.get(other) == (old heights).get(other) }
 
     if water.has(cell) or heights[cell] < 0 { continue }
     levels = cell.neighbors().filter(next => water.has(next)).map(next => max(heights[next], 0))

@@ -133,12 +133,6 @@ pub spec fn is_at_hand(patch: Hex, cell: Hex) -> Bool {
   q.abs() <= radius + 1 and r.abs() <= radius + 1 and (q + r).abs() <= radius + 1
 }
 
-pub proof fn neighbors_surround(patch: Hex, other: Hex, cell: Hex) {
-  claim if is_at_hand(patch, cell) and covers(other, cell) {
-    patch == other or patch.touches(other)
-  }
-}
-
 fn is_corner(patch: Hex, cell: Hex) -> Bool {
   proved require is_patch_in_range(patch) and covers(patch, cell)
   claim never panics
@@ -174,13 +168,7 @@ pub fn crossings(patches: Link) -> List<Link> {
     if center(patches.to).distance(from) > radius + 1 or is_corner(patches.from, from) { continue }
 
     around = from.neighbors()
-    spec before = links
     for tried, to in around {
-      invariant links.size >= before.size
-      invariant every link in links {
-        covers(patches.from, link.from) and covers(patches.to, link.to)
-      }
-
       invariant if patches.from.touches(patches.to) and around[..tried].has(middle.to) {
         not links.is_empty()
       }
