@@ -55,6 +55,8 @@ spec fn Pin.is_on_the_map(self) -> Bool {
 }
 
 pub fn Atlas.new(pins: [Pin]) -> Atlas fails PinError {
+  claim never panics
+
   // No pin is lost or overwritten by another.
   claim if succeeds {
     every pin in pins {

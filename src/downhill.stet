@@ -25,6 +25,13 @@ pub spec fn is_cut_from(
   }
 }
 
+// How much land there is above the lowest height. Each pass of `carve` takes some away.
+spec fn volume(heights: Map<Hex, Height>) -> Int {
+  claim result >= 0
+
+  heights.values().sum(height => height + 32_768)
+}
+
 // Cuts through whatever stands in the water's way. It takes one pass if the links are listed from
 // upstream down.
 pub fn carve(edit heights: Map<Hex, Height>, links: [Link]) {
@@ -36,15 +43,13 @@ pub fn carve(edit heights: Map<Hex, Height>, links: [Link]) {
 
   while links.any(link => heights[link.to] > heights[link.from]) {
     invariant is_cut_from(heights, old heights, links)
-    decreases heights.values().sum(height => height + 32_768)
+    decreases volume(heights)
 
     spec before = heights
     for done, link in links {
       invariant is_cut_from(heights, old heights, links)
-      invariant heights.values().sum(height => height + 32_768)
-          < before.values().sum(height => height + 32_768)
-        or (heights.values().sum(height => height + 32_768)
-            == before.values().sum(height => height + 32_768)
+      invariant volume(heights) < volume(before)
+        or (volume(heights) == volume(before)
           and (every at: Hex { heights.get(at) == before.get(at) })
           and runs_downhill(before, links[..done]))
 
@@ -67,6 +72,7 @@ pub fn gather(sources: Map<Hex, Int>, links: [Link]) -> Map<Hex, Int> {
   // No water comes from nowhere.
   claim every _, flow in result { 0 <= flow <= sources.values().sum() }
 
+  // Water is moved along each link, and not copied, so its total never changes.
   var flows = sources, standing = sources
   for link in links {
     invariant every _, water in standing { water >= 0 }

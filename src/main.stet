@@ -11,6 +11,7 @@ import tasks
 import ./atlas { Atlas, Pin }
 import ./protocol
 
+// Nothing is sent but the replies that `handle_datagram` vouches for.
 claim never uses Udp.reply except [handle_datagram]
 claim never uses Udp.send
 

@@ -27,6 +27,13 @@ spec fn are_sound(ways: Map<Hex, Route>) -> Bool {
   }
 }
 
+spec fn total_cost(ways: Map<Hex, Route>) -> Int { ways.values().sum(way => way.cost) }
+
+// Each hex that's waiting has a route, which may have become cheaper since it was queued.
+spec fn are_known(waiting: [(Int, Hex)], ways: Map<Hex, Route>) -> Bool {
+  every entry in waiting { ways.has(entry.1) and ways[entry.1].cost <= entry.0 }
+}
+
 pub spec fn Routes.reaches(self, start: Hex) -> Bool { @ways.has(start) }
 
 pub spec fn Routes.takes(self, step: Link) -> Bool {
@@ -60,37 +67,35 @@ pub fn Routes.toward(goals: [Hex], cost: fn(Link) -> Cost?) -> Routes {
       if way.next is some(next) { cost(Link { from: at, to: next }) is not none }
     }
 
-    invariant every entry in frontier.items() {
-      ways.has(entry.1) and ways[entry.1].cost <= entry.0
-    }
+    invariant are_known(frontier.items(), ways)
 
+    // A hex stays in the frontier until every step into it has been tried.
     invariant every step: Link {
       if ways.has(step.to) and step.to.touches(step.from) and not ways.has(step.from) {
         frontier.items().has((ways[step.to].cost, step.to)) or cost(step) is none
       }
     }
 
-    decreases ((1 << 32) - ways.size, ways.values().sum(way => way.cost), frontier.size)
+    // Each round finds a new hex, or a cheaper route, or else shortens the frontier.
+    decreases ((1 << 32) - ways.size, total_cost(ways), frontier.size)
 
     here = ways[to]
     if here.cost < so_far { continue }
 
-    spec (size, total, waiting) = (ways.size, ways.values().sum(way => way.cost), frontier.size)
+    spec (size, total, waiting) = (ways.size, total_cost(ways), frontier.size)
     around = to.neighbors()
     for done, from in around {
       invariant ways.size > size
         or (ways.size == size
-          and (ways.values().sum(way => way.cost) < total
-            or (ways.values().sum(way => way.cost) == total and frontier.size == waiting)))
+          and (total_cost(ways) < total
+            or (total_cost(ways) == total and frontier.size == waiting)))
       invariant are_sound(ways) and ways.get(to) == here
       invariant every goal in goals { ways.has(goal) and ways[goal].cost == 0 }
       invariant every at, way in ways {
         if way.next is some(next) { cost(Link { from: at, to: next }) is not none }
       }
 
-      invariant every entry in frontier.items() {
-        ways.has(entry.1) and ways[entry.1].cost <= entry.0
-      }
+      invariant are_known(frontier.items(), ways)
 
       invariant every step: Link {
         if step.to != to

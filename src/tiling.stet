@@ -14,12 +14,13 @@ pub spec fn is_patch_in_range(patch: Hex) -> Bool { patch.is_within(1 << 35) }
 
 pub spec fn is_cell_in_range(cell: Hex) -> Bool { cell.is_within(1 << 40) }
 
+// The cells of the patch at the origin. Every other patch is this one, shifted.
 type Shape { offsets: List<Hex> }
   claim lists(@offsets, Hex { q: 0, r: 0 })
 
 const shape = Shape.new()
 
-// This only runs while the program is built.
+// This runs while the program is built, so its check costs a request nothing.
 fn Shape.new() -> Shape {
   var found = List<Hex>()
   for r in -radius..=radius {

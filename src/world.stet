@@ -15,6 +15,7 @@ pub type World {
   // doesn't depend on the order that they were pinned in.
   pub readonly stamp: u32 = 0,
 }
+  // `pinned_patches` has exactly the patches that hold a landmark.
   claim every cell, _ in @landmarks {
     any patch in @pinned_patches { tiling.covers(patch, cell) }
   }
