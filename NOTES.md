@@ -5,14 +5,16 @@
   landmark, on dry land, whatever would have been generated there. Rivers go around it where they
   can. Roads lead to it.
 - **What is a supply route?** The spec doesn't say. We take it to be the road from a fort or a
-  landmark to the nearest river town, and the river from each town down to its mouth.
+  landmark to the nearest river town, and the river from each town down to its mouth. A landmark
+  that has taken a town's place counts as that town.
 
 ## Rules that must always hold
 1. A patch is the same whichever patches were asked for before it.
 2. Every river, road or supply route that leaves a patch enters its neighbor at the matching cell.
 3. A river never flows uphill, within a patch or between two.
 4. A pinned landmark is never overwritten.
-5. A reply is a whole patch in one packet, and is never larger than its request.
+5. Every patch can be made. A reply is the whole patch that was asked for, in one packet, and is
+   never larger than its request.
 6. A river runs on until it reaches a sea or a lake (unless landmarks cover all of that), and every
    town stands where rivers join.
 
@@ -22,11 +24,11 @@
   which it enters and leaves a patch, or every crossing on a side. The landmark stays. If they cover
   a river's whole lake, the river ends at one of them.
 - A patch has at most one settlement, at the last junction before its river leaves. So there's none
-  in a patch where rivers end. A landmark on that cell takes the settlement's place, and supplies
-  set out from it.
+  in a patch where rivers end. A landmark on that cell takes the settlement's place.
 - Roads join all of a basin's settlements, forts and landmarks. One road crosses the lowest dry pass
-  into each neighboring basin, with a fort on each side. A road over water is a ferry.
-- Supply routes stay within their basin. A fort or a landmark in a basin with no settlement has none.
+  into each neighboring basin, with a fort on each side, unless landmarks leave no room for one. A
+  road over water is a ferry.
+- Supply routes stay within their basin. A fort or a landmark in a basin with no town has none.
 - A river never leaves its basin. One that has no coast drains to a lake. A piece of a basin
   that is cut off from the rest has rivers and roads of its own.
 - The map goes on past the last patch that can be asked for, so a river or a road may lead off it.

@@ -59,20 +59,37 @@ In each set, bits 0 to 5 are the neighbors at (+1, 0), (0, +1), (-1, +1), (-1, 0
 4. **The cells** (rivers, sites, roads, supply, patch) join those crossings up.
 
 ## What's proved, and what's tested
-These are proved for every seed, position and set of landmarks:
-- Any river, road or supply route that leaves a cell enters the next one from the matching side,
-  whether they're in one patch or two.
-- No river flows into a higher cell, within a patch or between two.
-- Each of a patch's cells shows the landmark that's pinned there, and none shows one that isn't. No
-  landmark in an accepted file replaces another.
-- A padded request's reply is 1,207 bytes, and no reply is larger than its request.
+These are proved for every seed, every position that a request can name, and any landmarks:
+- **Every patch can be made.** Working out a reply never panics, and never loops forever, whatever
+  the packet holds. This supposes that memory and time don't run out.
+- **A reply is the patch that was asked for.** A padded request's reply is 1,207 bytes. It repeats
+  the seed and position, and has that seed's stamp and that patch's 169 cells, each once, in the
+  order and the layout above. So the rules below hold of the bytes too. No reply is larger than its
+  request.
+- **Edges meet.** Any river, road or supply route that leaves a cell enters the next one from the
+  matching side, whether they're in one patch or two.
+- **No river flows into a higher cell,** within a patch or between two.
+- **Landmarks stay put.** Each cell shows the landmark that's pinned there, on dry land, and none
+  shows one that isn't. A seed's world has every landmark that the file lists for that seed, and no
+  others. A list that has been read is only refused for two landmarks on one cell, or one that's off
+  the map.
+- **Nothing else is sent.** Handling a datagram sends at most one packet, which is its reply, to its
+  sender.
 
 The compiler checks that a reply depends only on its request and the landmarks, so it can't depend
-on earlier requests. Tests also compare replies across orders, restarts and editors that ask at once.
+on earlier requests. It also checks, as it builds, the table of a patch's cells that the proofs use.
 
-The proofs cover the patches that are produced. That every patch can be produced, without a panic,
-is only tested. So are reading the file, finding a request's landmarks in it, listing each of a
-patch's 169 cells once, and packing them into bytes. It's also only tested that there are rivers and
-roads at all, that rivers reach a sea or a lake, that towns stand at junctions, that roads prefer
-narrow crossings and end at a site, that supplies reach the garrisons, and that landmarks are on dry
-land and rivers avoid them.
+The proofs start from the list that's read from the file, and from a datagram that has been
+received. They don't say that a reply is sent, or how soon. A map with no rivers or roads would
+satisfy them too. So these are only tested:
+- **The server:** reading the JSON, passing its landmarks and each datagram on to be answered, and
+  replying in time. Replies are compared across orders, restarts, a flood and editors that ask at
+  once. The stamp has to change with the landmarks, and not with their order.
+- **Whole basins:** that roads join all of a basin's sites, that supplies get from the towns to
+  every garrison and down to the water, that rivers reach water, that towns stand at junctions,
+  and that passes have forts. src/networks.tests follows these over the finished cells of 23 basins,
+  with anything from no landmarks to some in every patch.
+- **Smaller areas:** that there are rivers and roads at all, that roads prefer narrow crossings and
+  end at a site, and that rivers avoid landmarks.
+- **That a seed's map stays the same** from one release to the next. Checksums hold 524 replies
+  fixed, from four seeds, with and without landmarks, and with every kind of terrain and site.
