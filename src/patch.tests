@@ -178,3 +178,14 @@ test "a pass beside a lake still has a fort for its supply route to end at" {
   expect generate(world, patch).any(cell => cell.site is :fort)
   expect_rules(world, region(world, patch, 1))
 }
+
+test "a river doesn't rise inside a ring of landmarks, and flow out through one" {
+  (patch, peak) = (Hex { q: -14, r: 6 }, Hex { q: -163, r: 147 })
+  var world = World(sample_seed)
+  expect region(world, patch, 0)[peak].river_width > 0
+
+  for at in peak.neighbors() { world.pin(at, :tower) }
+  cells = region(world, patch, 1)
+  expect peak.neighbors().filter(at => cells[at].river_width > 0) == []
+  expect_rules(world, cells)
+}
