@@ -189,3 +189,63 @@ test "a river doesn't rise inside a ring of landmarks, and flow out through one"
   expect peak.neighbors().filter(at => cells[at].river_width > 0) == []
   expect_rules(world, cells)
 }
+
+// Returns the cells that can get to one of `ends` without setting foot on a landmark on the way.
+fn with_a_clear_way(world: World, cells: Region, ends: [Hex]) -> Set<Hex> {
+  var clear = Set.of(ends), done = 0
+  while done < clear.size {
+    around = clear.key_at(done).neighbors()
+    clear.extend(around.filter(next => cells.has(next) and not world.is_pinned(next)))
+    done += 1
+  }
+
+  clear
+}
+
+fn expect_rivers_to_go_around(world: World, patch: Hex) {
+  cells = region(world, patch, 0)
+  steps = cells.values().flat_map(cell => {
+    cell.outflows.map(way => Link { from: cell.at, to: cell.at.step(way) })
+  })
+
+  exit = steps.first_where(step => not cells.has(step.to))
+  if exit is some(gate) and (world.is_pinned(gate.from) or world.is_pinned(gate.to)) {
+    side = tiling.crossings(Link { from: patch, to: tiling.patch_of(gate.to) })
+    expect side.all(step => world.is_pinned(step.from) or world.is_pinned(step.to))
+  }
+
+  water = cells.keys().filter(at => cells[at].terrain.is_water)
+  clear = with_a_clear_way(world, cells, if exit is some(gate) { [gate.from] } else { water })
+  for step in steps.filter(step => cells.has(step.to)) {
+    if clear.has(step.from) { expect clear.has(step.to) }
+
+    // A river can't choose which side it enters by, but it can rise anywhere.
+    if cells[step.from].inflows.is_empty() { expect clear.has(step.from) }
+  }
+}
+
+type Radius = Int where 0 <= it <= 4
+
+test "a river only passes through a landmark where it has no way around" (
+  seed: u64,
+  q: i16,
+  r: i16,
+  rings: [(u8, Radius)],
+) {
+  for patch in Hex { q, r }.neighbors() {
+    var world = World(seed)
+    beds = generate(world, patch).filter(cell => cell.river_width > 0)
+    if beds.is_empty() { continue }
+
+    // Each ring of landmarks is around one of the cells that the river would have had.
+    for (choice, radius) in rings.first_items(3) {
+      middle = beds[Int(choice) % beds.size].at
+      for at in (patch.neighbors() + [patch]).flat_map(tiling.cells) {
+        if at.distance(middle) == radius and not world.is_pinned(at) { world.pin(at, :tower) }
+      }
+    }
+
+    expect_rivers_to_go_around(world, patch)
+    expect_rules(world, region(world, patch, 0))
+  }
+}
