@@ -20,9 +20,10 @@
 
 ## Other rules
 - A landmark that's pinned at sea gets an island of one cell.
-- A river passes through a pinned cell only where landmarks block every way between the cells at
-  which it enters and leaves a patch, or every crossing on a side. The landmark stays. If they cover
-  a river's whole lake, the river ends at one of them.
+- A river passes through a pinned cell only where landmarks block every crossing on a side, or every
+  way from the cell at which it enters a patch to where it leaves or ends. The landmark stays. A
+  spring is never walled off from where its river leaves the patch. If landmarks cover a river's
+  whole lake, the river ends at one of them.
 - A patch has at most one settlement, at the last junction before its river leaves. So there's none
   in a patch where rivers end. A landmark on that cell takes the settlement's place.
 - Roads join all of a basin's settlements, forts and landmarks. One road crosses the lowest dry pass

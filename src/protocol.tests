@@ -77,8 +77,8 @@ test checksum {
   10, -7, -33, 99_999                                 => 4233802734
   10, -7, -33, 1_201                                  => 1574321587
   10, -7, -33, 101                                    => 3882618126
-  10, -7, -33, 2                                      => 4216584016
-  10, -7, -33, 1                                      => 2285322962
+  10, -7, -33, 2                                      => 1628346554
+  10, -7, -33, 1                                      => 1879166648
   0, -4, -4, 401                                      => 3178458527
   u64.max_value(), -2_147_483_648, 2_147_483_640, 401 => 3609485081
   1 << 32, 2_147_483_640, -2_147_483_648, 401         => 79856899

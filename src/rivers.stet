@@ -183,23 +183,35 @@ pub fn Rivers.is_dry(self, cell: Hex) -> Bool {
   @heights[cell] >= 0 and not @lake.has(cell) and not @widths.has(cell)
 }
 
-// Lists the inlets, largest first. A river that has none rises at a spring on high ground.
+// Lists the inlets, largest first. A river that has none rises at a spring.
 fn find_sources(world: World, border: Border, ground: Map<Hex, Height>) -> List<Source> {
   proved require border.is_whole() and spans(ground, border.patch)
   claim never panics
   claim every source in result { tiling.covers(border.patch, source.cell) }
 
-  prove ground.has(tiling.center(border.patch))
   inlets = border.inlets.map(inlet => Source { cell: inlet.link.to, flow: inlet.flow })
   if inlets.is_empty() and border.outlet is some(outlet) {
-    spring = ground.keys()
-        .filter(cell => not tiling.is_on_rim(border.patch, cell))
-        .max_by(cell => (not world.is_pinned(cell), ground[cell]))
-      else panic("a patch has cells inside its rim")
+    spring = find_spring(world, border.patch, ground, outlet.link.from)
     return [Source { cell: spring, flow: outlet.flow }]
   }
 
   inlets.sorted_by(source => -source.flow)
+}
+
+// A spring is on the highest ground that landmarks don't wall off from `exit`, and off the rim if
+// it can be.
+fn find_spring(world: World, patch: Hex, ground: Map<Hex, Height>, exit: Hex) -> Hex {
+  proved require tiling.is_on_map(patch) and spans(ground, patch) and tiling.covers(patch, exit)
+  claim never panics
+  claim tiling.covers(patch, result)
+
+  clear = Routes.toward([exit], link => {
+    if ground.has(link.from) and not world.is_pinned(link.from) { 1 } else { none }
+  })
+
+  ground.keys()
+      .max_by(cell => (clear.reaches(cell), not tiling.is_on_rim(patch, cell), ground[cell]))
+    else panic("a patch has cells")
 }
 
 fn find_destination(world: World, border: Border, ground: Map<Hex, Height>) -> Destination {

@@ -34,7 +34,7 @@ spec fn are_known(waiting: [(Int, Hex)], ways: Map<Hex, Route>) -> Bool {
   every entry in waiting { ways.has(entry.1) and ways[entry.1].cost <= entry.0 }
 }
 
-pub spec fn Routes.reaches(self, start: Hex) -> Bool { @ways.has(start) }
+pub fn Routes.reaches(self, start: Hex) -> Bool { @ways.has(start) }
 
 pub spec fn Routes.takes(self, step: Link) -> Bool {
   @ways.get(step.from) is some(way) and way.next == step.to
@@ -130,7 +130,7 @@ pub fn Routes.path(self, start: Hex) -> List<Link>? {
     every step in steps { @takes(step) }
   }
 
-  if not @ways.has(start) { return none }
+  if not @reaches(start) { return none }
 
   var links = List<Link>(), at = start
   while @ways[at].next is some(next) {
