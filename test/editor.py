@@ -1,0 +1,51 @@
+#!/usr/bin/env python3
+"""Tests the client in editor/ against a stand-in for the server."""
+
+import contextlib
+import itertools
+import pathlib
+import socket
+import struct
+import sys
+import threading
+
+sys.dont_write_bytecode = True
+sys.path.insert(0, str(pathlib.Path(__file__).resolve().parent.parent / "editor"))
+import client
+
+
+@contextlib.contextmanager
+def server(stamp_of):
+    """Yields the address of a server of open sea, whose nth reply has the stamp `stamp_of(n)`."""
+
+    def serve():
+        for number in itertools.count():
+            request, sender = link.recvfrom(2048)
+            if not request:
+                return
+            reply = b"HEX!" + request[4:20] + struct.pack(">I", stamp_of(number))
+            link.sendto(reply.ljust(client.PACKET_SIZE, b"\0"), sender)
+
+    with socket.socket(socket.AF_INET, socket.SOCK_DGRAM) as link:
+        link.bind(("127.0.0.1", 0))
+        thread = threading.Thread(target=serve)
+        thread.start()
+        try:
+            yield link.getsockname()
+        finally:
+            link.sendto(b"", link.getsockname())
+            thread.join()
+
+
+def stamps(replies):
+    return {int.from_bytes(reply[20:24], "big") for reply in replies.values()}
+
+
+def test_a_restart_with_new_landmarks_drops_the_older_patches():
+    patches = [(q, 0) for q in range(40)]
+    with server(lambda number: 1 if number < 32 else 2) as address:
+        replies = client.fetch(address, 7, patches)
+    assert sorted(replies) == patches and stamps(replies) == {2}, stamps(replies)
+
+
+test_a_restart_with_new_landmarks_drops_the_older_patches()
