@@ -48,4 +48,21 @@ def test_a_restart_with_new_landmarks_drops_the_older_patches():
     assert sorted(replies) == patches and stamps(replies) == {2}, stamps(replies)
 
 
+def test_a_map_is_whole_and_of_one_world_whenever_the_landmarks_change():
+    patches = [(q, 0) for q in range(5)]
+    for window in (1, 2, 5):
+        for changes in itertools.combinations_with_replacement(range(12), 2):
+            with server(lambda number: sum(number >= change for change in changes)) as address:
+                replies = client.fetch(address, 7, patches, window)
+            assert sorted(replies) == patches and len(stamps(replies)) == 1, (window, changes)
+
+
+def test_there_is_no_map_if_the_landmarks_never_settle():
+    with server(lambda number: number) as address, contextlib.suppress(TimeoutError):
+        client.fetch(address, 7, [(0, 0), (1, 0)])
+        raise AssertionError("it returned a map")
+
+
+test_a_map_is_whole_and_of_one_world_whenever_the_landmarks_change()
+test_there_is_no_map_if_the_landmarks_never_settle()
 test_a_restart_with_new_landmarks_drops_the_older_patches()
