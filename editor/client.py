@@ -38,8 +38,21 @@ def decode(reply):
     return cells
 
 
+def stamp(reply):
+    return reply[20:24]
+
+
 def fetch(address, seed, patches, window=32, tries=5):
-    """Returns the reply for each patch. It asks for a few at a time, and again if any are lost."""
+    """Returns the reply for each patch. It starts again if the landmarks change along the way."""
+    for _ in range(tries):
+        replies = fetch_once(address, seed, patches, window, tries)
+        if len({stamp(reply) for reply in replies.values()}) <= 1:
+            return replies
+    raise TimeoutError("the server's landmarks keep changing")
+
+
+def fetch_once(address, seed, patches, window, tries):
+    """Asks for a few patches at a time, and again if any are lost."""
     replies = {}
     with socket.socket(socket.AF_INET, socket.SOCK_DGRAM) as link:
         link.connect(address)
