@@ -1,17 +1,19 @@
 #!/usr/bin/env python3
-"""Tests the client in editor/ against a stand-in for the server."""
+"""Tests the programs in editor/ against a stand-in for the server."""
 
 import contextlib
 import itertools
 import pathlib
 import socket
 import struct
+import subprocess
 import sys
 import threading
 
 sys.dont_write_bytecode = True
 sys.path.insert(0, str(pathlib.Path(__file__).resolve().parent.parent / "editor"))
 import client
+import draw
 
 
 @contextlib.contextmanager
@@ -63,6 +65,14 @@ def test_there_is_no_map_if_the_landmarks_never_settle():
         raise AssertionError("it returned a map")
 
 
+def test_the_last_patch_can_be_drawn():
+    with server(lambda _: 0) as (host, port):
+        arguments = [f"{host}:{port}", "map.png", "--patch", "2147483647", "0", "--scale", "40"]
+        subprocess.run([sys.executable, "-B", draw.__file__, *arguments], check=True)
+    assert pathlib.Path("map.png").read_bytes().startswith(b"\x89PNG")
+
+
 test_a_map_is_whole_and_of_one_world_whenever_the_landmarks_change()
 test_there_is_no_map_if_the_landmarks_never_settle()
 test_a_restart_with_new_landmarks_drops_the_older_patches()
+test_the_last_patch_can_be_drawn()
