@@ -72,7 +72,19 @@ def test_the_last_patch_can_be_drawn():
     assert pathlib.Path("map.png").read_bytes().startswith(b"\x89PNG")
 
 
+def test_a_picture_shows_all_of_the_map_that_is_in_view_and_no_more():
+    def in_view(middle):
+        return draw.visible_patches(draw.Picture(400, 300, client.center(middle), 8), middle)
+
+    first, last = -(2**31), 2**31 - 1
+    for q, r in itertools.product([first, first + 1, 0, last - 1, last], repeat=2):
+        around = [(q + east, r + south) for east, south in in_view((0, 0))]
+        on_map = [patch for patch in around if first <= min(patch) and max(patch) <= last]
+        assert (q, r) in on_map and in_view((q, r)) == on_map, (q, r)
+
+
 test_a_map_is_whole_and_of_one_world_whenever_the_landmarks_change()
 test_there_is_no_map_if_the_landmarks_never_settle()
 test_a_restart_with_new_landmarks_drops_the_older_patches()
+test_a_picture_shows_all_of_the_map_that_is_in_view_and_no_more()
 test_the_last_patch_can_be_drawn()
