@@ -19,6 +19,10 @@ def center(patch):
     return 15 * q + 7 * r, 8 * r - 7 * q
 
 
+def is_on_map(patch):
+    return all(-(2**31) <= coordinate < 2**31 for coordinate in patch)
+
+
 def neighbors(cell, mask):
     return [(cell[0] + q, cell[1] + r) for bit, (q, r) in enumerate(DIRECTIONS) if mask >> bit & 1]
 

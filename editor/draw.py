@@ -81,7 +81,7 @@ def visible_patches(picture, middle):
             x, y = picture.pixel_of(client.center((q, r)))
             if -margin < x < picture.width + margin and -margin < y < picture.height + margin:
                 patches.append((q, r))
-    return patches
+    return [patch for patch in patches if client.is_on_map(patch)]
 
 
 def draw_terrain(picture, cells):
