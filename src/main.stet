@@ -13,7 +13,7 @@ import ./protocol
 
 // Nothing is sent but the replies that `handle_datagram` vouches for.
 claim never uses Udp.reply except [handle_datagram]
-claim never uses Udp.send
+claim never uses Udp except [Udp.listen, Udp.receive, Udp.reply]
 
 // A larger datagram is dropped.
 const max_request_size = 1500
