@@ -12,7 +12,8 @@ Then, in another terminal, draw part of a world. This needs only Python 3.10 or 
     editor/draw.py 127.0.0.1:7400 map.png --seed 10 --patch -1 4
 
 A patch takes about 5 ms, and the server uses every core. Anyone who can reach it may ask for any
-patch, and an editor that floods it slows the others down, so keep it on a network that you trust.
+patch. If one editor keeps asking faster than the server can answer, everyone's requests are dropped
+alike, and the others can be shut out. So keep it on a network that you trust.
 
 ## Landmarks
 `--landmarks` is optional, and names a JSON file that's read once, at the start.
@@ -21,7 +22,8 @@ patch, and an editor that floods it slows the others down, so keep it on a netwo
 
 `q` and `r` are a cell's position, and `kind` is one of sites 8 to 15 below. `name` is optional, and
 isn't sent. If the file has a mistake, or two landmarks on one cell, the server says so and exits
-with 2. Pinning a landmark can move the roads and rivers of its basin, and the passes out of it.
+with 2. Pinning a landmark can move the roads, rivers and towns of its basin. One at sea can also
+move a pass, and so the roads of the basin beyond it.
 
 ## The protocol
 Cells and patches both have axial positions (q, r), with q to the east and r to the south-east. The
@@ -69,10 +71,10 @@ These are proved for every seed, every position that a request can name, and any
 - **Edges meet.** Any river, road or supply route that leaves a cell enters the next one from the
   matching side, whether they're in one patch or two.
 - **No river flows into a higher cell,** within a patch or between two.
-- **Landmarks stay put.** Each cell shows the landmark that's pinned there, on dry land, and none
-  shows one that isn't. A seed's world has every landmark that the file lists for that seed, and no
-  others. A list that has been read is only refused for two landmarks on one cell, or one that's off
-  the map.
+- **Landmarks stay put.** Each cell shows the landmark that's pinned there, and none shows one that
+  isn't. A landmark's cell is never sea or lake, though a river may run through it. A seed's world
+  has every landmark that the file lists for that seed, and no others. A list that has been read is
+  only refused for two landmarks on one cell, or one that's off the map.
 - **Nothing else is sent.** Handling a datagram sends at most one packet, which is its reply, to its
   sender.
 
@@ -90,6 +92,8 @@ satisfy them too. So these are only tested:
   and that passes have forts. src/networks.tests follows these over the finished cells of 23 basins,
   with anything from no landmarks to some in every patch.
 - **Smaller areas:** that there are rivers and roads at all, that roads prefer narrow crossings and
-  end at a site, and that rivers avoid landmarks.
+  end at a site, and that a river only runs through a landmark where it has no way around.
 - **That a seed's map stays the same** from one release to the next. Checksums hold 524 replies
   fixed, from four seeds, with and without landmarks, and with every kind of terrain and site.
+- **The programs in editor/:** that a fetched map never mixes two stamps, and that the map's edges
+  can be drawn.
