@@ -51,7 +51,7 @@ spec fn Seam.is_in_range(self) -> Bool {
 }
 
 // The two patches are neighbors, on the map or just off it.
-spec fn is_side(pair: Link) -> Bool {
+pub spec fn is_side(pair: Link) -> Bool {
   pair.from.touches(pair.to) and pair.from.is_within(1 << 32) and pair.to.is_within(1 << 32)
 }
 
@@ -224,38 +224,50 @@ pub fn Border.road_ends(self, is_wanted: fn(Seam) -> Bool) -> List<Hex> {
   ends
 }
 
+// What the plan has crossing a side. No cells are chosen yet, so its links are between the patches.
+pub fn planned_seam(world: World, plan: Basin, pair: Link) -> Seam {
+  proved require is_side(pair)
+  claim never panics
+  claim terminates
+
+  river = planned_river(plan, pair) else planned_river(plan, pair.reversed())
+  if not plan.roads.has(pair) {
+    return Seam { river, road: none, is_pass: false, has_wagons: false }
+  }
+
+  is_pass = relief.basin_of(world.seed, pair.from) != relief.basin_of(world.seed, pair.to)
+  Seam { river, road: pair, is_pass, has_wagons: plan.wagons.has(pair) }
+}
+
+fn planned_river(plan: Basin, link: Link) -> RiverGate? {
+  river = try plan.rivers.get(link.from)
+  if river.to != link.to { return none }
+  RiverGate { link, level: river.level, flow: river.flow, has_barges: plan.barges.has(link.from) }
+}
+
 fn seam(world: World, plan: Basin, pair: Link) -> Seam {
   proved require is_side(pair)
   claim never panics
   claim terminates
   claim result.follows(plan, pair.from, pair.to) and result.is_in_range()
 
-  river = river_gate(world, plan, pair) else river_gate(world, plan, pair.reversed())
-  if not plan.roads.has(pair) {
-    return Seam { river, road: none, is_pass: false, has_wagons: false }
-  }
-
-  is_pass = relief.basin_of(world.seed, pair.from) != relief.basin_of(world.seed, pair.to)
-  Seam { river, road: road_gate(world, pair, river), is_pass, has_wagons: plan.wagons.has(pair) }
+  planned = planned_seam(world, plan, pair)
+  river = planned.river.map(gate => RiverGate { ..gate, link: river_gate(world, gate.link) })
+  Seam { ..planned, river, road: planned.road.map(_ => road_gate(world, pair, river)) }
 }
 
 // A river crosses where the ground is low, but keeps off landmarks and out of the sea if it can.
-fn river_gate(world: World, plan: Basin, pair: Link) -> RiverGate? {
+fn river_gate(world: World, pair: Link) -> Link {
   proved require is_side(pair)
   claim never panics
   claim terminates
-  claim if result is some(gate) { is_gate(gate, plan, pair.from, pair.to) }
+  claim tiling.covers(pair.from, result.from) and tiling.covers(pair.to, result.to)
 
-  river = try plan.rivers.get(pair.from)
-  if river.to != pair.to { return none }
-
-  link = best_crossing(pair, link => {
+  best_crossing(pair, link => {
     (from, to) = (world.ground(link.from), world.ground(link.to))
     chance = Noise(world.seed, :gates).roll(link.from, 40)
     (world.is_pinned(link.from) or world.is_pinned(link.to), min(from, to) < 0, from + to + chance)
   })
-
-  RiverGate { link, level: river.level, flow: river.flow, has_barges: plan.barges.has(pair.from) }
 }
 
 // A road crosses on dry, level ground near the middle of the side, and clear of the river.
