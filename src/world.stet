@@ -9,18 +9,18 @@ import ./tiling
 pub type World {
   pub readonly seed: u64,
   pub readonly landmarks: Map<Hex, Landmark> = Map(),
-  pinned_patches: Set<Hex> = Set(),
+  pinned_patches: Map<Hex, Landmark> = Map(),
 
   // This changes with the landmarks, so an editor can tell when the patches it kept are stale. It
   // doesn't depend on the order that they were pinned in.
   pub readonly stamp: u32 = 0,
 }
-  // `pinned_patches` has exactly the patches that hold a landmark.
-  claim every cell, _ in @landmarks {
-    any patch in @pinned_patches { tiling.covers(patch, cell) }
+  // `pinned_patches` has exactly the patches that hold a landmark, and the lowest code in each.
+  claim every cell, kind in @landmarks {
+    any patch, lowest in @pinned_patches { tiling.covers(patch, cell) and lowest.code <= kind.code }
   }
-  claim every patch in @pinned_patches {
-    any cell, _ in @landmarks { tiling.covers(patch, cell) }
+  claim every patch, lowest in @pinned_patches {
+    any cell, kind in @landmarks { tiling.covers(patch, cell) and kind == lowest }
   }
 
 pub fn World.new(seed: u64) -> World {
@@ -37,6 +37,9 @@ pub fn World.has_pin_in(self, patch: Hex) -> Bool {
   @pinned_patches.has(patch)
 }
 
+// Of several landmarks, returns the one with the lowest code.
+pub fn World.landmark_in(self, patch: Hex) -> Landmark? { @pinned_patches.get(patch) }
+
 pub fn World.pin(edit self, cell: Hex, landmark: Landmark) {
   require not @is_pinned(cell)
   proved require tiling.is_cell_in_range(cell)
@@ -46,7 +49,9 @@ pub fn World.pin(edit self, cell: Hex, landmark: Landmark) {
   }
 
   @landmarks[cell] = landmark
-  @pinned_patches.add(tiling.patch_of(cell))
+  edit lowest = @pinned_patches.get_or_insert(tiling.patch_of(cell), landmark)
+  if landmark.code < lowest.code { lowest = landmark }
+
   place = splitmix.mix(splitmix.mix(u64.wrap(cell.q)) +% u64.wrap(cell.r))
   @stamp +%= u32.wrap(splitmix.mix(place +% u64(landmark.code)))
 }
