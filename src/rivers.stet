@@ -368,11 +368,18 @@ fn shape_banks(edit heights: Map<Hex, Height>, water: Set<Hex>) {
   }
 }
 
-// A river widens as it grows, but has narrows and broads along the way.
+// A river widens as it grows.
+pub fn usual_width(flow: Int) -> Int {
+  proved require flow >= 0
+
+  flow.isqrt()
+}
+
+// It has narrows and broads along the way.
 fn width(world: World, cell: Hex, flow: Int) -> u8 {
   proved require tiling.is_cell_in_range(cell) and flow >= 0
   claim never panics
 
   spread = unit + Noise(world.seed, :narrows).layers(Point.of(cell), 5, 2)
-  u8((flow.isqrt() * spread / unit).clamp(1, 255))
+  u8((usual_width(flow) * spread / unit).clamp(1, 255))
 }

@@ -1,4 +1,7 @@
+import random
+import ./border { Border }
 import ./cell { Landmark }
+import ./patch
 
 const origin = Hex { q: 0, r: 0 }
 
@@ -53,4 +56,102 @@ test "the tiles end where the patches do" {
     == tiling.cells(origin)
       .map(offset => middle.plus(offset))
       .filter(at => first <= min(at.q, at.r) and max(at.q, at.r) <= last)
+}
+
+// The bit numbers of the rivers in, the rivers out, the roads and the supply routes.
+fn bits(tile: Tile) -> List<List<Int>> {
+  [tile.inflows, tile.outflows, tile.roads, tile.supply].map(ways => ways.map(way => Int(way)))
+}
+
+test "a tile of one patch shows what crosses its sides, and not its farms" {
+  at = Hex { q: 0, r: 5 }
+  tile = generate(World(10), 0, origin)[149] else panic("it's on the map")
+  expect tile.at == at and bits(tile) == [[0, 4, 5], [2], [2, 5], [0, 2, 5]]
+  expect tile.river_width > 0 and tile.terrain != :farmland
+  expect patch.generate(World(10), at)[84].terrain == :farmland
+  expect sheet(World(10), 0, Hex { q: 3, r: 7 })[at] == tile
+}
+
+test "a larger tile shows only what crosses its own sides" {
+  tiles = sheet(World(10), 2, origin)
+  expect bits(tiles[Hex { q: 0, r: 1 }]) == [[0, 4], [3], [3, 5], [3, 4]]
+
+  coast = tiles[Hex { q: -1, r: -1 }]
+  expect coast.terrain == :shallows and coast.height == -14
+  expect bits(coast) == [[1], [0], [0, 1, 3, 4], [0, 1, 3, 4]]
+}
+
+test "the widest views have no rivers, roads or sites of their own" {
+  for _, tile in sheet(World(10), each(3, 4), origin) {
+    expect bits(tile) == [[], [], [], []] and tile.river_width == 0 and tile.site == :empty
+  }
+}
+
+fn back(way: Direction) -> Direction { Direction.all[(Int(way) + 3) % 6] }
+
+test "sheets that overlap have the same tiles, and their edges meet" {
+  set_time_limit(120s)
+  zoom: Zoom = each(0..=4)
+  world = pinned([(40, 95, :castle), (75, 60, :mine), (-12, 170, :tower)])
+  var tiles = sheet(world, zoom, origin)
+  for middle in [Hex { q: 3, r: -7 }, Hex { q: -7, r: 15 }] {
+    for at, tile in sheet(world, zoom, middle) { expect tiles.get_or_insert(at, tile) == tile }
+  }
+
+  for at, tile in tiles {
+    for way in Direction.all {
+      next = tiles.get(at.step(way)) else continue
+      expect tile.outflows.has(way) == next.inflows.has(back(way))
+      expect tile.roads.has(way) == next.roads.has(back(way))
+      expect tile.supply.has(way) == next.supply.has(back(way))
+    }
+  }
+}
+
+// A slow model of a tile that's n patches on a side, which looks at every one of its cells.
+fn expect_to_match_its_cells(world: World, n: Int, tile: Tile) {
+  patches = List.filled_by(n * n, i => Hex { q: tile.at.q * n + i / n, r: tile.at.r * n + i % n })
+  cells = patches.flat_map(at => patch.generate(world, at))
+  expect tile.inflows == ways_out(n, tile.at, cells, cell => cell.inflows)
+  expect tile.outflows == ways_out(n, tile.at, cells, cell => cell.outflows)
+  expect tile.roads == ways_out(n, tile.at, cells, cell => cell.roads)
+  expect tile.supply == ways_out(n, tile.at, cells, cell => cell.supply)
+
+  flows = cells.filter_map(cell => {
+    way = try cell.outflows.first()
+    if tile_over(n, cell.at.step(way)) == tile.at { return none }
+    Border.of(world, tiling.patch_of(cell.at)).outlet?.flow
+  })
+
+  expect Int(tile.river_width) == min((flows.max() else 0).isqrt(), 255)
+}
+
+fn tile_over(n: Int, cell: Hex) -> Hex {
+  at = tiling.patch_of(cell)
+  Hex { q: at.q.floor_div(n), r: at.r.floor_div(n) }
+}
+
+fn ways_out(n: Int, at: Hex, cells: [Cell], ways: fn(Cell) -> List<Direction>) -> List<Direction> {
+  reached = cells.flat_map(cell => ways(cell).map(way => tile_over(n, cell.at.step(way))))
+  Direction.all.filter(way => reached.has(at.step(way)))
+}
+
+// A patch is slow to make, so this takes only some of the tiles from each sheet.
+test "zooming in agrees with a tile, anywhere and with landmarks about" {
+  set_time_limit(120s)
+  zoom: Zoom = each(0..=2)
+  var chance = random.new(u64(10 * zoom + each(0..4)))
+  middle = Hex { q: chance.below(1 << 30) - (1 << 29), r: chance.below(1 << 30) - (1 << 29) }
+  n = 2.pow(zoom)
+
+  var world = World(u64(chance.below(Int.max_value())))
+  for _ in 0..40 {
+    offset = Hex { q: chance.below(150 * n) - 75 * n, r: chance.below(150 * n) - 75 * n }
+    cell = tiling.center(Hex { q: middle.q * n, r: middle.r * n }).plus(offset)
+    if not world.is_pinned(cell) { world.pin(cell, Landmark.all[chance.below(8)]) }
+  }
+
+  var tiles = sheet(world, zoom, middle).values()
+  chance.shuffle(edit tiles)
+  for tile in tiles.first_items(80 / (n * n)) { expect_to_match_its_cells(world, n, tile) }
 }
