@@ -1,10 +1,11 @@
 // Generates a sheet: a zoomed-out view of 169 tiles, each of which stands for a square of patches.
 
-import ./cell { Cell, Site }
+import ./cell { Cell, Settlement, Site }
 import ./hex { Direction, Hex }
 import ./outline { Plans, Side }
 import ./relief
 import ./rivers
+import ./sites
 import ./tiling
 import ./world { World }
 
@@ -44,7 +45,7 @@ fn tile(world: World, zoom: Zoom, at: Hex, sides: [Side]) -> Tile {
     at,
     height: i16(height),
     terrain: relief.terrain(height, relief.rain(world.seed, center)),
-    site: site(world, patches_in(zoom, at)),
+    site: site(world, patches_in(zoom, at), sides),
     inflows: crossed(zoom, at, sides, side => side.flows_in()),
     outflows: crossed(zoom, at, sides, side => side.flows_out()),
     river_width: river_width(zoom, at, sides),
@@ -78,8 +79,19 @@ fn patches_in(zoom: Zoom, at: Hex) -> List<Hex> {
   List.filled_by(span * span, i => Hex { q: at.q * span + i % span, r: at.r * span + i / span })
 }
 
-fn site(world: World, patches: [Hex]) -> Site {
+fn site(world: World, patches: [Hex], sides: [Side]) -> Site {
   landmarks = patches.filter_map(patch => world.landmark_in(patch))
   if landmarks.min_by(landmark => landmark.code) is some(lowest) { return :landmark(lowest) }
-  :empty
+
+  settlements = patches.filter_map(patch => settlement_in(patch, sides))
+  if settlements.max_by(size => size.code) is some(largest) { return :settlement(largest) }
+
+  // A pass is on dry land, so only landmarks could leave no room for its fort, and there are none.
+  if sides.any(side => side.seam.is_pass) { :fort } else { :empty }
+}
+
+fn settlement_in(patch: Hex, sides: [Side]) -> Settlement? {
+  own = sides.filter(side => side.step.from == patch)
+  inflows = own.filter(side => side.flows_in()).filter_map(side => side.seam.river?.flow)
+  sites.settlement(inflows, own.any(side => side.flows_out()))
 }

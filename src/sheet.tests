@@ -67,7 +67,7 @@ test "a tile of one patch shows what crosses its sides, and not its farms" {
   at = Hex { q: 0, r: 5 }
   tile = generate(World(10), 0, origin)[149] else panic("it's on the map")
   expect tile.at == at and bits(tile) == [[0, 4, 5], [2], [2, 5], [0, 2, 5]]
-  expect tile.river_width > 0 and tile.terrain != :farmland
+  expect tile.site == :settlement(:city) and tile.river_width > 0 and tile.terrain != :farmland
   expect patch.generate(World(10), at)[84].terrain == :farmland
   expect sheet(World(10), 0, Hex { q: 3, r: 7 })[at] == tile
 }
@@ -81,10 +81,24 @@ test "a larger tile shows only what crosses its own sides" {
   expect bits(coast) == [[1], [0], [0, 1, 3, 4], [0, 1, 3, 4]]
 }
 
+fn sites_in(zoom: Zoom, at: Hex) -> Set<Site> {
+  cells = patches_in(zoom, at).flat_map(inner => patch.generate(World(10), inner))
+  Set.of(cells.map(cell => cell.site))
+}
+
+test "a tile shows its largest settlement, or else a fort" {
+  (tiles, inland) = (sheet(World(10), 2, origin), Hex { q: 0, r: 1 })
+  expect Settlement.all.all(size => sites_in(2, inland).has(:settlement(size)))
+  expect tiles[inland].site == :settlement(:city)
+  expect tiles[Hex { q: -1, r: -1 }].site == :fort
+}
+
 test "the widest views have no rivers, roads or sites of their own" {
   for _, tile in sheet(World(10), each(3, 4), origin) {
     expect bits(tile) == [[], [], [], []] and tile.river_width == 0 and tile.site == :empty
   }
+
+  expect sites_in(3, Hex { q: -1, r: -1 }).has(:settlement(:town))
 }
 
 fn back(way: Direction) -> Direction { Direction.all[(Int(way) + 3) % 6] }
@@ -112,6 +126,10 @@ test "sheets that overlap have the same tiles, and their edges meet" {
 fn expect_to_match_its_cells(world: World, n: Int, tile: Tile) {
   patches = List.filled_by(n * n, i => Hex { q: tile.at.q * n + i / n, r: tile.at.r * n + i % n })
   cells = patches.flat_map(at => patch.generate(world, at))
+  codes = cells.map(cell => Int(cell.site.code()))
+  expect tile.site.code()
+    == ([8, 9, 10, 11, 12, 13, 14, 15, 3, 2, 1, 4].first_where(code => codes.has(code)) else 0)
+
   expect tile.inflows == ways_out(n, tile.at, cells, cell => cell.inflows)
   expect tile.outflows == ways_out(n, tile.at, cells, cell => cell.outflows)
   expect tile.roads == ways_out(n, tile.at, cells, cell => cell.roads)
@@ -154,4 +172,14 @@ test "zooming in agrees with a tile, anywhere and with landmarks about" {
   var tiles = sheet(world, zoom, middle).values()
   chance.shuffle(edit tiles)
   for tile in tiles.first_items(80 / (n * n)) { expect_to_match_its_cells(world, n, tile) }
+}
+
+test "a fort that a tile shows has room in its patch, even beside a lake" {
+  world = World(5_755_475_091_224_586_851)
+  at = tiling.patch_of(Hex { q: -12_018_375_527, r: -1_972_077_038 })
+  tiles = sheet(world, 0, at)
+  expect tiles[at].site == :fort
+  for tile in tiles.values().filter(tile => tile.site == :fort) {
+    expect_to_match_its_cells(world, 1, tile)
+  }
 }

@@ -2,6 +2,7 @@
 
 import ./border { Border }
 import ./cell { Settlement, Site }
+import ./drainage { Flow }
 import ./hex { Hex }
 import ./rivers { Rivers }
 import ./tiling
@@ -29,19 +30,24 @@ pub fn Sites.of(world: World, border: Border, rivers: Rivers) -> Sites {
   }
 }
 
-// A town grows where the last of a patch's rivers joins the rest, and it's only large where both
-// rivers are.
+// A town grows where the last of a patch's rivers joins the rest.
 fn town(border: Border, rivers: Rivers) -> Town? {
   proved require border.is_whole() and rivers.are_in(border.patch)
   claim never panics
   claim if result is some(found) { tiling.covers(border.patch, found.at) }
 
-  if border.outlet is none or border.inlets.size < 2 { return none }
-
+  size = try settlement(border.inlets.map(inlet => inlet.flow), border.outlet is not none)
   arrivals = border.inlets.map(inlet => inlet.link.to) + rivers.links.map(link => link.to)
   at = try arrivals.last_where(cell => arrivals.count(other => other == cell) >= 2)
-  flows = border.inlets.map(inlet => inlet.flow).sorted()
-  Town { at, size: size_for(flows[flows.size - 2]) }
+  Town { at, size }
+}
+
+// A patch has a settlement if rivers join there and flow on. It's only large where both rivers are.
+pub fn settlement(inflows: [Flow], has_outlet: Bool) -> Settlement? {
+  claim never panics
+
+  if not has_outlet or inflows.size < 2 { return none }
+  size_for(inflows.sorted()[inflows.size - 2])
 }
 
 table size_for(tributary_flow: Int) -> Settlement {
