@@ -1,5 +1,5 @@
-// A UDP server that generates any patch of an endless hexagonal map. It keeps nothing between
-// requests.
+// A UDP server that generates any patch of an endless hexagonal map, or a zoomed-out sheet of it.
+// It keeps nothing between requests.
 
 import cli
 import cores

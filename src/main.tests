@@ -32,6 +32,14 @@ test "editors that ask at once each get their own patch" {
   })
 }
 
+test "editors that ask at once, at different zooms, each get their own view" {
+  requests = ["ZM4?", "HEX?", "ZM3?"].map(tag => editor.padded(tag, 7, 1, 0))
+  with_server(() => {
+    replies = simulate(only: [], () => tasks.map_index(3, i => send("editor-{i}", requests[i])))
+    expect replies == requests.filter_map(request => protocol.answer(Atlas([]), request))
+  })
+}
+
 test "the server stops cleanly when it's told to" {
   with_server(() => {
     since = checkpoint()

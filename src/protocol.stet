@@ -6,12 +6,16 @@ import ./atlas { Atlas }
 import ./cell { Cell, Site, Terrain }
 import ./hex { Direction, Hex }
 import ./patch
+import ./sheet { Tile, Zoom }
 import ./tiling
 import ./world { World }
 
-const request_tag = "HEX?"
-const patch_tag = "HEX!"
-const too_short_tag = "HEX<"
+// A tag's last byte says what kind of packet it is.
+const request_mark: u8 = '?'
+const reply_mark: u8 = '!'
+const too_short_mark: u8 = '<'
+
+const off_the_map_terrain: u8 = 15
 
 const header_size = 20
 const cell_size = 7
@@ -19,11 +23,19 @@ const cell_size = 7
 // This fits in the 1,232 bytes that any IPv6 path carries without splitting a packet.
 pub const reply_size = header_size + 4 + tiling.cell_count * cell_size
 
-data Request { seed: u64, q: i32, r: i32 }
+// It's for a sheet if it has a zoom, and otherwise for a patch.
+data Request { zoom: Zoom?, seed: u64, q: i32, r: i32 }
+
+fn tag(zoom: Zoom?, mark: u8) -> [u8; 4] {
+  if zoom is some(level) { ['Z', 'M', '0' + u8(level), mark] } else { ['H', 'E', 'X', mark] }
+}
 
 fn parse_request(packet: [u8]) -> Request? {
-  if not packet.starts_with(request_tag) { return none }
+  // The X of a patch's tag is no zoom.
+  zoom = Zoom.of(Int(try packet.get(2)) - '0')
+  if not packet.starts_with(tag(zoom, request_mark)) { return none }
   Request {
+    zoom,
     seed: try packet.be64(4),
     q: i32.wrap(try packet.be32(12)),
     r: i32.wrap(try packet.be32(16)),
@@ -31,14 +43,14 @@ fn parse_request(packet: [u8]) -> Request? {
 }
 
 // A reply repeats its request's seed and position, since packets can arrive in any order.
-fn header(tag: Str, request: Request) -> List<u8> {
+fn header(mark: u8, request: Request) -> List<u8> {
   claim result
-    == tag
+    == tag(request.zoom, mark)[..]
       + big_endian_bytes(request.seed, 8)
       + big_endian_bytes(u32.wrap(request.q), 4)
       + big_endian_bytes(u32.wrap(request.r), 4)
 
-  var bytes = copy tag.bytes
+  var bytes = copy tag(request.zoom, mark)[..]
   bytes.put_be64(request.seed)
   bytes.put_be32(u32.wrap(request.q))
   bytes.put_be32(u32.wrap(request.r))
@@ -72,10 +84,10 @@ fn put_cell(edit bytes: List<u8>, cell: Cell) {
 fn patch_reply(world: World, request: Request) -> List<u8> {
   claim never panics
   claim result.size == reply_size
-  claim result[..20] == header(patch_tag, request)
+  claim result[..20] == header(reply_mark, request)
   claim shows_patch(result, world, Hex { q: request.q, r: request.r })
 
-  var reply = header(patch_tag, request)
+  var reply = header(reply_mark, request)
   reply.put_be32(world.stamp)
   spec start = reply
   cells = patch.generate(world, Hex { q: request.q, r: request.r })
@@ -88,20 +100,57 @@ fn patch_reply(world: World, request: Request) -> List<u8> {
   reply
 }
 
+fn put_tile(edit bytes: List<u8>, tile: Tile?) {
+  claim bytes.size == (old bytes).size + cell_size and bytes[..(old bytes).size] == old bytes
+  claim spells_tile(bytes[(old bytes).size..], tile)
+
+  match tile {
+    some(shown) => put_cell(edit bytes, shown)
+    none => bytes.extend([0, 0, off_the_map_terrain, 0, 0, 0, 0])
+  }
+}
+
+fn sheet_reply(world: World, zoom: Zoom, request: Request) -> List<u8> {
+  claim never panics
+  claim result.size == reply_size
+  claim result[..20] == header(reply_mark, request)
+  claim shows_sheet(result, world, zoom, Hex { q: request.q, r: request.r })
+
+  var reply = header(reply_mark, request)
+  reply.put_be32(world.stamp)
+  spec start = reply
+  tiles = sheet.generate(world, zoom, Hex { q: request.q, r: request.r })
+  for done, tile in tiles {
+    invariant holds_tiles(reply, tiles[..done]) and reply[..24] == start
+
+    put_tile(edit reply, tile)
+  }
+
+  reply
+}
+
+fn full_reply(world: World, request: Request) -> List<u8> {
+  match request.zoom {
+    some(zoom) => sheet_reply(world, zoom, request)
+    none => patch_reply(world, request)
+  }
+}
+
 // Returns none for anything but a request, so that two servers can't keep replying to each other.
 pub fn answer(atlas: Atlas, packet: [u8]) -> List<u8>? uses nothing {
   claim never panics
   claim terminates
 
-  // A padded request always gets a whole patch, and nobody is sent more than was sent in their
-  // name.
-  claim (result is not none) == (packet.size >= 20 and packet.starts_with("HEX?"))
+  // A padded request always gets a whole patch or sheet, and nobody is sent more than was sent in
+  // their name.
+  claim (result is not none) == (packet.size >= 20 and has_request_tag(packet))
   claim if result is some(reply) {
     reply.size <= packet.size and reply.size == if packet.size >= 1207 { 1207 } else { 20 }
   }
 
   claim if result is some(reply) {
-    reply[..4] == (if packet.size >= 1207 { "HEX!" } else { "HEX<" })
+    reply[..3] == packet[..3]
+      and reply[3] == (if packet.size >= 1207 { '!' } else { '<' })
       and reply[4..20] == packet[4..20]
   }
 
@@ -110,8 +159,8 @@ pub fn answer(atlas: Atlas, packet: [u8]) -> List<u8>? uses nothing {
   request = try parse_request(packet)
 
   // A sender's address can be forged, and larger replies could be used to flood its real owner.
-  if packet.size < reply_size { return header(too_short_tag, request) }
+  if packet.size < reply_size { return header(too_short_mark, request) }
 
-  if atlas.worlds.get(request.seed) is some(world) { return patch_reply(world, request) }
-  patch_reply(World(request.seed), request)
+  if atlas.worlds.get(request.seed) is some(world) { return full_reply(world, request) }
+  full_reply(World(request.seed), request)
 }

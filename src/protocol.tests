@@ -93,3 +93,57 @@ test "the checksums cover every kind of terrain and site" {
   expect Set.of(kinds.map(kind => kind >> 4)).keys().sorted()
     == [0, 1, 2, 3, 4, 8, 9, 10, 11, 12, 13, 14, 15]
 }
+
+fn tiles_in(reply: [u8]) -> List<List<u8>> { reply[24..].chunks(7).map(tile => copy tile) }
+
+fn ask_for_tiles(tag: Str, q: i32, r: i32) -> List<List<u8>> {
+  tiles_in(ask(editor.padded(tag, 10, q, r)) else [])
+}
+
+test "a request gets a whole sheet, under its own zoom, seed and position" {
+  zoom = each(0..=4)
+  (q, r) = each((0, 0), (-3, 8), (2_147_483_647, -2_147_483_648), (-2_147_483_648, 5))
+  reply = ask(editor.padded("ZM{zoom}?", 10, i32(q), i32(r))) else []
+  expect reply.size == 1207
+  expect reply.starts_with(editor.header("ZM{zoom}!", 10, i32(q), i32(r)))
+}
+
+test "a tile is packed like a cell, and has the same bytes in another sheet" {
+  tile = ask_for_tiles("ZM0?", 0, 0)[149]
+  expect tile[2] >> 4 == 3 and tile[3] > 0
+  expect tile.be32(3).map(links => links & 0xff_ffff) == 0b100101_100100_000100_110001
+
+  place = tiling.cells(Hex { q: 0, r: 0 }).find(Hex { q: -3, r: -2 }) else panic("it's in reach")
+  expect ask_for_tiles("ZM0?", 3, 7)[place] == tile
+}
+
+test "a tile beyond the last patch has terrain 15 and nothing else" {
+  blank: List<u8> = [0, 0, 15, 0, 0, 0, 0]
+  tiles = ask_for_tiles("ZM4?", 134_217_727, 0)
+  expect tiles.count(tile => tile == blank) == 77
+  for place, offset in tiling.cells(Hex { q: 0, r: 0 }) {
+    if offset.q > 0 { expect tiles[place] == blank } else { expect tiles[place][2] & 15 <= 10 }
+  }
+
+  expect ask_for_tiles("ZM1?", 2_147_483_647, -2_147_483_648) == List.filled(169, blank)
+}
+
+test "a sheet has the same stamp as a patch" {
+  atlas = Atlas([Pin { seed: 10, q: 40, r: 95, kind: :castle }])
+  stamps = ["HEX?", "ZM{each(0..=4)}?"].map(tag => {
+    answer(atlas, editor.padded(tag, 10, 0, 0))?.be32(20)
+  })
+
+  expect stamps[0] == stamps[1] and (stamps[0] else 0) != 0
+}
+
+test "a sheet's request without its padding is told so" {
+  (zoom, size) = (each(0..=4), each(20, 1206))
+  expect ask(editor.padded("ZM{zoom}?", 10, -1, 2)[..size]) == editor.header("ZM{zoom}<", 10, -1, 2)
+}
+
+test "any other zoom or tag is ignored" {
+  tag = each("ZM5?", "ZM/?", "ZMX?", "HE2?", "zm2?", "ZM2!", "ZM2<")
+  expect ask(editor.padded(tag, 10, 0, 0)) is none
+  expect ask(editor.padded("ZM2?", 10, 0, 0)[..each(2, 3, 19)]) is none
+}

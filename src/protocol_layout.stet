@@ -3,12 +3,19 @@
 
 part of protocol
 
-// The reply is the patch that the request names, in the world of the seed that it names.
+spec fn has_request_tag(packet: [u8]) -> Bool {
+  packet.starts_with("HEX?")
+    or (packet.size >= 4 and packet[..2] == "ZM" and '0' <= packet[2] <= '4' and packet[3] == '?')
+}
+
+// The reply is the patch or sheet that the request names, in the world of the seed that it names.
 spec fn replies_to(reply: [u8], packet: [u8], atlas: Atlas) -> Bool {
   seed = packet.be64(4) else return false
   q = packet.be32(12) else return false
   r = packet.be32(16) else return false
-  shows_patch(reply, atlas.world(seed), Hex { q: i32.wrap(q), r: i32.wrap(r) })
+  at = Hex { q: i32.wrap(q), r: i32.wrap(r) }
+  if packet.starts_with("HEX") { return shows_patch(reply, atlas.world(seed), at) }
+  '0' <= packet[2] <= '4' and shows_sheet(reply, atlas.world(seed), Int(packet[2]) - 48, at)
 }
 
 spec fn shows_patch(reply: [u8], world: World, at: Hex) -> Bool {
@@ -21,6 +28,24 @@ spec fn shows_patch(reply: [u8], world: World, at: Hex) -> Bool {
 spec fn holds_cells(reply: [u8], cells: [Cell]) -> Bool {
   reply.size == 24 + 7 * cells.size
     and every i, cell in cells { spells(reply[24 + 7 * i..31 + 7 * i], cell) }
+}
+
+spec fn shows_sheet(reply: [u8], world: World, zoom: Zoom, middle: Hex) -> Bool {
+  tiling.is_on_map(middle)
+    and reply.be32(20) == world.stamp
+    and sheet.generate(world, zoom, middle) returns _
+    and holds_tiles(reply, sheet.generate(world, zoom, middle))
+}
+
+spec fn holds_tiles(reply: [u8], tiles: [Tile?]) -> Bool {
+  reply.size == 24 + 7 * tiles.size
+    and every i, tile in tiles { spells_tile(reply[24 + 7 * i..31 + 7 * i], tile) }
+}
+
+spec fn spells_tile(bytes: [u8], tile: Tile?) -> Bool {
+  opaque
+
+  if tile is some(shown) { spells(bytes, shown) } else { bytes == [0, 0, 15, 0, 0, 0, 0] }
 }
 
 spec fn spells(bytes: [u8], cell: Cell) -> Bool {
