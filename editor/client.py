@@ -10,6 +10,7 @@ OFFSETS = [(q, r) for r in range(-7, 8) for q in range(-7, 8) if abs(q + r) <= 7
 TERRAINS = "deep_sea shallows lake marsh grass farmland forest desert hills mountain snow".split()
 SITES = [None, "village", "town", "city", "fort", None, None, None]
 SITES += "castle temple mine ruin tower camp battlefield monument".split()
+OFF_THE_MAP = 15
 
 Cell = namedtuple("Cell", "height terrain site inflows outflows roads supply river_width")
 
@@ -19,23 +20,32 @@ def center(patch):
     return 15 * q + 7 * r, 8 * r - 7 * q
 
 
-def is_on_map(patch):
-    return all(-(2**31) <= coordinate < 2**31 for coordinate in patch)
+def is_on_map(at, zoom=0):
+    """Takes a tile's position. At zoom 0, that's also a patch's."""
+    return all(-(2**31) <= coordinate << zoom < 2**31 for coordinate in at)
 
 
 def neighbors(cell, mask):
     return [(cell[0] + q, cell[1] + r) for bit, (q, r) in enumerate(DIRECTIONS) if mask >> bit & 1]
 
 
-def request(seed, patch):
-    return struct.pack(">4sQii", b"HEX?", seed, *patch).ljust(PACKET_SIZE, b"\0")
+def tag(zoom, mark):
+    return (b"HEX" if zoom is None else b"ZM%d" % zoom) + mark
+
+
+def request(seed, at, zoom=None):
+    """Asks for the patch `at`, or given a zoom, for the sheet around the tile `at`."""
+    return struct.pack(">4sQii", tag(zoom, b"?"), seed, *at).ljust(PACKET_SIZE, b"\0")
 
 
 def decode(reply):
-    """Returns a reply's cells, by their position in the world."""
-    center_q, center_r = center(struct.unpack_from(">ii", reply, 12))
+    """Returns a patch's cells, or a sheet's tiles that are on the map, by their position."""
+    position = struct.unpack_from(">ii", reply, 12)
+    center_q, center_r = center(position) if reply.startswith(b"HEX") else position
     cells = {}
     for (q, r), (height, kind, links) in zip(OFFSETS, struct.iter_unpack(">hBI", reply[24:])):
+        if kind & 15 == OFF_THE_MAP:
+            continue
         at = center_q + q, center_r + r
         ways = [neighbors(at, links >> shift & 63) for shift in (0, 6, 12, 18)]
         cells[at] = Cell(height, TERRAINS[kind & 15], SITES[kind >> 4], *ways, links >> 24)
@@ -46,31 +56,32 @@ def stamp(reply):
     return reply[20:24]
 
 
-def fetch(address, seed, patches, window=32, tries=5):
-    """Returns the reply for each patch. It starts again if the landmarks change along the way."""
+def fetch(address, seed, positions, window=32, tries=5, zoom=None):
+    """Returns the reply for each patch, or given a zoom, for each sheet. It starts again if the
+    landmarks change along the way."""
     for _ in range(tries):
-        replies = fetch_once(address, seed, patches, window, tries)
+        replies = fetch_once(address, seed, positions, window, tries, zoom)
         if len({stamp(reply) for reply in replies.values()}) <= 1:
             return replies
     raise TimeoutError("the server's landmarks keep changing")
 
 
-def fetch_once(address, seed, patches, window, tries):
-    """Asks for a few patches at a time, and again if any are lost."""
+def fetch_once(address, seed, positions, window, tries, zoom):
+    """Asks for a few at a time, and again if any are lost."""
     replies = {}
     with socket.socket(socket.AF_INET, socket.SOCK_DGRAM) as link:
         link.connect(address)
         link.settimeout(2)
-        for start in range(0, len(patches), window):
-            missing = set(patches[start : start + window])
+        for start in range(0, len(positions), window):
+            missing = set(positions[start : start + window])
             for _ in range(tries):
-                for patch in missing:
-                    link.send(request(seed, patch))
+                for at in missing:
+                    link.send(request(seed, at, zoom))
                 try:
                     while missing:
                         reply = link.recv(2048)
-                        tag, reply_seed, q, r = struct.unpack_from(">4sQii", reply)
-                        if tag == b"HEX!" and reply_seed == seed and (q, r) in missing:
+                        reply_tag, reply_seed, q, r = struct.unpack_from(">4sQii", reply)
+                        if reply_tag == tag(zoom, b"!") and reply_seed == seed and (q, r) in missing:
                             replies[q, r] = reply
                             missing.remove((q, r))
                     break

@@ -25,7 +25,7 @@ def server(stamp_of):
             request, sender = link.recvfrom(2048)
             if not request:
                 return
-            reply = b"HEX!" + request[4:20] + struct.pack(">I", stamp_of(number))
+            reply = request[:3] + b"!" + request[4:20] + struct.pack(">I", stamp_of(number))
             link.sendto(reply.ljust(client.PACKET_SIZE, b"\0"), sender)
 
     with socket.socket(socket.AF_INET, socket.SOCK_DGRAM) as link:
@@ -52,11 +52,12 @@ def test_a_restart_with_new_landmarks_drops_the_older_patches():
 
 def test_a_map_is_whole_and_of_one_world_whenever_the_landmarks_change():
     patches = [(q, 0) for q in range(5)]
-    for window in (1, 2, 5):
+    for window, zoom in itertools.product((1, 2, 5), (None, 2)):
         for changes in itertools.combinations_with_replacement(range(12), 2):
             with server(lambda number: sum(number >= change for change in changes)) as address:
-                replies = client.fetch(address, 7, patches, window)
+                replies = client.fetch(address, 7, patches, window, zoom=zoom)
             assert sorted(replies) == patches and len(stamps(replies)) == 1, (window, changes)
+            assert {reply[:4] for reply in replies.values()} == {b"ZM2!" if zoom else b"HEX!"}
 
 
 def test_there_is_no_map_if_the_landmarks_never_settle():
