@@ -80,8 +80,8 @@ def fetch_once(address, seed, positions, window, tries, zoom):
                 try:
                     while missing:
                         reply = link.recv(2048)
-                        reply_tag, reply_seed, q, r = struct.unpack_from(">4sQii", reply)
-                        if reply_tag == tag(zoom, b"!") and reply_seed == seed and (q, r) in missing:
+                        kind, reply_seed, q, r = struct.unpack_from(">4sQii", reply)
+                        if kind == tag(zoom, b"!") and reply_seed == seed and (q, r) in missing:
                             replies[q, r] = reply
                             missing.remove((q, r))
                     break
