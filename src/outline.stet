@@ -5,6 +5,7 @@ import ./basin { Basin }
 import ./border { Seam }
 import ./hex { Hex, Link }
 import ./relief
+import ./tiling
 import ./world { World }
 
 // One side of the patch `step.from`. Its seam is a planned one, whose links are between patches.
@@ -18,23 +19,63 @@ pub fn Side.has_road(self) -> Bool { @seam.road is not none }
 
 pub fn Side.has_supply(self) -> Bool { @seam.has_supply(Link.between(@step.from, @step.to)) }
 
-// The basins that have been planned so far, so that none is planned twice.
+// The step is from a patch on the map to one of its neighbors.
+pub spec fn is_step(step: Link) -> Bool {
+  tiling.is_on_map(step.from) and step.from.touches(step.to)
+}
+
+// What a side is. `sides` gets the same answers without planning a basin more than once.
+pub fn Side.of(world: World, step: Link) -> Side {
+  proved require is_step(step)
+  claim never panics
+  claim terminates
+  claim result.step == step
+
+  pair = Link.between(step.from, step.to)
+  plan = basin.plan(world, relief.basin_of(world.seed, pair.from))
+  Side { step, seam: border.planned_seam(world, plan, pair) }
+}
+
+// The basins that have been planned so far, by name.
 pub type Plans = Map<Hex, Basin>
 
-// Lists all six sides of each patch.
-pub fn sides(world: World, patches: [Hex], edit plans: Plans) -> List<Side> {
+pub spec fn are_for(plans: Plans, world: World) -> Bool {
+  every name, plan in plans {
+    relief.is_basin_in_range(name)
+      and basin.plan(world, name) returns _
+      and identical(plan, basin.plan(world, name))
+  }
+}
+
+pub spec fn have_sides(world: World, steps: [Link]) -> Bool {
+  every step in steps { is_step(step) and Side.of(world, step) returns _ }
+}
+
+pub spec fn sides_at(world: World, steps: [Link]) -> [Side] {
+  require have_sides(world, steps)
+
+  steps.map(step => Side.of(world, step))
+}
+
+pub fn sides(world: World, steps: [Link], edit plans: Plans) -> List<Side> {
+  proved require are_for(plans, world) and every step in steps { is_step(step) }
+  claim never panics
+  claim terminates
+  claim are_for(plans, world)
+  claim have_sides(world, steps) and result == sides_at(world, steps)
+
   var found = List<Side>()
-  for from in patches {
-    for to in from.neighbors() { found.push(side(world, Link { from, to }, edit plans)) }
+  for done, step in steps {
+    invariant are_for(plans, world) and found.size == done
+    invariant every i in 0..done {
+      Side.of(world, steps[i]) returns _ and found[i] == Side.of(world, steps[i])
+    }
+
+    pair = Link.between(step.from, step.to)
+    owner = relief.basin_of(world.seed, pair.from)
+    if not plans.has(owner) { plans[owner] = basin.plan(world, owner) }
+    found.push(Side { step, seam: border.planned_seam(world, plans[owner], pair) })
   }
 
   found
-}
-
-fn side(world: World, step: Link, edit plans: Plans) -> Side {
-  // This has to be the plan that `border.seam_between` follows.
-  pair = Link.between(step.from, step.to)
-  owner = relief.basin_of(world.seed, pair.from)
-  if not plans.has(owner) { plans[owner] = basin.plan(world, owner) }
-  Side { step, seam: border.planned_seam(world, plans[owner], pair) }
 }

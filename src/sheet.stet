@@ -1,7 +1,7 @@
 // Generates a sheet: a zoomed-out view of 169 tiles, each of which stands for a square of patches.
 
 import ./cell { Cell, Settlement, Site }
-import ./hex { Direction, Hex }
+import ./hex { Direction, Hex, Link }
 import ./outline { Plans, Side }
 import ./relief
 import ./rivers
@@ -21,13 +21,23 @@ pub type Tile = Cell
 // Lists the tiles around `middle`, in the order of a patch's cells. One that's off the map is none.
 pub fn generate(world: World, zoom: Zoom, middle: Hex) -> List<Tile?> uses nothing {
   proved require tiling.is_on_map(middle)
+  claim never panics
+  claim terminates
+  claim result.size == tiling.cell_count
+
+  claim every i, offset in tiling.cells(Hex { q: 0, r: 0 }) {
+    is_tile(world, zoom, middle.plus(offset), result[i])
+  }
 
   var tiles = List<Tile?>(), plans = Plans()
-  for offset in tiling.cells(Hex { q: 0, r: 0 }) {
+  offsets = tiling.cells(Hex { q: 0, r: 0 })
+  for done, offset in offsets {
+    invariant outline.are_for(plans, world) and tiles.size == done
+    invariant every i in 0..done { is_tile(world, zoom, middle.plus(offsets[i]), tiles[i]) }
+
     at = middle.plus(offset)
     if is_on_map(zoom, at) {
-      planned = if zoom <= max_planned_zoom { patches_in(zoom, at) } else { [] }
-      tiles.push(tile(world, zoom, at, outline.sides(world, planned, edit plans)))
+      tiles.push(tile(world, zoom, at, outline.sides(world, steps_from(zoom, at), edit plans)))
     } else {
       tiles.push(none)
     }
@@ -36,8 +46,55 @@ pub fn generate(world: World, zoom: Zoom, middle: Hex) -> List<Tile?> uses nothi
   tiles
 }
 
-// `sides` are those of the tile's patches, or none at a zoom that doesn't show them.
+// What a sheet has at a position, wherever its middle is and whichever basins it has planned so
+// far.
+spec fn is_tile(world: World, zoom: Zoom, at: Hex, found: Tile?) -> Bool {
+  opaque
+
+  if not is_on_map(zoom, at) { return found is none }
+  steps_from(zoom, at) returns _
+    and outline.have_sides(world, steps_from(zoom, at))
+    and tile(world, zoom, at, outline.sides_at(world, steps_from(zoom, at))) returns _
+    and found == tile(world, zoom, at, outline.sides_at(world, steps_from(zoom, at)))
+}
+
+// Lists the steps from each of the tile's patches to its neighbors, at a zoom that shows crossings.
+fn steps_from(zoom: Zoom, at: Hex) -> List<Link> {
+  proved require is_on_map(zoom, at)
+  claim never panics
+  claim terminates
+  claim every step in result { outline.is_step(step) }
+  claim every step: Link {
+    result.has(step) == (zoom <= 2 and covers(zoom, at, step.from) and step.from.touches(step.to))
+  }
+
+  if zoom > max_planned_zoom { return [] }
+
+  var steps = List<Link>()
+  patches = patches_in(zoom, at)
+  for done, from in patches {
+    invariant steps.size == 6 * done
+    invariant every step: Link {
+      steps.has(step) == (patches[..done].has(step.from) and step.from.touches(step.to))
+    }
+
+    around = from.neighbors()
+    outward = around.map(to => Link { from, to })
+    prove every step: Link {
+      outward.has(step) == (step.from == from and around.has(step.to))
+    }
+
+    steps.append(outward)
+  }
+
+  steps
+}
+
 fn tile(world: World, zoom: Zoom, at: Hex, sides: [Side]) -> Tile {
+  proved require is_on_map(zoom, at)
+  claim never panics
+  claim terminates
+
   span = 1 << zoom
   center = tiling.center(Hex { q: at.q * span + span / 2, r: at.r * span + span / 2 })
   height = relief.height(world.seed, center)
@@ -56,6 +113,8 @@ fn tile(world: World, zoom: Zoom, at: Hex, sides: [Side]) -> Tile {
 
 // A step between patches needn't be in the same direction as the one between their tiles.
 fn crossed(zoom: Zoom, at: Hex, sides: [Side], crosses: pure fn(Side) -> Bool) -> List<Direction> {
+  proved require is_on_map(zoom, at)
+
   hex.directions_where(way => {
     sides.any(side => tile_of(zoom, side.step.to) == at.step(way) and crosses(side))
   })
@@ -67,16 +126,44 @@ fn river_width(zoom: Zoom, at: Hex, sides: [Side]) -> u8 {
   u8(rivers.usual_width(flow).clamp(1, 255))
 }
 
-fn tile_of(zoom: Zoom, patch: Hex) -> Hex { Hex { q: patch.q >> zoom, r: patch.r >> zoom } }
+// The tile covers the patches whose q and r, divided by its side and rounded down, are its own.
+spec fn covers(zoom: Zoom, at: Hex, patch: Hex) -> Bool {
+  n = [1, 2, 4, 8, 16][zoom]
+  patch.q.floor_div(n) == at.q and patch.r.floor_div(n) == at.r
+}
+
+fn tile_of(zoom: Zoom, patch: Hex) -> Hex {
+  claim every at: Hex { (result == at) == covers(zoom, at, patch) }
+
+  Hex { q: patch.q >> zoom, r: patch.r >> zoom }
+}
 
 // The map's edges never cut through a tile, at any zoom.
 fn is_on_map(zoom: Zoom, at: Hex) -> Bool {
-  i32.of(at.q << zoom) is not none and i32.of(at.r << zoom) is not none
+  limit = 1 << (31 - zoom)
+  -limit <= at.q < limit and -limit <= at.r < limit
 }
 
 fn patches_in(zoom: Zoom, at: Hex) -> List<Hex> {
+  proved require is_on_map(zoom, at)
+  claim never panics
+  claim terminates
+  claim result.size <= 256 and every patch in result { tiling.is_on_map(patch) }
+  claim every patch: Hex { result.has(patch) == covers(zoom, at, patch) }
+
   span = 1 << zoom
-  List.filled_by(span * span, i => Hex { q: at.q * span + i % span, r: at.r * span + i / span })
+  patches = List.filled_by(span * span, i => {
+    Hex { q: at.q * span + i % span, r: at.r * span + i / span }
+  })
+
+  prove every patch: Hex {
+    if covers(zoom, at, patch) { patches.has(patch) }
+  } by {
+    cases zoom
+    prove patches.get((patch.r - at.r * span) * span + patch.q - at.q * span) == patch
+  }
+
+  patches
 }
 
 fn site(world: World, patches: [Hex], sides: [Side]) -> Site {
