@@ -2,6 +2,7 @@
 // same two patches in the same order, so they agree without either one seeing the other's cells.
 
 import ./basin { Basin }
+import ./cell { Traffic }
 import ./drainage { Flow, Level }
 import ./hex { Hex, Link }
 import ./noise { Noise }
@@ -23,6 +24,16 @@ pub data Seam {
 pub fn Seam.has_supply(self, link: Link) -> Bool {
   if @has_wagons and @road == link { return true }
   @river is some(gate) and gate.has_barges and Link.between(gate.link.from, gate.link.to) == link
+}
+
+// A river that goes from `step.from` to `step.to` is one that goes out.
+pub fn Seam.carries(self, traffic: Traffic, step: Link) -> Bool {
+  match traffic {
+    :river_in => @river?.link == step.reversed()
+    :river_out => @river?.link == step
+    :road => @road == Link.between(step.from, step.to)
+    :supply => @has_supply(Link.between(step.from, step.to))
+  }
 }
 
 // A patch's six seams, by the neighbor that shares each one.

@@ -49,6 +49,9 @@ pub fn Site.code(self) -> u8 {
   }
 }
 
+// What can cross a side, as seen from one side of it.
+pub type Traffic = river_in | river_out | road | supply
+
 pub data Cell {
   at: Hex,
   height: i16,  // in meters above the sea: the surface of a river or a lake, or else the ground
@@ -59,4 +62,13 @@ pub data Cell {
   river_width: u8,            // in meters, or 0 if there's no river
   roads: List<Direction>,
   supply: List<Direction>,  // the roads and rivers here that are supply routes
+}
+
+pub spec fn Cell.carries(self, traffic: Traffic, way: Direction) -> Bool {
+  match traffic {
+    :river_in => @inflows.has(way)
+    :river_out => @outflows.has(way)
+    :road => @roads.has(way)
+    :supply => @supply.has(way)
+  }
 }

@@ -3,6 +3,7 @@
 
 import ./basin { Basin }
 import ./border { Seam }
+import ./cell { Traffic }
 import ./hex { Hex, Link }
 import ./relief
 import ./tiling
@@ -11,13 +12,7 @@ import ./world { World }
 // One side of the patch `step.from`. Its seam is a planned one, whose links are between patches.
 pub data Side { step: Link, seam: Seam }
 
-pub fn Side.flows_in(self) -> Bool { @seam.river?.link == @step.reversed() }
-
-pub fn Side.flows_out(self) -> Bool { @seam.river?.link == @step }
-
-pub fn Side.has_road(self) -> Bool { @seam.road is not none }
-
-pub fn Side.has_supply(self) -> Bool { @seam.has_supply(Link.between(@step.from, @step.to)) }
+pub fn Side.carries(self, traffic: Traffic) -> Bool { @seam.carries(traffic, @step) }
 
 // The step is from a patch on the map to one of its neighbors.
 pub spec fn is_step(step: Link) -> Bool {

@@ -1,6 +1,8 @@
 // Generates a sheet: a zoomed-out view of 169 tiles, each of which stands for a square of patches.
 
-import ./cell { Cell, Settlement, Site }
+part sheet_edges
+
+import ./cell { Cell, Settlement, Site, Traffic }
 import ./hex { Direction, Hex, Link }
 import ./outline { Plans, Side }
 import ./relief
@@ -27,6 +29,10 @@ pub fn generate(world: World, zoom: Zoom, middle: Hex) -> List<Tile?> uses nothi
 
   claim every i, offset in tiling.cells(Hex { q: 0, r: 0 }) {
     is_tile(world, zoom, middle.plus(offset), result[i])
+  }
+
+  claim every found in result {
+    if found is some(shown) { is_shown(world, zoom, shown) }
   }
 
   var tiles = List<Tile?>(), plans = Plans()
@@ -94,6 +100,10 @@ fn tile(world: World, zoom: Zoom, at: Hex, sides: [Side]) -> Tile {
   proved require is_on_map(zoom, at)
   claim never panics
   claim terminates
+  claim result.at == at
+  claim every traffic: Traffic, way: Direction {
+    result.carries(traffic, way) == lead_out(zoom, at, sides, traffic, way)
+  }
 
   span = 1 << zoom
   center = tiling.center(Hex { q: at.q * span + span / 2, r: at.r * span + span / 2 })
@@ -103,25 +113,33 @@ fn tile(world: World, zoom: Zoom, at: Hex, sides: [Side]) -> Tile {
     height: i16(height),
     terrain: relief.terrain(height, relief.rain(world.seed, center)),
     site: site(world, patches_in(zoom, at), sides),
-    inflows: crossed(zoom, at, sides, side => side.flows_in()),
-    outflows: crossed(zoom, at, sides, side => side.flows_out()),
+    inflows: crossed(zoom, at, sides, :river_in),
+    outflows: crossed(zoom, at, sides, :river_out),
     river_width: river_width(zoom, at, sides),
-    roads: crossed(zoom, at, sides, side => side.has_road()),
-    supply: crossed(zoom, at, sides, side => side.has_supply()),
+    roads: crossed(zoom, at, sides, :road),
+    supply: crossed(zoom, at, sides, :supply),
+  }
+}
+
+spec fn lead_out(zoom: Zoom, at: Hex, sides: [Side], traffic: Traffic, way: Direction) -> Bool {
+  any side in sides {
+    covers(zoom, Hex { q: at.q + way.q, r: at.r + way.r }, side.step.to) and side.carries(traffic)
   }
 }
 
 // A step between patches needn't be in the same direction as the one between their tiles.
-fn crossed(zoom: Zoom, at: Hex, sides: [Side], crosses: pure fn(Side) -> Bool) -> List<Direction> {
+fn crossed(zoom: Zoom, at: Hex, sides: [Side], traffic: Traffic) -> List<Direction> {
   proved require is_on_map(zoom, at)
+  claim never panics
+  claim every way: Direction { result.has(way) == lead_out(zoom, at, sides, traffic, way) }
 
   hex.directions_where(way => {
-    sides.any(side => tile_of(zoom, side.step.to) == at.step(way) and crosses(side))
+    sides.any(side => tile_of(zoom, side.step.to) == at.step(way) and side.carries(traffic))
   })
 }
 
 fn river_width(zoom: Zoom, at: Hex, sides: [Side]) -> u8 {
-  exits = sides.filter(side => side.flows_out() and tile_of(zoom, side.step.to) != at)
+  exits = sides.filter(side => side.carries(:river_out) and tile_of(zoom, side.step.to) != at)
   flow = exits.filter_map(side => side.seam.river?.flow).max() else return 0
   u8(rivers.usual_width(flow).clamp(1, 255))
 }
@@ -179,6 +197,6 @@ fn site(world: World, patches: [Hex], sides: [Side]) -> Site {
 
 fn settlement_in(patch: Hex, sides: [Side]) -> Settlement? {
   own = sides.filter(side => side.step.from == patch)
-  inflows = own.filter(side => side.flows_in()).filter_map(side => side.seam.river?.flow)
-  sites.settlement(inflows, own.any(side => side.flows_out()))
+  inflows = own.filter(side => side.carries(:river_in)).filter_map(side => side.seam.river?.flow)
+  sites.settlement(inflows, own.any(side => side.carries(:river_out)))
 }
