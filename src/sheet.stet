@@ -32,7 +32,16 @@ pub fn generate(world: World, zoom: Zoom, middle: Hex) -> List<Tile?> uses nothi
   }
 
   claim every found in result {
-    if found is some(shown) { is_shown(world, zoom, shown) }
+    if found is some(shown) {
+      is_shown(world, zoom, shown) and marks_landmarks(world, zoom, shown)
+    }
+  }
+
+  // Each tile is in its place, and is only left out if no request could name its patches.
+  claim every i, offset in tiling.cells(Hex { q: 0, r: 0 }) {
+    at = middle.plus(offset)
+    n = [1, 2, 4, 8, 16][zoom]
+    result[i]?.at == if is_i32(at.q * n) and is_i32(at.r * n) { at } else { none }
   }
 
   var tiles = List<Tile?>(), plans = Plans()
@@ -50,6 +59,27 @@ pub fn generate(world: World, zoom: Zoom, middle: Hex) -> List<Tile?> uses nothi
   }
 
   tiles
+}
+
+spec fn is_i32(number: Int) -> Bool { -2_147_483_648 <= number <= 2_147_483_647 }
+
+// The tile shows the lowest code of the landmarks on its cells, and no landmark if there are none.
+spec fn marks_landmarks(world: World, zoom: Zoom, shown: Tile) -> Bool {
+  opaque
+
+  (every cell, kind in world.landmarks {
+    every patch: Hex {
+      if tiling.covers(patch, cell) and covers(zoom, shown.at, patch) {
+        shown.site is :landmark(lowest) and lowest.code <= kind.code
+      }
+    }
+  })
+    and if shown.site is :landmark(lowest) {
+      any cell, kind in world.landmarks {
+        kind == lowest
+          and any patch: Hex { tiling.covers(patch, cell) and covers(zoom, shown.at, patch) }
+      }
+    }
 }
 
 // What a sheet has at a position, wherever its middle is and whichever basins it has planned so
@@ -100,7 +130,7 @@ fn tile(world: World, zoom: Zoom, at: Hex, sides: [Side]) -> Tile {
   proved require is_on_map(zoom, at)
   claim never panics
   claim terminates
-  claim result.at == at
+  claim result.at == at and marks_landmarks(world, zoom, result)
   claim every traffic: Traffic, way: Direction {
     result.carries(traffic, way) == lead_out(zoom, at, sides, traffic, way)
   }
@@ -185,6 +215,18 @@ fn patches_in(zoom: Zoom, at: Hex) -> List<Hex> {
 }
 
 fn site(world: World, patches: [Hex], sides: [Side]) -> Site {
+  claim never panics
+  claim terminates
+  claim every patch in patches {
+    if world.landmark_in(patch) is some(kind) {
+      result is :landmark(lowest) and lowest.code <= kind.code
+    }
+  }
+
+  claim if result is :landmark(lowest) {
+    any patch in patches { world.landmark_in(patch) == lowest }
+  }
+
   landmarks = patches.filter_map(patch => world.landmark_in(patch))
   if landmarks.min_by(landmark => landmark.code) is some(lowest) { return :landmark(lowest) }
 

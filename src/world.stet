@@ -38,7 +38,17 @@ pub fn World.has_pin_in(self, patch: Hex) -> Bool {
 }
 
 // Of several landmarks, returns the one with the lowest code.
-pub fn World.landmark_in(self, patch: Hex) -> Landmark? { @pinned_patches.get(patch) }
+pub fn World.landmark_in(self, patch: Hex) -> Landmark? {
+  claim every cell, kind in @landmarks {
+    if tiling.covers(patch, cell) { result is some(lowest) and lowest.code <= kind.code }
+  }
+
+  claim if result is some(lowest) {
+    any cell, kind in @landmarks { tiling.covers(patch, cell) and kind == lowest }
+  }
+
+  @pinned_patches.get(patch)
+}
 
 pub fn World.pin(edit self, cell: Hex, landmark: Landmark) {
   require not @is_pinned(cell)
