@@ -256,11 +256,61 @@ fn planned_river(plan: Basin, link: Link) -> RiverGate? {
   RiverGate { link, level: river.level, flow: river.flow, has_barges: plan.barges.has(link.from) }
 }
 
+// The seam has all that was planned for it and nothing else, each between two neighboring cells.
+spec fn Seam.places(self, planned: Seam, pair: Link) -> Bool {
+  opaque
+
+  (if planned.river is some(wanted) {
+    (wanted.link == pair or wanted.link == pair.reversed())
+      and @river is some(gate)
+      and tiling.joins(wanted.link, gate.link)
+      and gate.has_barges == wanted.has_barges
+  } else {
+    @river is none
+  })
+    and (if planned.road is some(wanted) {
+      wanted == pair and @road is some(road) and is_road_across(pair, road)
+    } else {
+      @road is none
+    })
+    and @has_wagons == planned.has_wagons
+}
+
+// Whatever is planned to cross from one patch to the next does so at some cell, and nothing else.
+pub proof fn crosses_as_planned(
+  world: World,
+  step: Link,
+  planned: Seam,
+  found: Seam,
+  traffic: Traffic,
+) {
+  require is_side(step) and seam_between(world, Link.between(step.from, step.to)) == found
+  require planned == planned_seam(
+    world,
+    basin.plan(world, relief.basin_of(world.seed, Link.between(step.from, step.to).from)),
+    Link.between(step.from, step.to),
+  )
+
+  claim planned.carries(traffic, step)
+    == any link: Link { tiling.joins(step, link) and found.carries(traffic, link) }
+
+  pair = Link.between(step.from, step.to)
+  prove found.places(planned, pair)
+  if found.river is some(gate) {
+    prove tiling.joins(step, gate.link) or tiling.joins(step, gate.link.reversed())
+  }
+
+  if found.road is some(road) {
+    prove tiling.joins(step, road) or tiling.joins(step, road.reversed())
+  }
+}
+
 fn seam(world: World, plan: Basin, pair: Link) -> Seam {
   proved require is_side(pair)
   claim never panics
   claim terminates
   claim result.follows(plan, pair.from, pair.to) and result.is_in_range()
+  claim result.places(planned_seam(world, plan, pair), pair)
 
   planned = planned_seam(world, plan, pair)
   river = planned.river.map(gate => RiverGate { ..gate, link: river_gate(world, gate.link) })
@@ -272,13 +322,17 @@ fn river_gate(world: World, pair: Link) -> Link {
   proved require is_side(pair)
   claim never panics
   claim terminates
-  claim tiling.covers(pair.from, result.from) and tiling.covers(pair.to, result.to)
+  claim tiling.joins(pair, result)
 
   best_crossing(pair, link => {
     (from, to) = (world.ground(link.from), world.ground(link.to))
     chance = Noise(world.seed, :gates).roll(link.from, 40)
     (world.is_pinned(link.from) or world.is_pinned(link.to), min(from, to) < 0, from + to + chance)
   })
+}
+
+spec fn is_road_across(pair: Link, road: Link) -> Bool {
+  road.from < road.to and (tiling.joins(pair, road) or tiling.joins(pair.reversed(), road))
 }
 
 // A road crosses on dry, level ground near the middle of the side, and clear of the river.
@@ -288,6 +342,7 @@ fn road_gate(world: World, pair: Link, river: RiverGate?) -> Link {
   claim never panics
   claim terminates
   claim tiling.is_cell_in_range(result.from) and tiling.is_cell_in_range(result.to)
+  claim is_road_across(pair, result)
 
   ends = tiling.center(pair.from).plus(tiling.center(pair.to))
   middle = Hex { q: ends.q.floor_div(2), r: ends.r.floor_div(2) }
@@ -304,7 +359,7 @@ fn road_gate(world: World, pair: Link, river: RiverGate?) -> Link {
 
 fn best_crossing<K: Ordered + Plain>(pair: Link, drawbacks: fn(Link) -> K) -> Link {
   proved require is_side(pair)
-  claim tiling.covers(pair.from, result.from) and tiling.covers(pair.to, result.to)
+  claim tiling.joins(pair, result)
 
   tiling.crossings(pair).min_by(drawbacks) else panic("neighboring patches share a side")
 }

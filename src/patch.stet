@@ -3,8 +3,9 @@
 part patch_edges
 
 import ./border { Border }
-import ./cell { Cell, Terrain }
+import ./cell { Cell, Terrain, Traffic }
 import ./hex { Direction, Hex, Link }
+import ./outline
 import ./relief
 import ./rivers { Rivers }
 import ./roads

@@ -27,6 +27,68 @@ pub proof fn neighbors_meet(
   sides_meet(world, near, far, a, b, way, back)
 }
 
+// The traffic crosses between some cell of the patch `step.from` and one of the patch `step.to`.
+pub spec fn crosses(world: World, step: Link, traffic: Traffic) -> Bool {
+  tiling.is_on_map(step.from)
+    and generate(world, step.from) returns _
+    and any cell in generate(world, step.from) {
+      any way: Direction {
+        tiling.covers(step.to, cell.at.step(way)) and cell.carries(traffic, way)
+      }
+    }
+}
+
+// A patch's cells show just what's planned for each of its sides.
+pub proof fn follows_the_plan(world: World, step: Link, traffic: Traffic) {
+  require outline.is_step(step)
+  require generate(world, step.from) returns _ and outline.Side.of(world, step) returns _
+
+  claim crosses(world, step, traffic) == outline.Side.of(world, step).carries(traffic)
+
+  cells = generate(world, step.from)
+  layers = Layers.of(world, step.from)
+  seam = layers.border.seams[step.to]
+  border.crosses_as_planned(world, step, outline.Side.of(world, step).seam, seam, traffic)
+  prove every cell in cells {
+    every way: Direction {
+      if tiling.covers(step.to, cell.at.step(way)) {
+        tiling.joins(step, Link { from: cell.at, to: cell.at.step(way) })
+          and cell.carries(traffic, way)
+            == seam.carries(traffic, Link { from: cell.at, to: cell.at.step(way) })
+      }
+    }
+  } by {
+    shows_seam(layers, step.to, cell, way, traffic)
+  }
+
+  prove every link: Link {
+    if tiling.joins(step, link) {
+      any cell in cells {
+        cell.at == link.from and any way: Direction { cell.at.step(way) == link.to }
+      }
+    }
+  } by {
+    prove tiling.cells(step.from).has(link.from)
+    prove Direction.all.any(way => link.from.step(way) == link.to)
+  }
+}
+
+proof fn shows_seam(layers: Layers, neighbor: Hex, cell: Cell, way: Direction, traffic: Traffic) {
+  require layers.has(cell) and layers.border.patch.touches(neighbor)
+
+  claim if tiling.covers(neighbor, cell.at.step(way)) {
+    cell.carries(traffic, way) == layers.border.seams[neighbor].carries(traffic, Link {
+      from: cell.at,
+      to: cell.at.step(way),
+    })
+  }
+
+  if tiling.covers(neighbor, cell.at.step(way)) {
+    prove layers.side(cell.at, way) returns _ and shows(cell, layers.side(cell.at, way))
+    prove layers.border.seam_at(cell.at.step(way)) == layers.border.seams[neighbor]
+  }
+}
+
 // The cell is one of this patch's, and shows what the layers say of it.
 spec fn Layers.has(self, cell: Cell) -> Bool {
   @border.is_whole()

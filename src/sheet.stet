@@ -5,6 +5,7 @@ part sheet_edges
 import ./cell { Cell, Settlement, Site, Traffic }
 import ./hex { Direction, Hex, Link }
 import ./outline { Plans, Side }
+import ./patch
 import ./relief
 import ./rivers
 import ./sites

@@ -1,4 +1,4 @@
-// The proof that tiles fit together.
+// The proof that tiles fit together, and that their crossings are those of their cells.
 
 part of sheet
 
@@ -32,6 +32,38 @@ pub proof fn neighbors_meet(
   enters(world, zoom, b, a, back, way, :road, :road)
   enters(world, zoom, a, b, way, back, :supply, :supply)
   enters(world, zoom, b, a, back, way, :supply, :supply)
+}
+
+// At zooms 0 to 2, a tile has a bit set exactly when that traffic crosses between one of its cells
+// and one of that neighbor's. At other zooms it has none.
+pub proof fn zooming_in_agrees(
+  world: World,
+  zoom: Zoom,
+  middle: Hex,
+  shown: Tile,
+  traffic: Traffic,
+  way: Direction,
+) {
+  require tiling.is_on_map(middle) and generate(world, zoom, middle).has(shown)
+  require every inner: Hex {
+    if tiling.is_on_map(inner) and covers(zoom, shown.at, inner) {
+      patch.generate(world, inner) returns _
+    }
+  }
+
+  claim shown.carries(traffic, way)
+    == (zoom <= 2 and any step: Link {
+      leaves(zoom, shown.at, way, step) and patch.crosses(world, step, traffic)
+    })
+
+  follows_the_plans(world, zoom, shown, traffic, way)
+  prove every step: Link {
+    if zoom <= 2 and leaves(zoom, shown.at, way, step) {
+      patch.crosses(world, step, traffic) == Side.of(world, step).carries(traffic)
+    }
+  } by {
+    patch.follows_the_plan(world, step, traffic)
+  }
 }
 
 // The step leads from one of the tile's patches to one of its neighbor's.

@@ -144,15 +144,18 @@ fn is_corner(patch: Hex, cell: Hex) -> Bool {
   cell.neighbors().count(next => contains(patch, next)) == 3
 }
 
+// The link is a step from a cell of one patch to a cell of the other.
+pub spec fn joins(patches: Link, link: Link) -> Bool {
+  covers(patches.from, link.from) and covers(patches.to, link.to) and link.from.touches(link.to)
+}
+
 // Lists the steps from one patch into its neighbor. Corners are left out, so that crossings on
 // different sides never share a cell.
 pub fn crossings(patches: Link) -> List<Link> {
   proved require is_patch_in_range(patches.from) and is_patch_in_range(patches.to)
   claim never panics
   claim if patches.from.touches(patches.to) { not result.is_empty() }
-  claim every link in result {
-    covers(patches.from, link.from) and covers(patches.to, link.to)
-  }
+  claim every link in result { joins(patches, link) }
 
   spec middle = middle_crossing(patches)
   var links = List<Link>()
@@ -162,9 +165,7 @@ pub fn crossings(patches: Link) -> List<Link> {
       not links.is_empty()
     }
 
-    invariant every link in links {
-      covers(patches.from, link.from) and covers(patches.to, link.to)
-    }
+    invariant every link in links { joins(patches, link) }
 
     if center(patches.to).distance(from) > radius + 1 or is_corner(patches.from, from) { continue }
 
