@@ -69,7 +69,6 @@ pub proof fn follows_the_plan(world: World, step: Link, traffic: Traffic) {
     }
   } by {
     prove tiling.cells(step.from).has(link.from)
-    prove Direction.all.any(way => link.from.step(way) == link.to)
   }
 }
 
@@ -84,7 +83,6 @@ proof fn shows_seam(layers: Layers, neighbor: Hex, cell: Cell, way: Direction, t
   }
 
   if tiling.covers(neighbor, cell.at.step(way)) {
-    prove layers.side(cell.at, way) returns _ and shows(cell, layers.side(cell.at, way))
     prove layers.border.seam_at(cell.at.step(way)) == layers.border.seams[neighbor]
   }
 }

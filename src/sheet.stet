@@ -110,18 +110,11 @@ fn steps_from(zoom: Zoom, at: Hex) -> List<Link> {
   var steps = List<Link>()
   patches = patches_in(zoom, at)
   for done, from in patches {
-    invariant steps.size == 6 * done
     invariant every step: Link {
       steps.has(step) == (patches[..done].has(step.from) and step.from.touches(step.to))
     }
 
-    around = from.neighbors()
-    outward = around.map(to => Link { from, to })
-    prove every step: Link {
-      outward.has(step) == (step.from == from and around.has(step.to))
-    }
-
-    steps.append(outward)
+    steps.append(from.neighbors().map(to => Link { from, to }))
   }
 
   steps

@@ -94,10 +94,7 @@ proof fn follows_the_plans(
       leaves(zoom, shown.at, way, step) and Side.of(world, step).carries(traffic)
     })
 
-  prove is_on_map(zoom, shown.at) by { unfold is_tile(world, zoom, shown.at, shown) 1 }
-
   steps = steps_from(zoom, shown.at)
-  prove outline.have_sides(world, steps)
   sides = outline.sides_at(world, steps)
   prove shown.carries(traffic, way) == lead_out(zoom, shown.at, sides, traffic, way)
   prove every step: Link {
