@@ -1,6 +1,6 @@
 // Generates a sheet: a zoomed-out view of 169 tiles, each of which stands for a square of patches.
 
-part sheet_edges
+part sheet_edges, sheet_rules
 
 import ./cell { Cell, Settlement, Site, Traffic }
 import ./hex { Direction, Hex, Link }
@@ -28,6 +28,7 @@ pub fn generate(world: World, zoom: Zoom, middle: Hex) -> List<Tile?> uses nothi
   claim terminates
   claim result.size == tiling.cell_count
 
+  // A tile is the same in every sheet that has it.
   claim every i, offset in tiling.cells(Hex { q: 0, r: 0 }) {
     is_tile(world, zoom, middle.plus(offset), result[i])
   }
@@ -62,39 +63,6 @@ pub fn generate(world: World, zoom: Zoom, middle: Hex) -> List<Tile?> uses nothi
   tiles
 }
 
-spec fn is_i32(number: Int) -> Bool { -2_147_483_648 <= number <= 2_147_483_647 }
-
-// The tile shows the lowest code of the landmarks on its cells, and no landmark if there are none.
-spec fn marks_landmarks(world: World, zoom: Zoom, shown: Tile) -> Bool {
-  opaque
-
-  (every cell, kind in world.landmarks {
-    every patch: Hex {
-      if tiling.covers(patch, cell) and covers(zoom, shown.at, patch) {
-        shown.site is :landmark(lowest) and lowest.code <= kind.code
-      }
-    }
-  })
-    and if shown.site is :landmark(lowest) {
-      any cell, kind in world.landmarks {
-        kind == lowest
-          and any patch: Hex { tiling.covers(patch, cell) and covers(zoom, shown.at, patch) }
-      }
-    }
-}
-
-// What a sheet has at a position, wherever its middle is and whichever basins it has planned so
-// far.
-spec fn is_tile(world: World, zoom: Zoom, at: Hex, found: Tile?) -> Bool {
-  opaque
-
-  if not is_on_map(zoom, at) { return found is none }
-  steps_from(zoom, at) returns _
-    and outline.have_sides(world, steps_from(zoom, at))
-    and tile(world, zoom, at, outline.sides_at(world, steps_from(zoom, at))) returns _
-    and found == tile(world, zoom, at, outline.sides_at(world, steps_from(zoom, at)))
-}
-
 // Lists the steps from each of the tile's patches to its neighbors, at a zoom that shows crossings.
 fn steps_from(zoom: Zoom, at: Hex) -> List<Link> {
   proved require is_on_map(zoom, at)
@@ -120,6 +88,7 @@ fn steps_from(zoom: Zoom, at: Hex) -> List<Link> {
   steps
 }
 
+// `sides` are those of the tile's patches, and are empty at a zoom that doesn't show crossings.
 fn tile(world: World, zoom: Zoom, at: Hex, sides: [Side]) -> Tile {
   proved require is_on_map(zoom, at)
   claim never panics
@@ -145,12 +114,6 @@ fn tile(world: World, zoom: Zoom, at: Hex, sides: [Side]) -> Tile {
   }
 }
 
-spec fn lead_out(zoom: Zoom, at: Hex, sides: [Side], traffic: Traffic, way: Direction) -> Bool {
-  any side in sides {
-    covers(zoom, Hex { q: at.q + way.q, r: at.r + way.r }, side.step.to) and side.carries(traffic)
-  }
-}
-
 // A step between patches needn't be in the same direction as the one between their tiles.
 fn crossed(zoom: Zoom, at: Hex, sides: [Side], traffic: Traffic) -> List<Direction> {
   proved require is_on_map(zoom, at)
@@ -166,12 +129,6 @@ fn river_width(zoom: Zoom, at: Hex, sides: [Side]) -> u8 {
   exits = sides.filter(side => side.carries(:river_out) and tile_of(zoom, side.step.to) != at)
   flow = exits.filter_map(side => side.seam.river?.flow).max() else return 0
   u8(rivers.usual_width(flow).clamp(1, 255))
-}
-
-// The tile covers the patches whose q and r, divided by its side and rounded down, are its own.
-spec fn covers(zoom: Zoom, at: Hex, patch: Hex) -> Bool {
-  n = [1, 2, 4, 8, 16][zoom]
-  patch.q.floor_div(n) == at.q and patch.r.floor_div(n) == at.r
 }
 
 fn tile_of(zoom: Zoom, patch: Hex) -> Hex {

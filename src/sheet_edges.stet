@@ -2,11 +2,6 @@
 
 part of sheet
 
-// Some sheet at this zoom has the tile.
-spec fn is_shown(world: World, zoom: Zoom, shown: Tile) -> Bool {
-  is_tile(world, zoom, shown.at, shown)
-}
-
 // Takes two neighboring tiles, from one sheet or from two. Whatever leaves one enters the other.
 pub proof fn neighbors_meet(
   world: World,
