@@ -147,3 +147,12 @@ test "any other zoom or tag is ignored" {
   expect ask(editor.padded(tag, 10, 0, 0)) is none
   expect ask(editor.padded("ZM2?", 10, 0, 0)[..each(2, 3, 19)]) is none
 }
+
+test "a seed's sheets stay the same from one release to the next" {
+  atlas = Atlas(scatter(10, Hex { q: -7, r: -33 }, 401))
+  replies = List.filled_by(5, zoom => {
+    answer(atlas, editor.padded("ZM{zoom}?", 10, i32(-4 >> zoom), i32(-30 >> zoom))) else []
+  })
+
+  expect crc.crc32(0, replies.flat_map(reply => reply)) == 2456969041
+}

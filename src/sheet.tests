@@ -28,6 +28,15 @@ test "a tile has the land at the center of its middle patch" {
   expect relief.height(10, Hex { q: -88, r: -4 }) == 72
 }
 
+test "that's so at every zoom, and whatever rivers do to the land" {
+  (zoom, n, half) = each((0, 1, 0), (1, 2, 1), (2, 4, 2), (3, 8, 4), (4, 16, 8))
+  for at, tile in sheet(World(10), zoom, origin) {
+    cell = tiling.center(Hex { q: at.q * n + half, r: at.r * n + half })
+    expect Int(tile.height) == relief.height(10, cell)
+    expect tile.terrain == relief.terrain(tile.height, relief.rain(10, cell))
+  }
+}
+
 test "a tile shows the landmark with the lowest code, whichever was pinned first" {
   pins: List<(Int, Int, Landmark)> = [(40, 95, :castle), (75, 60, :mine), (-12, 170, :tower)]
   world = pinned(each(pins, pins.reversed()))
