@@ -14,7 +14,8 @@ None.
    town stands where rivers join.
 7. Zooming in never proves a tile wrong. Every site and crossing that it shows is in its patches,
    and a tile that covers a landmark shows one, at every zoom.
-8. Whatever leaves a tile enters its neighbor on the map from the matching side, in one sheet or two.
+8. Whatever leaves a tile enters its neighbor on the map from the matching side, in one sheet or
+   two.
 9. A tile is the same in every sheet that has it, whatever was asked for before.
 
 ## Other rules
@@ -41,5 +42,5 @@ None.
 - The map goes on past the last patch that can be asked for, so a river or a road may lead off it.
 - A tile's width is that of its river just after it has left, so it counts the rain that falls on
   the tile's last patch. The river's last cells within the tile are usually a little narrower.
-- With up to a few hundred landmarks, a sheet at any zoom comes sooner than 50 patches that are asked
-  for one after another.
+- With up to a few hundred landmarks, a sheet at any zoom comes sooner than 50 patches that are
+  asked for one after another.

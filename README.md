@@ -2,7 +2,8 @@
 
 A UDP server that generates any patch of a hexagonal strategy map on demand. An editor sends a seed
 and a position, and gets 169 cells back in one packet: terrain, rivers, towns, roads and supply
-routes, which all meet those of the next patch. Nothing is stored.
+routes, which all meet those of the next patch. It can also ask for a zoomed-out sheet. Nothing is
+stored.
 
     stet build
     tmp/main --listen 127.0.0.1:7400 --landmarks editor/landmarks.json
@@ -11,9 +12,14 @@ Then, in another terminal, draw part of a world. This needs only Python 3.10 or 
 
     editor/draw.py 127.0.0.1:7400 map.png --seed 10 --patch -1 4
 
-A patch takes about 5 ms, and the server uses every core. Anyone who can reach it may ask for any
-patch. If one editor keeps asking faster than the server can answer, everyone's requests are dropped
-alike, and the others can be shut out. So keep it on a network that you trust.
+To see the continent around that place, zoom out. `--zoom` is 0 to 4.
+
+    editor/draw.py 127.0.0.1:7400 map.png --seed 10 --patch -1 4 --zoom 1
+
+A patch takes about 5 ms and a sheet up to about 80 ms, and the server uses every core. Anyone who
+can reach it may ask for any patch or sheet. If one editor keeps asking faster than the server can
+answer, everyone's requests are dropped alike, and the others can be shut out. After a flood of
+sheets, it can take half a minute to catch up. So keep it on a network that you trust.
 
 ## Landmarks
 `--landmarks` is optional, and names a JSON file that's read once, at the start.
@@ -40,7 +46,7 @@ editor/client.py is a whole client.
 
 Pad a request to at least 1,207 bytes, and at most 1,500. That way nobody can use the server to
 multiply forged traffic. A shorter request gets its first 20 bytes back, under the tag `HEX<`. Any
-other packet is ignored. If no reply comes, ask again.
+packet that isn't a request for a patch or a sheet is ignored. If no reply comes, ask again.
 
 | A cell's bytes | Meaning |
 |-|-|
@@ -53,6 +59,36 @@ other packet is ignored. If no reply comes, ask again.
 In each set, bits 0 to 5 are the neighbors at (+1, 0), (0, +1), (-1, +1), (-1, 0), (0, -1) and
 (+1, -1).
 
+## Sheets
+A sheet is a zoomed-out view of 169 tiles. At zoom z, from 0 to 4, a tile is n = 2^z patches on a
+side. Tile (a, b) covers the patches whose q and r, divided by n and rounded down, are a and b.
+Tiles have the same six directions as patches.
+
+Ask as for a patch, but with a tag from `ZM0?` to `ZM4?`, and a tile's position. The reply is tagged
+`ZM0!` to `ZM4!`, or `ZM0<` to `ZM4<` if the request was short. It has the seed's stamp, and the
+tiles within 7 steps of that one, in the order and layout of a patch's cells.
+
+| A tile's | Is |
+|-|-|
+| height and terrain | those of the center cell of patch (an + n/2, bn + n/2), with n/2 rounded down, before rivers, lakes, farms and landmarks change the land |
+| site | the landmark with the lowest code, or else its largest settlement, or else a fort, or else none |
+| width | the usual width of the largest river that leaves it, without narrows and broads, from 1 to 255. It's 0 if none leaves |
+| four sets | the neighbors that such a supply route, road or river crosses to or from. Rivers may leave by several sides, or cross one side both ways |
+
+At zooms 3 and 4, a tile has only its height, terrain and landmark, and all else is 0. A tile beyond
+the last patch has terrain 15, and all else 0. A road or a river may still lead toward it.
+
+This prints a tile that has a city. Run it in editor/, while the server is running.
+
+    python3 -c 'import client
+    sheets = client.fetch(("127.0.0.1", 7400), 10, [(0, 0)], zoom=2)
+    print(client.decode(sheets[0, 0])[0, 1])'
+
+With `--zoom`, draw.py still has `--patch` in the middle, and `--scale` is the pixels from one tile
+to the next, 16 by default. Rows of patches slope up to the east by about 28°, so tiles are turned
+to keep north up. Large rivers are dark and wide, supply routes are orange dashes, and landmarks are
+ringed in magenta. The smaller the scale, the more of the other sites are left out, villages first.
+
 ## How a patch is made
 1. **The land** (relief) is divided into basins of about 256 patches, with ranges on the divides.
 2. **A basin** (drainage, basin) is planned in whole patches: which drains into which, where rivers
@@ -60,10 +96,12 @@ In each set, bits 0 to 5 are the neighbors at (+1, 0), (0, +1), (-1, +1), (-1, 0
 3. **A border** (border) turns that plan into the cells where each river and road crosses a side.
 4. **The cells** (rivers, sites, roads, supply, patch) join those crossings up.
 
+A sheet (outline, sheet) reads the same plans as step 3, and never makes any cells.
+
 ## What's proved, and what's tested
 These are proved for every seed, every position that a request can name, and any landmarks:
-- **Every patch can be made.** Working out a reply never panics, and never loops forever, whatever
-  the packet holds. This supposes that memory and time don't run out.
+- **Every patch and sheet can be made.** Working out a reply never panics, and never loops forever,
+  whatever the packet holds. This supposes that memory and time don't run out.
 - **A reply is the patch that was asked for.** A padded request's reply is 1,207 bytes. It repeats
   the seed and position, and has that seed's stamp and that patch's 169 cells, each once, in the
   order and the layout above. So the rules below hold of the bytes too. No reply is larger than its
@@ -75,6 +113,16 @@ These are proved for every seed, every position that a request can name, and any
   isn't. A landmark's cell is never sea or lake, though a river may run through it. A seed's world
   has every landmark that the file lists for that seed, and no others. A list that has been read is
   only refused for two landmarks on one cell, or one that's off the map.
+- **A sheet's reply is the sheet that was asked for,** with that seed's stamp and its 169 tiles in
+  the order and the layout above. The tiles with terrain 15 are exactly those beyond the last patch.
+- **A tile is the same in every sheet that has it.**
+- **Tiles' edges meet.** Whatever leaves a tile enters its neighbor on the map from the matching
+  side, in one sheet or two.
+- **A tile's crossings are its cells'.** At zooms 0 to 2, a bit is set exactly when such a river,
+  road or supply route crosses between a cell of the tile and one of that neighbor. At 3 and 4, none
+  is.
+- **A tile shows its landmark,** at every zoom: the lowest code of those that it covers, and no
+  landmark if it covers none.
 - **Nothing else is sent.** Handling a datagram sends at most one packet, which is its reply, to its
   sender.
 
@@ -93,7 +141,13 @@ satisfy them too. So these are only tested:
   with anything from no landmarks to some in every patch.
 - **Smaller areas:** that there are rivers and roads at all, that roads prefer narrow crossings and
   end at a site, and that a river only runs through a landmark where it has no way around.
-- **That a seed's map stays the same** from one release to the next. Checksums hold 524 replies
-  fixed, from four seeds, with and without landmarks, and with every kind of terrain and site.
+- **The rest of a tile:** its height, terrain and width, and that its settlement or fort is the one
+  that its patches have. A sheet takes these sites from the plans, supposing that rivers which enter
+  a patch do join there, and that a pass has a dry cell for its fort. Tests compare tiles with their
+  finished cells, and time a sheet at each zoom against 50 patches.
+- **That a seed's map stays the same** from one release to the next. Checksums hold 524 patches
+  fixed, from four seeds, with and without landmarks, and with every kind of terrain and site. They
+  also hold a sheet at each zoom.
 - **The programs in editor/:** that a fetched map never mixes two stamps, and that the map's edges
-  can be drawn.
+  can be drawn. Pictures of tiles are read back for where landmarks are, how much the marks cover,
+  and what's blank.
