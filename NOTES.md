@@ -1,15 +1,20 @@
 # Notes
 
 ## Open questions
-None.
+- **How should an editor get the names that don't fit in a reply?** The ticket on names has a reply
+  carry all of its patch's names, but rule 5 says that it's never larger than its request. A request
+  of 1,207 bytes leaves no room for names, and the largest leaves 293 bytes, where a patch's entries
+  can take 43,433. For now rule 5 stands: the cells are always sent, and a name that doesn't fit is
+  left out. An editor can't tell that landmark from one with no name. To send every name would take
+  a new kind of request, or a limit on a patch's names in the file.
 
 ## Rules that must always hold
 1. A patch is the same whichever patches were asked for before it.
 2. Every river, road or supply route that leaves a patch enters its neighbor at the matching cell.
 3. A river never flows uphill, within a patch or between two.
 4. A pinned landmark is never overwritten. Its cell always shows it, and is never sea or lake.
-5. Every patch and sheet can be made. A reply is the whole patch or sheet that was asked for, in one
-   packet, and is never larger than its request.
+5. Every patch and sheet can be made. A reply has every cell or tile of the patch or sheet that was
+   asked for, in one packet, and is never larger than its request, names included.
 6. A river runs on until it reaches a sea or a lake (unless landmarks cover all of that), and every
    town stands where rivers join.
 7. Zooming in never proves a tile wrong. Every site and crossing that it shows is in its patches,
@@ -17,6 +22,9 @@ None.
 8. Whatever leaves a tile enters its neighbor on the map from the matching side, in one sheet or
    two.
 9. A tile is the same in every sheet that has it, whatever was asked for before.
+10. A name that an editor gets is whole, and is the one that the file gives to the landmark on that
+    cell, for that seed.
+11. Naming or renaming a landmark changes no cell and no tile.
 
 ## Other rules
 - A landmark that's pinned at sea gets an island of one cell.
@@ -44,3 +52,8 @@ None.
   the tile's last patch. The river's last cells within the tile are usually a little narrower.
 - With up to a few hundred landmarks, a sheet at any zoom comes sooner than 50 patches that are
   asked for one after another.
+- Names are taken in the order of their cells, and each is sent if its entry fits in the room that's
+  left. So a long name that's left out doesn't keep out a shorter one after it.
+- A name isn't trimmed or normalized, so one that's only spaces is still a name.
+- Giving, changing or removing a name changes its seed's stamp, even if that name never fits in a
+  reply. A stamp has 32 bits, so about one change in four billion leaves it the same.
