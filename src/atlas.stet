@@ -3,31 +3,33 @@
 import json { Json }
 import ./cell { Landmark }
 import ./hex { Hex }
+import ./names { Names, max_name_size }
 import ./tiling
 import ./world { World }
 
 // This is wider than the map, and only keeps the arithmetic in range.
 type Coordinate = Int where -1_000_000_000_000 <= it <= 1_000_000_000_000
 
-// The name is for whoever reads the file, and isn't sent.
+// An empty name is the same as none.
 pub data Pin is Json { seed: u64, q: Coordinate, r: Coordinate, kind: Landmark, name: Text = "" }
 
 pub fn Pin.cell(self) -> Hex { Hex { q: @q, r: @r } }
 
 // Each case has the landmark's position in the file, from 1.
-pub type PinError = pinned_twice(Int) | off_the_map(Int)
+pub type PinError = pinned_twice(Int) | off_the_map(Int) | name_too_long(Int)
 
 pub PinError is Shown {
   fn text(self) -> LogLine {
     match self {
       :pinned_twice(number) => "landmark {number} is on the same cell as an earlier one"
       :off_the_map(number) => "landmark {number} is beyond the last patch"
+      :name_too_long(number) => "landmark {number} has a name of more than {max_name_size} bytes"
     }
   }
 }
 
 // Only seeds that have a landmark are here.
-pub type Atlas { pub readonly worlds: Map<u64, World> }
+pub type Atlas { pub readonly worlds: Map<u64, World>, pub readonly names: Names }
   claim every seed, world in @worlds { world.seed == seed }
 
 // The world that a request for this seed is about.
@@ -35,6 +37,11 @@ pub spec fn Atlas.world(self, seed: u64) -> World {
   claim result.seed == seed
 
   @worlds.get(seed) else World(seed)
+}
+
+// This changes with a seed's landmarks and with their names.
+pub fn Atlas.stamp(self, seed: u64) -> u32 {
+  (@worlds.get(seed)?.stamp else 0) +% @names.stamp(seed)
 }
 
 spec fn Pin.is_at(self, seed: u64, cell: Hex) -> Bool {
@@ -78,7 +85,7 @@ pub fn Atlas.new(pins: [Pin]) -> Atlas fails PinError {
     1 <= number <= pins.size and not pins[number - 1].is_on_the_map()
   }
 
-  var worlds = Map<u64, World>()
+  var worlds = Map<u64, World>(), names = Names()
   for index, pin in pins {
     invariant every done in pins[..index] {
       worlds.get(done.seed) is some(pinned) and pinned.landmarks.get(done.cell()) == done.kind
@@ -93,7 +100,10 @@ pub fn Atlas.new(pins: [Pin]) -> Atlas fails PinError {
     edit world = worlds.get_or_insert(pin.seed, World(pin.seed))
     if world.is_pinned(pin.cell()) { fail :pinned_twice(index + 1) }
     world.pin(pin.cell(), pin.kind)
+
+    if pin.name.size > max_name_size { fail :name_too_long(index + 1) }
+    if not pin.name.is_empty() { names.add(pin.seed, pin.cell(), pin.name) }
   }
 
-  Atlas { worlds }
+  Atlas { worlds, names }
 }

@@ -63,11 +63,14 @@ test "a landmark in the file appears in its own seed's world" {
 
 test "the server won't start with a file that it can't honor in full" {
   mine = `{"seed": 7, "q": 0, "r": 0, "kind": "mine"}`
+  overlong =
+    `{"seed": 10, "q": 1, "r": 0, "kind": "camp", "name": "N"}`.replace("N", "ö".repeat(128))
   (pins, complaint) = each(
     ("[{mine}, {mine}]", "landmark 2 is on the same cell"),
     ("[{mine.replace("mine", "casino")}]", "kind"),
     ("[{mine.replace("seed", "sede")}]", "sede"),
     ("[{mine},", "pins.json"),
+    ("[{mine}, {overlong}]", "landmark 2 has a name of more than 255 bytes"),
   )
   scenarios.run(main, autostart: false, files: [("pins.json", pins)], () => {
     result = run_command("--listen 127.0.0.1:8090 --landmarks pins.json")

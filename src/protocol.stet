@@ -81,14 +81,14 @@ fn put_cell(edit bytes: List<u8>, cell: Cell) {
   bytes.put_be32(u32(cell.river_width) << 24 | links)
 }
 
-fn patch_reply(world: World, request: Request) -> List<u8> {
+fn patch_reply(world: World, stamp: u32, request: Request) -> List<u8> {
   claim never panics
   claim result.size == reply_size
   claim result[..20] == header(reply_mark, request)
-  claim shows_patch(result, world, Hex { q: request.q, r: request.r })
+  claim shows_patch(result, world, stamp, Hex { q: request.q, r: request.r })
 
   var reply = header(reply_mark, request)
-  reply.put_be32(world.stamp)
+  reply.put_be32(stamp)
   spec start = reply
   cells = patch.generate(world, Hex { q: request.q, r: request.r })
   for done, cell in cells {
@@ -110,14 +110,14 @@ fn put_tile(edit bytes: List<u8>, tile: Tile?) {
   }
 }
 
-fn sheet_reply(world: World, zoom: Zoom, request: Request) -> List<u8> {
+fn sheet_reply(world: World, stamp: u32, zoom: Zoom, request: Request) -> List<u8> {
   claim never panics
   claim result.size == reply_size
   claim result[..20] == header(reply_mark, request)
-  claim shows_sheet(result, world, zoom, Hex { q: request.q, r: request.r })
+  claim shows_sheet(result, world, stamp, zoom, Hex { q: request.q, r: request.r })
 
   var reply = header(reply_mark, request)
-  reply.put_be32(world.stamp)
+  reply.put_be32(stamp)
   spec start = reply
   tiles = sheet.generate(world, zoom, Hex { q: request.q, r: request.r })
   for done, tile in tiles {
@@ -129,10 +129,10 @@ fn sheet_reply(world: World, zoom: Zoom, request: Request) -> List<u8> {
   reply
 }
 
-fn full_reply(world: World, request: Request) -> List<u8> {
+fn full_reply(world: World, stamp: u32, request: Request) -> List<u8> {
   match request.zoom {
-    some(zoom) => sheet_reply(world, zoom, request)
-    none => patch_reply(world, request)
+    some(zoom) => sheet_reply(world, stamp, zoom, request)
+    none => patch_reply(world, stamp, request)
   }
 }
 
@@ -161,6 +161,7 @@ pub fn answer(atlas: Atlas, packet: [u8]) -> List<u8>? uses nothing {
   // A sender's address can be forged, and larger replies could be used to flood its real owner.
   if packet.size < reply_size { return header(too_short_mark, request) }
 
-  if atlas.worlds.get(request.seed) is some(world) { return full_reply(world, request) }
-  full_reply(World(request.seed), request)
+  stamp = atlas.stamp(request.seed)
+  if atlas.worlds.get(request.seed) is some(world) { return full_reply(world, stamp, request) }
+  full_reply(World(request.seed), stamp, request)
 }

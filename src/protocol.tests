@@ -156,3 +156,39 @@ test "a seed's sheets stay the same from one release to the next" {
 
   expect crc.crc32(0, replies.flat_map(reply => reply)) == 2456969041
 }
+
+const greywatch = Pin { seed: 10, q: 40, r: 95, kind: :castle, name: "Greywatch" }
+const workings = Pin { seed: 10, q: 75, r: 60, kind: :mine, name: "Old Tin Workings" }
+
+fn reply_with(
+  pins: [Pin],
+  tag: Str,
+  q: i32,
+  r: i32,
+  seed: u64 = 10,
+  size: Size = 1500,
+) -> List<u8> {
+  var request = editor.header(tag, seed, q, r)
+  request.grow_to(size, 0)
+  answer(Atlas(pins), request) else []
+}
+
+test "naming a landmark changes the stamp, and no cell or tile" {
+  unnamed = Pin { seed: 10, q: 40, r: 95, kind: :castle }
+  pins = [unnamed, Pin { ..unnamed, name: "" }, greywatch, Pin { ..greywatch, name: "Graywatch" }]
+  patches = pins.map(pin => reply_with([pin], "HEX?", -2, 10))
+  stamps = patches.map(reply => reply.be32(20))
+  expect stamps[0] == 0xc35b_4d30 and stamps[1] == 0xc35b_4d30 and Set.of(stamps).size == 3
+  expect patches.all(reply => reply[24..1207] == patches[0][24..])
+
+  zoom = each(0, 4)
+  sheets = pins.map(pin => reply_with([pin], "ZM{zoom}?", i32(-2 >> zoom), i32(10 >> zoom)))
+  expect sheets.map(reply => reply.be32(20)) == stamps
+  expect sheets.all(reply => reply[24..] == sheets[0][24..])
+}
+
+test "swapping two names changes the stamp" {
+  swapped = [Pin { ..greywatch, name: workings.name }, Pin { ..workings, name: greywatch.name }]
+  expect reply_with(swapped, "HEX?", 0, 0).be32(20)
+    != reply_with([greywatch, workings], "HEX?", 0, 0).be32(20)
+}

@@ -14,13 +14,14 @@ spec fn replies_to(reply: [u8], packet: [u8], atlas: Atlas) -> Bool {
   q = packet.be32(12) else return false
   r = packet.be32(16) else return false
   at = Hex { q: i32.wrap(q), r: i32.wrap(r) }
-  if packet.starts_with("HEX") { return shows_patch(reply, atlas.world(seed), at) }
-  '0' <= packet[2] <= '4' and shows_sheet(reply, atlas.world(seed), Int(packet[2]) - 48, at)
+  (world, stamp) = (atlas.world(seed), atlas.stamp(seed))
+  if packet.starts_with("HEX") { return shows_patch(reply, world, stamp, at) }
+  '0' <= packet[2] <= '4' and shows_sheet(reply, world, stamp, Int(packet[2]) - 48, at)
 }
 
-spec fn shows_patch(reply: [u8], world: World, at: Hex) -> Bool {
+spec fn shows_patch(reply: [u8], world: World, stamp: u32, at: Hex) -> Bool {
   tiling.is_on_map(at)
-    and reply.be32(20) == world.stamp
+    and reply.be32(20) == stamp
     and patch.generate(world, at) returns _
     and holds_cells(reply, patch.generate(world, at))
 }
@@ -30,9 +31,9 @@ spec fn holds_cells(reply: [u8], cells: [Cell]) -> Bool {
     and every i, cell in cells { spells(reply[24 + 7 * i..31 + 7 * i], cell) }
 }
 
-spec fn shows_sheet(reply: [u8], world: World, zoom: Zoom, middle: Hex) -> Bool {
+spec fn shows_sheet(reply: [u8], world: World, stamp: u32, zoom: Zoom, middle: Hex) -> Bool {
   tiling.is_on_map(middle)
-    and reply.be32(20) == world.stamp
+    and reply.be32(20) == stamp
     and sheet.generate(world, zoom, middle) returns _
     and holds_tiles(reply, sheet.generate(world, zoom, middle))
 }
