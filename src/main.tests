@@ -61,6 +61,17 @@ test "a landmark in the file appears in its own seed's world" {
   })
 }
 
+test "a name in the file comes with its patch, if the request has room for it" {
+  pins = `[{"seed": 7, "q": 0, "r": 0, "kind": "temple", "name": " \u00c6sir \"Hall\""}]`
+  arguments = ["--listen", "127.0.0.1:8090", "--landmarks", "pins.json"]
+  scenarios.run(main, settings: arguments, files: [("pins.json", pins)], () => {
+    cells = send("ann", editor.request(7, 0, 0))
+    expect cells.size == 1207
+    expect send("ann", editor.request(7, 0, 0) + List.filled(293, u8(0)))
+      == concat([cells, [84, 13], ` Æsir "Hall"`])
+  })
+}
+
 test "the server won't start with a file that it can't honor in full" {
   mine = `{"seed": 7, "q": 0, "r": 0, "kind": "mine"}`
   overlong =

@@ -5,6 +5,7 @@ part protocol_layout
 import ./atlas { Atlas }
 import ./cell { Cell, Site, Terrain }
 import ./hex { Direction, Hex }
+import ./names { Names }
 import ./patch
 import ./sheet { Tile, Zoom }
 import ./tiling
@@ -20,7 +21,8 @@ const off_the_map_terrain: u8 = 15
 const header_size = 20
 const cell_size = 7
 
-// This fits in the 1,232 bytes that any IPv6 path carries without splitting a packet.
+// This leaves out a patch's names. It fits in the 1,232 bytes that any IPv6 path carries without
+// splitting a packet.
 pub const reply_size = header_size + 4 + tiling.cell_count * cell_size
 
 // It's for a sheet if it has a zoom, and otherwise for a patch.
@@ -100,6 +102,20 @@ fn patch_reply(world: World, stamp: u32, request: Request) -> List<u8> {
   reply
 }
 
+// Has an entry for each of a patch's named cells, except those that don't fit in what's left of
+// `room`.
+fn name_entries(names: Names, seed: u64, cells: [Hex], room: Size) -> List<u8> {
+  var bytes = List<u8>()
+  for place, cell in cells {
+    if names.by_place.get((seed, cell)) is some(name) and bytes.size + 2 + name.size <= room {
+      bytes.extend([u8(place), u8(name.size)])
+      bytes.extend(name)
+    }
+  }
+
+  bytes
+}
+
 fn put_tile(edit bytes: List<u8>, tile: Tile?) {
   claim bytes.size == (old bytes).size + cell_size and bytes[..(old bytes).size] == old bytes
   claim spells_tile(bytes[(old bytes).size..], tile)
@@ -162,6 +178,14 @@ pub fn answer(atlas: Atlas, packet: [u8]) -> List<u8>? uses nothing {
   if packet.size < reply_size { return header(too_short_mark, request) }
 
   stamp = atlas.stamp(request.seed)
-  if atlas.worlds.get(request.seed) is some(world) { return full_reply(world, stamp, request) }
-  full_reply(World(request.seed), stamp, request)
+  reply = match atlas.worlds.get(request.seed) {
+    some(world) => full_reply(world, stamp, request)
+    none => full_reply(World(request.seed), stamp, request)
+  }
+
+  if request.zoom is not none { return reply }
+
+  // For the same reason, names only get the room that the request has to spare.
+  cells = tiling.cells(Hex { q: request.q, r: request.r })
+  reply + name_entries(atlas.names, request.seed, cells, packet.size - reply_size)
 }

@@ -192,3 +192,66 @@ test "swapping two names changes the stamp" {
   expect reply_with(swapped, "HEX?", 0, 0).be32(20)
     != reply_with([greywatch, workings], "HEX?", 0, 0).be32(20)
 }
+
+// Returns what follows the cells or the tiles.
+fn ending(reply: [u8]) -> List<u8> { copy reply[1207..] }
+
+fn entry(place: u8, name: Str) -> List<u8> { concat([[place, u8(name.size)], name]) }
+
+test "a patch ends with the names of its own landmarks, and a sheet with none" {
+  pins = [greywatch, workings, Pin { seed: 10, q: -12, r: 170, kind: :tower, name: "Gull Light" }]
+  expect ending(reply_with(pins, "HEX?", -2, 10)) == concat([[99, 9], "Greywatch"])
+  expect ending(reply_with(pins, "HEX?", -8, 15)) == concat([[12, 10], "Gull Light"])
+
+  expect reply_with(pins, "HEX?", 0, 0).size == 1207
+  expect reply_with(pins, "ZM0?", -2, 10).size == 1207
+  expect reply_with(pins, "HEX?", -2, 10, seed: 11).size == 1207
+}
+
+test "names are in the order of their cells, and a missing or empty one has no entry" {
+  pins = [
+    Pin { seed: 10, q: 0, r: 7, kind: :temple, name: "Abbey" },
+    Pin { seed: 10, q: 0, r: 0, kind: :camp },
+    Pin { seed: 10, q: 3, r: 0, kind: :ruin, name: "" },
+    Pin { seed: 10, q: 0, r: -7, kind: :tower, name: "Zed" },
+  ]
+  reply = reply_with(pins, "HEX?", 0, 0)
+  expect ending(reply) == concat([[0, 3], "Zed", [168, 5], "Abbey"])
+  expect reply_with(pins.reversed(), "HEX?", 0, 0) == reply
+}
+
+test "a name is sent in UTF-8, and its length is in bytes" {
+  pin = Pin { seed: 10, q: 0, r: 0, kind: :monument, name: "Þórsmörk" }
+  expect ending(reply_with([pin], "HEX?", 0, 0))
+    == [84, 11, 0xc3, 0x9e, 0xc3, 0xb3, 0x72, 0x73, 0x6d, 0xc3, 0xb6, 0x72, 0x6b]
+}
+
+// Pins a camp with each name, from the first cell of patch (0, 0) on.
+fn camps(called: [Text]) -> List<Pin> {
+  cells = tiling.cells(Hex { q: 0, r: 0 })
+  List.filled_by(called.size, i => Pin {
+    seed: 10,
+    q: cells[i].q,
+    r: cells[i].r,
+    kind: :camp,
+    name: called[i],
+  })
+}
+
+test "two landmarks may share a name, and two seeds may name one cell" {
+  pins = camps(["Twin", "Twin"]) + camps(["Other"]).map(pin => Pin { ..pin, seed: 11 })
+  expect ending(reply_with(pins, "HEX?", 0, 0)) == entry(0, "Twin") + entry(1, "Twin")
+  expect ending(reply_with(pins, "HEX?", 0, 0, seed: 11)) == entry(0, "Other")
+}
+
+test "a name that doesn't fit in the request is left out, and the cells still come" {
+  whole = reply_with([greywatch], "HEX?", -2, 10)
+  expect reply_with([greywatch], "HEX?", -2, 10, size: 1218) == whole
+  expect reply_with([greywatch], "HEX?", -2, 10, size: each(1207, 1209, 1217)) == whole[..1207]
+}
+
+test "a name that's left out doesn't keep out a shorter one after it" {
+  (longest, one_over, last_to_fit) = ("ö".repeat(127) + "x", "y".repeat(35), "z".repeat(34))
+  reply = reply_with(camps([longest, longest, one_over, last_to_fit, "a"]), "HEX?", 0, 0)
+  expect reply.size == 1500 and ending(reply) == entry(0, longest) + entry(3, last_to_fit)
+}
