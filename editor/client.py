@@ -5,6 +5,7 @@ import struct
 from collections import namedtuple
 
 PACKET_SIZE = 1207
+MAX_PACKET_SIZE = 1500
 DIRECTIONS = [(1, 0), (0, 1), (-1, 1), (-1, 0), (0, -1), (1, -1)]
 OFFSETS = [(q, r) for r in range(-7, 8) for q in range(-7, 8) if abs(q + r) <= 7]
 TERRAINS = "deep_sea shallows lake marsh grass farmland forest desert hills mountain snow".split()
@@ -12,7 +13,7 @@ SITES = [None, "village", "town", "city", "fort", None, None, None]
 SITES += "castle temple mine ruin tower camp battlefield monument".split()
 OFF_THE_MAP = 15
 
-Cell = namedtuple("Cell", "height terrain site inflows outflows roads supply river_width")
+Cell = namedtuple("Cell", "height terrain site inflows outflows roads supply river_width name")
 
 
 def center(patch):
@@ -33,22 +34,36 @@ def tag(zoom, mark):
     return (b"HEX" if zoom is None else b"ZM%d" % zoom) + mark
 
 
-def request(seed, at, zoom=None):
-    """Asks for the patch `at`, or given a zoom, for the sheet around the tile `at`."""
-    return struct.pack(">4sQii", tag(zoom, b"?"), seed, *at).ljust(PACKET_SIZE, b"\0")
+def request(seed, at, zoom=None, names=True):
+    """Asks for the patch `at`, or given a zoom, for the sheet around the tile `at`. A patch only
+    comes with the names that its request has room for."""
+    size = MAX_PACKET_SIZE if names and zoom is None else PACKET_SIZE
+    return struct.pack(">4sQii", tag(zoom, b"?"), seed, *at).ljust(size, b"\0")
+
+
+def decode_names(reply):
+    """Returns the names that follow a patch's cells, by their cell's place in the patch."""
+    names, rest = {}, reply[PACKET_SIZE:]
+    while rest:
+        place, size = rest[:2]
+        names[place], rest = rest[2 : 2 + size].decode(), rest[2 + size :]
+    return names
 
 
 def decode(reply):
-    """Returns a patch's cells, or a sheet's tiles that are on the map, by their position."""
+    """Returns a patch's cells, or a sheet's tiles that are on the map, by their position. A
+    cell's name is None unless one came for its landmark."""
     position = struct.unpack_from(">ii", reply, 12)
     center_q, center_r = center(position) if reply.startswith(b"HEX") else position
-    cells = {}
-    for (q, r), (height, kind, links) in zip(OFFSETS, struct.iter_unpack(">hBI", reply[24:])):
+    cells, names = {}, decode_names(reply)
+    for place, (q, r) in enumerate(OFFSETS):
+        height, kind, links = struct.unpack_from(">hBI", reply, 24 + 7 * place)
         if kind & 15 == OFF_THE_MAP:
             continue
         at = center_q + q, center_r + r
         ways = [neighbors(at, links >> shift & 63) for shift in (0, 6, 12, 18)]
-        cells[at] = Cell(height, TERRAINS[kind & 15], SITES[kind >> 4], *ways, links >> 24)
+        terrain, site = TERRAINS[kind & 15], SITES[kind >> 4]
+        cells[at] = Cell(height, terrain, site, *ways, links >> 24, names.get(place))
     return cells
 
 
@@ -56,17 +71,17 @@ def stamp(reply):
     return reply[20:24]
 
 
-def fetch(address, seed, positions, window=32, tries=5, zoom=None):
+def fetch(address, seed, positions, window=32, tries=5, zoom=None, names=True):
     """Returns the reply for each patch, or given a zoom, for each sheet. It starts again if the
     landmarks change along the way."""
     for _ in range(tries):
-        replies = fetch_once(address, seed, positions, window, tries, zoom)
+        replies = fetch_once(address, seed, positions, window, tries, zoom, names)
         if len({stamp(reply) for reply in replies.values()}) <= 1:
             return replies
     raise TimeoutError("the server's landmarks keep changing")
 
 
-def fetch_once(address, seed, positions, window, tries, zoom):
+def fetch_once(address, seed, positions, window, tries, zoom, names):
     """Asks for a few at a time, and again if any are lost."""
     replies = {}
     with socket.socket(socket.AF_INET, socket.SOCK_DGRAM) as link:
@@ -76,7 +91,7 @@ def fetch_once(address, seed, positions, window, tries, zoom):
             missing = set(positions[start : start + window])
             for _ in range(tries):
                 for at in missing:
-                    link.send(request(seed, at, zoom))
+                    link.send(request(seed, at, zoom, names))
                 try:
                     while missing:
                         reply = link.recv(2048)

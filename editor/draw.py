@@ -231,7 +231,7 @@ def draw_view(address, seed, patch, scale, zoom=None, size=(1600, 1100)):
         positions, layers = visible_sheets(picture), [draw_tile_links, draw_tile_sites]
 
     cells = {}
-    for reply in client.fetch(address, seed, positions, zoom=zoom).values():
+    for reply in client.fetch(address, seed, positions, zoom=zoom, names=False).values():
         cells.update(client.decode(reply))
     for draw_layer in [draw_terrain, *layers]:
         draw_layer(picture, cells)

@@ -1,0 +1,108 @@
+#!/usr/bin/env python3
+"""Fetches landmarks' names from the built server, with the example client."""
+
+import contextlib
+import json
+import os
+import pathlib
+import random
+import socket
+import subprocess
+import sys
+
+EDITOR = pathlib.Path(__file__).resolve().parent.parent / "editor"
+sys.dont_write_bytecode = True
+sys.path.insert(0, str(EDITOR))
+import client
+
+ADDRESS = ("127.0.0.1", int(os.environ["PORT"]))
+chance = random.Random(1)
+
+
+@contextlib.contextmanager
+def server(pins):
+    pathlib.Path("names.json").write_bytes(json.dumps(pins, ensure_ascii=False).encode())
+    command = [os.environ["PROGRAM"], "--listen", "%s:%d" % ADDRESS, "--landmarks", "names.json"]
+    with subprocess.Popen(command, stdout=subprocess.PIPE) as process:
+        try:
+            assert process.stdout.readline().startswith(b"listening")
+            yield
+        finally:
+            process.terminate()
+
+
+def names_in(*replies):
+    cells = [cell for reply in replies for cell in client.decode(reply).items()]
+    return {at: cell.name for at, cell in cells if cell.name is not None}
+
+
+def fetch_names(patches, **options):
+    return names_in(*client.fetch(ADDRESS, 10, patches, **options).values())
+
+
+def ask(seed, patch, size):
+    with socket.socket(socket.AF_INET, socket.SOCK_DGRAM) as link:
+        link.settimeout(20)
+        link.sendto(client.request(seed, patch)[:size], ADDRESS)
+        return link.recv(65536)
+
+
+def pins_in(seed, patch, sizes):
+    """Pins a landmark for each size, on any of the patch's cells, with a name of that many bytes."""
+    q, r = client.center(patch)
+    pins = []
+    for (east, south), size in zip(chance.sample(client.OFFSETS, len(sizes)), sizes):
+        letters = "".join(chance.choices('aZ "\\\n\0ö城🏰', k=size))
+        name = letters.encode()[:size].decode(errors="ignore")
+        name += "x" * (size - len(name.encode()))
+        kind = chance.choice(client.SITES[8:])
+        pins.append(dict(seed=seed, q=q + east, r=r + south, kind=kind, name=name))
+    return pins
+
+
+def test_the_client_gives_each_name_with_its_cell():
+    monument = dict(seed=10, q=0, r=0, kind="monument", name="Þórsmörk")
+    with server(json.loads((EDITOR / "landmarks.json").read_text()) + [monument]):
+        assert fetch_names([(1, 8)]) == {(75, 60): "Old Tin Workings"}
+        assert fetch_names([(0, 0)]) == {(0, 0): "Þórsmörk"}
+        assert fetch_names([(1, 8)], names=False) == fetch_names([(1, 8)], zoom=0) == {}
+        assert len(client.fetch(ADDRESS, 10, [(1, 8)])[1, 8]) == 1225
+
+
+def test_names_are_whole_and_only_left_out_for_want_of_room():
+    crowds = [[255] * 169, [1] * 169, [255, 34], [255, 35], [0, 9, 0, 20]]
+    crowds += [chance.choices(range(most), k=12) for most in (10, 40, 256) for _ in range(4)]
+    patches = [(2**31 - 1, -(2**31))] + [(q, 3) for q in range(-8, 8)]
+    views = {(seed, patch): pins_in(seed, patch, sizes)
+             for seed in (10, 2**64 - 1) for patch, sizes in zip(patches, crowds)}
+    with server([pin for pins in views.values() for pin in pins]):
+        for (seed, patch), pins in views.items():
+            given = {(pin["q"], pin["r"]): pin["name"] for pin in pins if pin["name"]}
+            for size in (1207, 1210, 1232, 1463, 1464, 1499, 1500):
+                reply = ask(seed, patch, size)
+                got, where = names_in(reply), (seed, patch, size)
+                assert len(reply) == 1207 + sum(2 + len(name.encode()) for name in got.values())
+                assert len(reply) <= size and got.items() <= given.items(), where
+                places = list(client.decode_names(reply))
+                assert places == sorted(places), where
+                for at in given.keys() - got.keys():
+                    assert len(reply) + 2 + len(given[at].encode()) > size, where
+
+
+def test_names_change_no_cell_and_no_tile():
+    patches = [(q, r) for q in range(-4, 2) for r in range(4, 10)]
+    places = [pin for patch in patches for pin in pins_in(10, patch, [0] * chance.randrange(4))]
+    maps, stamps = [], set()
+    for name in ("", "Keep", "k" * 255):
+        with server([pin | dict(name=name) for pin in places]):
+            replies = client.fetch(ADDRESS, 10, patches)
+            views = [replies[patch] for patch in patches]
+            views += [client.fetch(ADDRESS, 10, [(0, 0)], zoom=zoom)[0, 0] for zoom in range(5)]
+        maps.append([reply[24:1207] for reply in views])
+        stamps |= {client.stamp(reply) for reply in views}
+    assert maps[0] == maps[1] == maps[2] and len(stamps) == 3
+
+
+test_the_client_gives_each_name_with_its_cell()
+test_names_are_whole_and_only_left_out_for_want_of_room()
+test_names_change_no_cell_and_no_tile()
