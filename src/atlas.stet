@@ -41,6 +41,8 @@ pub spec fn Atlas.world(self, seed: u64) -> World {
 
 // This changes with a seed's landmarks and with their names.
 pub fn Atlas.stamp(self, seed: u64) -> u32 {
+  claim @names.has_any_for(seed) or result == @world(seed).stamp
+
   (@worlds.get(seed)?.stamp else 0) +% @names.stamp(seed)
 }
 
@@ -54,6 +56,21 @@ spec fn are_from(worlds: Map<u64, World>, pins: [Pin]) -> Bool {
     every cell, kind in world.landmarks {
       any pin in pins { pin.is_at(seed, cell) and pin.kind == kind }
     }
+  }
+}
+
+// Each name is that of one of the pins, for that seed and cell.
+spec fn are_given_by(names: Names, pins: [Pin]) -> Bool {
+  every place, name in names.by_place {
+    any pin in pins { pin.is_at(place.0, place.1) and pin.name == name }
+  }
+}
+
+spec fn Pin.is_named_in(self, names: Names) -> Bool {
+  if names.by_place.get((@seed, Hex { q: @q, r: @r })) is some(name) {
+    name == @name
+  } else {
+    @name.is_empty()
   }
 }
 
@@ -75,6 +92,11 @@ pub fn Atlas.new(pins: [Pin]) -> Atlas fails PinError {
   // No world has a landmark that wasn't pinned in it.
   claim if succeeds { are_from(result.worlds, pins) }
 
+  // Each landmark has the name that it was given, and there are no other names.
+  claim if succeeds {
+    are_given_by(result.names, pins) and every pin in pins { pin.is_named_in(result.names) }
+  }
+
   // A file is only refused for a real mistake, in the landmark that the error names.
   claim if fails :pinned_twice(number) {
     1 <= number <= pins.size
@@ -85,6 +107,10 @@ pub fn Atlas.new(pins: [Pin]) -> Atlas fails PinError {
     1 <= number <= pins.size and not pins[number - 1].is_on_the_map()
   }
 
+  claim if fails :name_too_long(number) {
+    1 <= number <= pins.size and pins[number - 1].name.size > 255
+  }
+
   var worlds = Map<u64, World>(), names = Names()
   for index, pin in pins {
     invariant every done in pins[..index] {
@@ -93,6 +119,8 @@ pub fn Atlas.new(pins: [Pin]) -> Atlas fails PinError {
 
     invariant are_from(worlds, pins[..index])
     invariant every seed, known in worlds { known.seed == seed }
+    invariant are_given_by(names, pins[..index])
+    invariant every done in pins[..index] { done.is_named_in(names) }
 
     patch = tiling.patch_of(pin.cell())
     if i32.of(patch.q) is none or i32.of(patch.r) is none { fail :off_the_map(index + 1) }

@@ -33,6 +33,13 @@ fn tag(zoom: Zoom?, mark: u8) -> [u8; 4] {
 }
 
 fn parse_request(packet: [u8]) -> Request? {
+  claim if result is some(request) {
+    packet.size >= 20
+      and packet[4..12] == big_endian_bytes(request.seed, 8)
+      and packet[12..16] == big_endian_bytes(u32.wrap(request.q), 4)
+      and packet[16..20] == big_endian_bytes(u32.wrap(request.r), 4)
+  }
+
   // The X of a patch's tag is no zoom.
   zoom = Zoom.of(Int(try packet.get(2)) - '0')
   if not packet.starts_with(tag(zoom, request_mark)) { return none }
@@ -105,8 +112,17 @@ fn patch_reply(world: World, stamp: u32, request: Request) -> List<u8> {
 // Has an entry for each of a patch's named cells, except those that don't fit in what's left of
 // `room`.
 fn name_entries(names: Names, seed: u64, cells: [Hex], room: Size) -> List<u8> {
+  proved require cells.size <= tiling.cell_count
+  claim never panics
+  claim result.size <= room
+  claim result == entries_that_fit(names, seed, cells, room)
+  claim reads_true(result, names, seed, cells, 0)
+
+  proof entries_read_true(names, seed, cells, room)
   var bytes = List<u8>()
   for place, cell in cells {
+    invariant bytes.size <= room and bytes == entries_that_fit(names, seed, cells[..place], room)
+
     if names.by_place.get((seed, cell)) is some(name) and bytes.size + 2 + name.size <= room {
       bytes.extend([u8(place), u8(name.size)])
       bytes.extend(name)
@@ -161,7 +177,8 @@ pub fn answer(atlas: Atlas, packet: [u8]) -> List<u8>? uses nothing {
   // their name.
   claim (result is not none) == (packet.size >= 20 and has_request_tag(packet))
   claim if result is some(reply) {
-    reply.size <= packet.size and reply.size == if packet.size >= 1207 { 1207 } else { 20 }
+    reply.size <= packet.size
+      and if packet.size >= 1207 { reply.size >= 1207 } else { reply.size == 20 }
   }
 
   claim if result is some(reply) {

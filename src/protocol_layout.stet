@@ -15,7 +15,13 @@ spec fn replies_to(reply: [u8], packet: [u8], atlas: Atlas) -> Bool {
   r = packet.be32(16) else return false
   at = Hex { q: i32.wrap(q), r: i32.wrap(r) }
   (world, stamp) = (atlas.world(seed), atlas.stamp(seed))
-  if packet.starts_with("HEX") { return shows_patch(reply, world, stamp, at) }
+  if packet.starts_with("HEX") {
+    return reply.size >= 1207
+      and shows_patch(reply[..1207], world, stamp, at)
+      and reply[1207..] == entries_that_fit(atlas.names, seed, tiling.cells(at), packet.size - 1207)
+      and reads_true(reply[1207..], atlas.names, seed, tiling.cells(at), 0)
+  }
+
   '0' <= packet[2] <= '4' and shows_sheet(reply, world, stamp, Int(packet[2]) - 48, at)
 }
 
@@ -29,6 +35,58 @@ spec fn shows_patch(reply: [u8], world: World, stamp: u32, at: Hex) -> Bool {
 spec fn holds_cells(reply: [u8], cells: [Cell]) -> Bool {
   reply.size == 24 + 7 * cells.size
     and every i, cell in cells { spells(reply[24 + 7 * i..31 + 7 * i], cell) }
+}
+
+// Takes the cells in order, and has an entry for each name that there's still room for.
+spec fn entries_that_fit(names: Names, seed: u64, cells: [Hex], room: Int) -> [u8] {
+  last = cells.last() else return []
+  earlier = entries_that_fit(names, seed, cells[..cells.size - 1], room)
+  name = names.by_place.get((seed, last)) else return earlier
+  entry = [u8.wrap(cells.size - 1), u8.wrap(name.size)] + name.bytes
+  if earlier.size + entry.size <= room { earlier + entry } else { earlier }
+}
+
+// An editor that reads these bytes as entries finds no scraps, and only the whole name of each cell
+// that they mention. The places rise, and none is before `first`.
+spec fn reads_true(bytes: [u8], names: Names, seed: u64, cells: [Hex], first: Int) -> Bool {
+  if bytes.size < 2 { return bytes.is_empty() }
+  (place, end) = (Int(bytes[0]), 2 + Int(bytes[1]))
+  first <= place < cells.size
+    and end <= bytes.size
+    and names.by_place.get((seed, cells[place])) is some(name)
+    and bytes[2..end] == name.bytes
+    and reads_true(bytes[end..], names, seed, cells, place + 1)
+}
+
+proof fn entries_read_true(names: Names, seed: u64, cells: [Hex], room: Int) {
+  require cells.size <= 256
+  claim reads_true(entries_that_fit(names, seed, cells, room), names, seed, cells, 0)
+
+  if cells.last() is some(last) {
+    before = cells[..cells.size - 1]
+    earlier = entries_that_fit(names, seed, before, room)
+    entries_read_true(names, seed, before, room)
+    reads_on(earlier, [], names, seed, cells, 0)
+    if names.by_place.get((seed, last)) is some(name) {
+      entry = [u8.wrap(cells.size - 1), u8.wrap(name.size)] + name.bytes
+      prove reads_true(entry, names, seed, cells, cells.size - 1)
+      reads_on(earlier, entry, names, seed, cells, 0)
+    }
+  }
+}
+
+// Entries for the earlier cells can be followed by one for the last, or by nothing.
+proof fn reads_on(bytes: [u8], more: [u8], names: Names, seed: u64, cells: [Hex], first: Int) {
+  require 0 <= first < cells.size and reads_true(bytes, names, seed, cells[..cells.size - 1], first)
+  require reads_true(more, names, seed, cells, cells.size - 1)
+  claim reads_true(bytes + more, names, seed, cells, first)
+
+  if bytes.size >= 2 {
+    end = 2 + Int(bytes[1])
+    reads_on(bytes[end..], more, names, seed, cells, Int(bytes[0]) + 1)
+    prove (bytes + more)[end..] == bytes[end..] + more
+    prove (bytes + more)[2..end] == bytes[2..end]
+  }
 }
 
 spec fn shows_sheet(reply: [u8], world: World, stamp: u32, zoom: Zoom, middle: Hex) -> Bool {
