@@ -69,7 +69,6 @@ proof fn entries_read_true(names: Names, seed: u64, cells: [Hex], room: Int) {
     reads_on(earlier, [], names, seed, cells, 0)
     if names.by_place.get((seed, last)) is some(name) {
       entry = [u8.wrap(cells.size - 1), u8.wrap(name.size)] + name.bytes
-      prove reads_true(entry, names, seed, cells, cells.size - 1)
       reads_on(earlier, entry, names, seed, cells, 0)
     }
   }
@@ -84,8 +83,6 @@ proof fn reads_on(bytes: [u8], more: [u8], names: Names, seed: u64, cells: [Hex]
   if bytes.size >= 2 {
     end = 2 + Int(bytes[1])
     reads_on(bytes[end..], more, names, seed, cells, Int(bytes[0]) + 1)
-    prove (bytes + more)[end..] == bytes[end..] + more
-    prove (bytes + more)[2..end] == bytes[2..end]
   }
 }
 
