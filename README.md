@@ -27,9 +27,10 @@ sheets, it can take half a minute to catch up. So keep it on a network that you 
     [{ "seed": 10, "q": 40, "r": 95, "kind": "castle", "name": "Greywatch" }]
 
 `q` and `r` are a cell's position, and `kind` is one of sites 8 to 15 below. `name` is optional, and
-isn't sent. If the file has a mistake, or two landmarks on one cell, the server says so and exits
-with 2. Pinning a landmark can move the roads, rivers and towns of its basin. One at sea can also
-move a pass, and so the roads of the basin beyond it.
+can have up to 255 bytes of UTF-8. Two landmarks may share one. If the file has a mistake, such as a
+longer name or two landmarks on one cell, the server says so and exits with 2. Pinning a landmark
+can move the roads, rivers and towns of its basin. One at sea can also move a pass, and so the roads
+of the basin beyond it. Naming one changes no cell and no tile.
 
 ## The protocol
 Cells and patches both have axial positions (q, r), with q to the east and r to the south-east. The
@@ -41,8 +42,9 @@ editor/client.py is a whole client.
 | 0-3 | `HEX?` | `HEX!` |
 | 4-11 | the seed, a u64 | the same |
 | 12-19 | the patch's q and r, each an i32 | the same |
-| 20-23 | padding | a stamp of that seed's landmarks. If it changes, drop the patches that you kept |
+| 20-23 | padding | a stamp of that seed's landmarks and their names. If it changes, drop the patches that you kept |
 | 24-1206 | padding | 169 cells, in rows from north to south, and each row from west to east |
+| 1207 on | any more padding | the names of the patch's landmarks, if the request has room for them |
 
 Pad a request to at least 1,207 bytes, and at most 1,500. That way nobody can use the server to
 multiply forged traffic. A shorter request gets its first 20 bytes back, under the tag `HEX<`. Any
@@ -58,6 +60,31 @@ packet that isn't a request for a patch or a sheet is ignored. If no reply comes
 
 In each set, bits 0 to 5 are the neighbors at (+1, 0), (0, +1), (-1, +1), (-1, 0), (0, -1) and
 (+1, -1).
+
+## Names
+After its last cell, a patch's reply has an entry for each named landmark, in the order of their
+cells. A landmark whose name is missing or empty has none. Sheets carry no names.
+
+| An entry's bytes | Meaning |
+|-|-|
+| 0 | the cell's place among the patch's cells, from 0 to 168 |
+| 1 | the name's length in bytes |
+| 2 on | the name in UTF-8, just as the file gives it |
+
+**To get names, pad the request to 1,500 bytes.** A reply is never larger than its request, so that
+leaves 293 bytes for a patch's entries, and a request of 1,207 bytes gets none. A name that doesn't
+fit in what's left is left out, and never cut short. Later names that do fit are still sent. The
+reply doesn't say whether any was left out, but none was if it's at least 257 bytes shorter than its
+request. Most networks carry a datagram of 1,500 bytes in two fragments. If yours drops those, pad
+to less.
+
+This prints `Old Tin Workings`. Run it in editor/, while the server is running.
+
+    python3 -c 'import client
+    patches = client.fetch(("127.0.0.1", 7400), 10, [(1, 8)])
+    print(client.decode(patches[1, 8])[75, 60].name)'
+
+The client pads a patch's request to 1,500 bytes, or with `names=False` to 1,207.
 
 ## Sheets
 A sheet is a zoomed-out view of 169 tiles. At zoom z, from 0 to 4, a tile is n = 2^z patches on a
@@ -102,17 +129,21 @@ A sheet (outline, sheet) reads the same plans as step 3, and never makes any cel
 These are proved for every seed, every position that a request can name, and any landmarks:
 - **Every patch and sheet can be made.** Working out a reply never panics, and never loops forever,
   whatever the packet holds. This supposes that memory and time don't run out.
-- **A reply is the patch that was asked for.** A padded request's reply is 1,207 bytes. It repeats
-  the seed and position, and has that seed's stamp and that patch's 169 cells, each once, in the
-  order and the layout above. So the rules below hold of the bytes too. No reply is larger than its
-  request.
+- **A reply is the patch that was asked for.** A padded request's reply is 1,207 bytes, and then
+  its names. It repeats the seed and position, and has that seed's stamp and that patch's 169 cells,
+  each once, in the order and the layout above. So the rules below hold of the bytes too. No reply
+  is larger than its request.
 - **Edges meet.** Any river, road or supply route that leaves a cell enters the next one from the
   matching side, whether they're in one patch or two.
 - **No river flows into a higher cell,** within a patch or between two.
 - **Landmarks stay put.** Each cell shows the landmark that's pinned there, and none shows one that
   isn't. A landmark's cell is never sea or lake, though a river may run through it. A seed's world
   has every landmark that the file lists for that seed, and no others. A list that has been read is
-  only refused for two landmarks on one cell, or one that's off the map.
+  only refused for two landmarks on one cell, one that's off the map, or a name of over 255 bytes.
+- **A name arrives whole, with its own cell.** All that follows a patch's cells is entries, in the
+  order of their cells, and each has the name that the file gives to the landmark on that cell, for
+  that seed. A name is only left out if it's empty or doesn't fit in what's left of the request's
+  size. Nothing follows a sheet's tiles. A seed with no names has the stamp of its landmarks alone.
 - **A sheet's reply is the sheet that was asked for,** with that seed's stamp and its 169 tiles in
   the order and the layout above. The tiles with terrain 15 are exactly those beyond the last patch.
 - **A tile is the same in every sheet that has it.**
@@ -134,7 +165,9 @@ received. They don't say that a reply is sent, or how soon. A map with no rivers
 satisfy them too. So these are only tested:
 - **The server:** reading the JSON, passing its landmarks and each datagram on to be answered, and
   replying in time. Replies are compared across orders, restarts, a flood and editors that ask at
-  once. The stamp has to change with the landmarks, and not with their order.
+  once. The stamp has to change with the landmarks and their names, and not with their order.
+- **That names change no cell and no tile.** The code that makes those is never given a name, and
+  tests compare patches and sheets with and without names.
 - **Whole basins:** that roads join all of a basin's sites, that supplies get from the towns to
   every garrison and down to the water, that rivers reach water, that towns stand at junctions,
   and that passes have forts. src/networks.tests follows these over the finished cells of 23 basins,
@@ -148,6 +181,6 @@ satisfy them too. So these are only tested:
 - **That a seed's map stays the same** from one release to the next. Checksums hold 524 patches
   fixed, from four seeds, with and without landmarks, and with every kind of terrain and site. They
   also hold a sheet at each zoom.
-- **The programs in editor/:** that a fetched map never mixes two stamps, and that the map's edges
-  can be drawn. Pictures of tiles are read back for where landmarks are, how much the marks cover,
-  and what's blank.
+- **The programs in editor/:** that a fetched map never mixes two stamps, that names come with their
+  cells, and that the map's edges can be drawn. Pictures of tiles are read back for where landmarks
+  are, how much the marks cover, and what's blank.

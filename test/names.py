@@ -48,7 +48,7 @@ def ask(seed, patch, size):
 
 
 def pins_in(seed, patch, sizes):
-    """Pins a landmark for each size, on any of the patch's cells, with a name of that many bytes."""
+    """Pins a landmark for each size, anywhere in the patch, with a name of that many bytes."""
     q, r = client.center(patch)
     pins = []
     for (east, south), size in zip(chance.sample(client.OFFSETS, len(sizes)), sizes):
