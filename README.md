@@ -129,43 +129,45 @@ A sheet (outline, sheet) reads the same plans as step 3, and never makes any cel
 These are proved for every seed, every position that a request can name, and any landmarks:
 - **Every patch and sheet can be made.** Working out a reply never panics, and never loops forever,
   whatever the packet holds. This supposes that memory and time don't run out.
-- **A reply is the patch that was asked for.** A padded request's reply is 1,207 bytes, and then
-  its names. It repeats the seed and position, and has that seed's stamp and that patch's 169 cells,
-  each once, in the order and the layout above. So the rules below hold of the bytes too. No reply
-  is larger than its request.
+- **No reply is larger than its request.**
+- **A reply is the patch that was asked for,** if the request was padded. Its first 1,207 bytes are
+  the seed, the position, that seed's stamp and that patch's 169 cells, in the order and the layout
+  above. So the rules below hold of the bytes that an editor gets.
 - **Edges meet.** Any river, road or supply route that leaves a cell enters the next one from the
   matching side, whether they're in one patch or two.
 - **No river flows into a higher cell,** within a patch or between two.
-- **Landmarks stay put.** Each cell shows the landmark that's pinned there, and none shows one that
-  isn't. A landmark's cell is never sea or lake, though a river may run through it. A seed's world
-  has every landmark that the file lists for that seed, and no others. A list that has been read is
-  only refused for two landmarks on one cell, one that's off the map, or a name of over 255 bytes.
-- **A name arrives whole, with its own cell.** All that follows a patch's cells is entries, in the
-  order of their cells, and each has the name that the file gives to the landmark on that cell, for
-  that seed. A name is only left out if it's empty or doesn't fit in what's left of the request's
-  size. Nothing follows a sheet's tiles. A seed with no names has the stamp of its landmarks alone.
+- **Landmarks stay put.** A seed's map shows each landmark that the file lists for that seed, on its
+  own cell, and no others. That cell is never sea or lake, though a river may run through it.
+- **Good landmarks aren't refused.** Once the JSON has been read, the file is only refused for two
+  landmarks on one cell, one that's off the map, or a name of over 255 bytes.
+- **Any name that's sent is whole and right.** It's the one that the file gives to the landmark on
+  that cell, for that seed. Only names follow a patch's cells, in the cells' order, and nothing
+  follows a sheet's tiles.
+- **A name is only left out if it's empty or there's no room for it.** A patch with many names, or
+  long ones, can lose some even with the largest request.
+- **A seed with no names has the stamp of its landmarks alone.**
 - **A sheet's reply is the sheet that was asked for,** with that seed's stamp and its 169 tiles in
   the order and the layout above. The tiles with terrain 15 are exactly those beyond the last patch.
 - **A tile is the same in every sheet that has it.**
 - **Tiles' edges meet.** Whatever leaves a tile enters its neighbor on the map from the matching
   side, in one sheet or two.
-- **A tile's crossings are its cells'.** At zooms 0 to 2, a bit is set exactly when such a river,
-  road or supply route crosses between a cell of the tile and one of that neighbor. At 3 and 4, none
-  is.
-- **A tile shows its landmark,** at every zoom: the lowest code of those that it covers, and no
-  landmark if it covers none.
-- **Nothing else is sent.** Handling a datagram sends at most one packet, which is its reply, to its
-  sender.
+- **A tile shows the same crossings as its cells.** At zooms 0 to 2, it shows a river, road or
+  supply route to or from a neighbor exactly when one crosses between their cells. At 3 and 4, it
+  shows none.
+- **A tile shows a landmark exactly when it covers one,** at every zoom. Of several, it shows the
+  one with the lowest code.
+- **The server sends nothing but replies.** A datagram gets at most one, which goes to its sender.
 
 The compiler checks that a reply depends only on its request and the landmarks, so it can't depend
 on earlier requests. It also checks, as it builds, the table of a patch's cells that the proofs use.
 
-The proofs start from the list that's read from the file, and from a datagram that has been
-received. They don't say that a reply is sent, or how soon. A map with no rivers or roads would
-satisfy them too. So these are only tested:
-- **The server:** reading the JSON, passing its landmarks and each datagram on to be answered, and
-  replying in time. Replies are compared across orders, restarts, a flood and editors that ask at
-  once. The stamp has to change with the landmarks and their names, and not with their order.
+The proofs start after the file's JSON has been read and a datagram has been received. They don't
+say that a reply is sent, or how soon. They would also hold of a map with no rivers or roads, or a
+stamp that never changed. So these are only tested:
+- **The server:** reading the JSON, exiting with 2 on a mistake in it, passing its landmarks and
+  each datagram on to be answered, and replying in time. Replies are compared across orders,
+  restarts, a flood and editors that ask at once.
+- **That the stamp changes** with a seed's landmarks and their names, and not with their order.
 - **That names change no cell and no tile.** The code that makes those is never given a name, and
   tests compare patches and sheets with and without names.
 - **Whole basins:** that roads join all of a basin's sites, that supplies get from the towns to
@@ -173,7 +175,8 @@ satisfy them too. So these are only tested:
   and that passes have forts. src/networks.tests follows these over the finished cells of 23 basins,
   with anything from no landmarks to some in every patch.
 - **Smaller areas:** that there are rivers and roads at all, that roads prefer narrow crossings and
-  end at a site, and that a river only runs through a landmark where it has no way around.
+  end at a site, and that a river goes around a landmark if there's a way from the cell where it
+  enters the patch. Four landmarks can wall that cell in, and then the river runs through one.
 - **The rest of a tile:** its height, terrain and width, and that its settlement or fort is the one
   that its patches have. A sheet takes these sites from the plans, supposing that rivers which enter
   a patch do join there, and that a pass has a dry cell for its fort. Tests compare tiles with their
