@@ -1,6 +1,7 @@
 #!/usr/bin/env python3
-"""Draws tiles from the built server, and reads the pixels back."""
+"""Draws cells and tiles from the built server, and reads the pixels back."""
 
+import math
 import os
 import pathlib
 import subprocess
@@ -40,6 +41,23 @@ def landmarks(pixels):
     return sorted(middles, key=lambda middle: middle[1])
 
 
+def runs_east(picture, west, east, color):
+    """Says whether one row of pixels has the color all the way between two cells of a row."""
+    (left, y), (right, _) = picture.pixel_of(west), picture.pixel_of(east)
+    left, right = math.ceil(left), math.floor(right)
+    stretch = bytes(color) * (right - left)
+    return picture.rows[round(y)][3 * left : 3 * right] == stretch
+
+
+def test_routes_that_run_east_and_west_are_drawn():
+    for scale in (8, 6, 7.5, 10):
+        picture = draw.draw_view(ADDRESS, 10, (-1, 4), scale)
+        assert runs_east(picture, (14, 74), (23, 74), draw.SUPPLY_COLOR), scale
+        assert runs_east(picture, (-42, 44), (-40, 44), draw.RIVER_COLOR), scale
+    picture = draw.draw_view(ADDRESS, 10, (-1, 4), 4)
+    assert runs_east(picture, (-122, 135), (-109, 135), draw.ROAD_COLOR)
+
+
 def test_landmarks_lie_as_they_do_in_a_picture_of_cells():
     for zoom, scale in [(0, 8), (0, 16), (2, 8), (2, 16)]:
         mine, castle, tower = landmarks(pixels_of(zoom, scale))
@@ -76,6 +94,7 @@ command += ["--landmarks", EDITOR / "landmarks.json"]
 with subprocess.Popen(command, stdout=subprocess.PIPE) as process:
     try:
         assert process.stdout.readline().startswith(b"listening")
+        test_routes_that_run_east_and_west_are_drawn()
         test_landmarks_lie_as_they_do_in_a_picture_of_cells()
         test_landmarks_on_neighboring_tiles_can_both_be_seen()
         test_marks_leave_the_land_in_view_and_large_rivers_stand_out()
