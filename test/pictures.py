@@ -1,20 +1,27 @@
 #!/usr/bin/env python3
 """Draws cells and tiles from the built server, and reads the pixels back."""
 
+import itertools
 import math
 import os
 import pathlib
+import random
 import subprocess
 import sys
 
 EDITOR = pathlib.Path(__file__).resolve().parent.parent / "editor"
 sys.dont_write_bytecode = True
 sys.path.insert(0, str(EDITOR))
+import client
 import draw
 
 ADDRESS = ("127.0.0.1", int(os.environ["PORT"]))
 WIDTH, HEIGHT = 400, 300
 BLANK = (0, 0, 0)
+RIVERS = [draw.RIVER_COLOR, draw.LARGE_RIVER_COLOR]
+MARKS = [color for _, color in [*draw.SITE_MARKS.values(), draw.LANDMARK_MARK]]
+MARKS += [draw.OUTLINE_COLOR, (255, 255, 255)]
+chance = random.Random(1)
 
 
 def pixels_of(zoom, scale, patch=(-1, 4)):
@@ -58,6 +65,100 @@ def test_routes_that_run_east_and_west_are_drawn():
     assert runs_east(picture, (-122, 135), (-109, 135), draw.ROAD_COLOR)
 
 
+def pixel_under(picture, at):
+    x, y = picture.pixel_of(at)
+    return math.floor(x), round(y)
+
+
+def color_of(picture, pixel):
+    x, y = pixel
+    return tuple(picture.rows[y][3 * x : 3 * x + 3])
+
+
+def is_unbroken(picture, start, end, colors):
+    """Says whether touching pixels of these colors lead straight from one place to the other."""
+    ends = picture.pixel_of(start), picture.pixel_of(end)
+    (x, y), (far_x, far_y) = ends
+
+    def is_on_line(pixel):
+        east, south = pixel[0] + 0.5 - x, pixel[1] - y
+        aside = abs(east * (far_y - y) - south * (far_x - x)) / picture.scale
+        is_near = all(math.dist(pixel, at) < picture.scale + 2 for at in ends)
+        return aside < 1 and is_near and color_of(picture, pixel) in colors
+
+    line = list(filter(is_on_line, [pixel_under(picture, start)]))
+    for column, row in line:
+        around = itertools.product(range(column - 1, column + 2), range(row - 1, row + 2))
+        line += [pixel for pixel in around if pixel not in line and is_on_line(pixel)]
+    return pixel_under(picture, end) in line
+
+
+def has_dash(picture, start, end, colors):
+    halfway = [(near + far) / 2 for near, far in zip(start, end)]
+    return color_of(picture, pixel_under(picture, halfway)) in colors
+
+
+def lone_step(scale, zoom, way, leaves, enters, meters):
+    """Draws one step on a blank picture, at any offset from the pixels. Returns its ends too."""
+    size = math.ceil(2 * scale) + chance.randrange(10, 20)
+    middle = [chance.choice([0, chance.random() / scale]) for _ in range(2)]
+    bare = client.Cell(0, "grass", None, [], [], [], [], meters, None)
+    ends = {(0, 0): bare._replace(**{leaves: [way]}), way: bare._replace(**{enters: [(0, 0)]})}
+    if zoom is None:
+        picture = draw.Picture(size, size, middle, scale)
+        draw.draw_links(picture, ends)
+    else:
+        picture = draw.TilePicture(size, size, middle, scale, zoom)
+        draw.draw_tile_links(picture, ends)
+    return picture, *ends
+
+
+def test_any_step_is_an_unbroken_line_or_has_its_dash():
+    scales = [*range(2, 21), 40, 100] + [2 * 10 ** chance.random() for _ in range(150)]
+    for scale, zoom, way in itertools.product(scales, (None, 0), client.DIRECTIONS):
+        where = scale, zoom, way
+        for meters in (1, chance.randrange(2, 256)):
+            river = lone_step(*where, "outflows", "inflows", meters)
+            assert is_unbroken(*river, RIVERS), (where, meters)
+        assert is_unbroken(*lone_step(*where, "roads", "roads", 0), [draw.ROAD_COLOR]), where
+
+        picture, *ends = lone_step(*where, "supply", "supply", 0)
+        if zoom is None:
+            assert is_unbroken(picture, *ends, [draw.SUPPLY_COLOR]), where
+        else:
+            assert has_dash(picture, *ends, [draw.SUPPLY_COLOR]), where
+            # At less than 3 pixels to a step, a dash can share a pixel with a tile's middle.
+            middles = {color_of(picture, pixel_under(picture, end)) for end in ends}
+            assert scale < 3 or middles == {BLANK}, where
+
+
+def test_a_picture_shows_every_step_that_its_replies_have():
+    for zoom, scale in itertools.product((None, 0, 1), (2, 2.7, 4, 7.5, 16)):
+        size = round(30 * scale)
+        picture = draw.draw_view(ADDRESS, 10, (-1, 4), scale, zoom, (size, size))
+        if zoom is None:
+            in_view = draw.visible_patches(picture, (-1, 4))
+        else:
+            in_view = draw.visible_sheets(picture)
+        replies = client.fetch(ADDRESS, 10, in_view, zoom=zoom).values()
+        cells = {at: cell for reply in replies for at, cell in client.decode(reply).items()}
+
+        def steps(layer):
+            found = [(at, to) for at, cell in cells.items() for to in getattr(cell, layer)]
+            return [step for step in found
+                    if all(4 < xy < size - 4 for end in step for xy in picture.pixel_of(end))]
+
+        # Rivers lie under roads between cells, and over them between tiles.
+        top = [draw.SUPPLY_COLOR, *MARKS]
+        rivers = RIVERS + top + ([draw.ROAD_COLOR] if zoom is None else [])
+        roads = [draw.ROAD_COLOR] + top + ([] if zoom is None else RIVERS)
+        for layer, is_shown, colors in [("outflows", is_unbroken, rivers),
+                                        ("roads", is_unbroken, roads),
+                                        ("supply", is_unbroken if zoom is None else has_dash, top)]:
+            shown = [is_shown(picture, *step, colors) for step in steps(layer)]
+            assert shown and all(shown), (zoom, scale, layer, shown.count(False), len(shown))
+
+
 def test_landmarks_lie_as_they_do_in_a_picture_of_cells():
     for zoom, scale in [(0, 8), (0, 16), (2, 8), (2, 16)]:
         mine, castle, tower = landmarks(pixels_of(zoom, scale))
@@ -94,6 +195,8 @@ command += ["--landmarks", EDITOR / "landmarks.json"]
 with subprocess.Popen(command, stdout=subprocess.PIPE) as process:
     try:
         assert process.stdout.readline().startswith(b"listening")
+        test_any_step_is_an_unbroken_line_or_has_its_dash()
+        test_a_picture_shows_every_step_that_its_replies_have()
         test_routes_that_run_east_and_west_are_drawn()
         test_landmarks_lie_as_they_do_in_a_picture_of_cells()
         test_landmarks_on_neighboring_tiles_can_both_be_seen()
