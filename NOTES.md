@@ -25,6 +25,8 @@
 10. A name that an editor gets is whole, and is the one that the file gives to the landmark on that
     cell, for that seed.
 11. Naming or renaming a landmark changes no cell and no tile.
+12. At a scale of 2 or more, a picture shows every river, road and supply route that its replies
+    have, unless a mark or another line covers it.
 
 ## Other rules
 - A landmark that's pinned at sea gets an island of one cell.
@@ -57,3 +59,4 @@
 - A name isn't trimmed or normalized, so one that's only spaces is still a name.
 - Giving, changing or removing a name changes its seed's stamp, even if that name never fits in a
   reply. A stamp has 32 bits, so about one change in four billion leaves it the same.
+- Zoomed out at a scale below 5, a supply route's dash is one dot. Below 3, dashes may touch.

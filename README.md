@@ -16,6 +16,9 @@ To see the continent around that place, zoom out. `--zoom` is 0 to 4.
 
     editor/draw.py 127.0.0.1:7400 map.png --seed 10 --patch -1 4 --zoom 1
 
+At any `--scale` of 2 or more, each step of river, road and supply route is an unbroken line, unless
+a mark or another line covers it. Zoomed out, each step of a supply route is a dash.
+
 A patch takes about 5 ms and a sheet up to about 80 ms, and the server uses every core. Anyone who
 can reach it may ask for any patch or sheet. If one editor keeps asking faster than the server can
 answer, everyone's requests are dropped alike, and the others can be shut out. After a flood of
@@ -186,4 +189,5 @@ stamp that never changed. So these are only tested:
   also hold a sheet at each zoom.
 - **The programs in editor/:** that a fetched map never mixes two stamps, that names come with their
   cells, and that the map's edges can be drawn. Pictures of tiles are read back for where landmarks
-  are, how much the marks cover, and what's blank.
+  are, how much the marks cover, and what's blank. Pictures of both cells and tiles are read back
+  for every step of river, road and supply route, at many scales.

@@ -29,6 +29,9 @@ OUTLINE_COLOR = (30, 24, 20)
 TILE_MARK_SIZES = {"village": 0.06, "town": 0.1, "city": 0.19, "fort": 0.1}
 LARGE_RIVER_COLOR = (24, 78, 176)
 
+# This is a little over, so that rounding can't lose a pixel between two dots.
+HALF_A_PIXEL = 0.501
+
 
 class Picture:
     """A picture with the cell `middle` at its middle, and `scale` pixels between cells."""
@@ -52,28 +55,29 @@ class Picture:
         if left < right:
             self.rows[row][3 * left : 3 * right] = bytes(color) * (right - left)
 
-    def shape(self, x, y, reach, half_width, color):
-        """Fills the rows within `reach` of y, each as far from x as `half_width` says."""
+    def hexagon(self, cell, color):
+        (x, y), reach = self.pixel_of(cell), self.scale / math.sqrt(3)
         for row in self.rows_near(y, reach):
-            half = half_width(abs(row - y))
+            half = min(self.scale / 2, (reach - abs(row - y)) * math.sqrt(3)) + 0.5
             self.fill(row, x - half, x + half, color)
 
-    def hexagon(self, cell, color):
-        reach = self.scale / math.sqrt(3)
-        half_width = lambda down: min(self.scale / 2, (reach - down) * math.sqrt(3)) + 0.5
-        self.shape(*self.pixel_of(cell), reach, half_width, color)
-
     def dot(self, x, y, radius, color):
-        self.shape(x, y, radius, lambda down: math.sqrt(max(radius**2 - down**2, 0)), color)
+        """Always fills the pixel that (x, y) is in, given a radius of half a pixel or more."""
+        for row in self.rows_near(y, radius):
+            down = abs(row - y)
+            half = math.sqrt(max(radius**2 - down**2, 0))
+            if down <= 0.5 and half < HALF_A_PIXEL:
+                half = HALF_A_PIXEL
+            self.fill(row, x - half, x + half, color)
 
     def spoke(self, cell, neighbor, width, color, gap=0):
         """Draws from a cell's middle to its edge, but for a `gap` at the start, as a part of that.
-        The neighbor draws the other half."""
+        The neighbor draws the other half. The dots are at most a pixel apart, so they touch."""
         (x, y), (far_x, far_y) = self.pixel_of(cell), self.pixel_of(neighbor)
         steps = math.ceil(self.scale / 2)
+        radius = max(width * self.scale / 2, 0.6)
         for step in range(round(gap * steps), steps + 1):
             part = step / steps / 2
-            radius = max(width * self.scale / 2, 0.6)
             self.dot(x + (far_x - x) * part, y + (far_y - y) * part, radius, color)
 
     def save(self, path):
@@ -199,10 +203,12 @@ def draw_tile_links(picture, tiles):
             width = max(min(meters / 180, 0.6), 2.5 / picture.scale)
             picture.spoke(at, neighbor, width, LARGE_RIVER_COLOR)
 
-    # Supply routes are dashed, so that the road or river shows between the dashes.
+    # Supply routes are dashed, so that the road or river shows between the dashes. At a small
+    # scale a dash is just a dot, or it would run into the next.
+    gap = 0.7 if picture.scale >= 5 else 1
     for at, tile in tiles.items():
         for neighbor in tile.supply:
-            picture.spoke(at, neighbor, 0.06, SUPPLY_COLOR, gap=0.7)
+            picture.spoke(at, neighbor, 0.06, SUPPLY_COLOR, gap)
 
 
 def draw_tile_sites(picture, tiles):
