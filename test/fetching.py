@@ -1,0 +1,104 @@
+#!/usr/bin/env python3
+"""Fetches from a stand-in for a server that's busy or far away. The cases mostly wait, so they all
+run at once."""
+
+import contextlib
+import functools
+import heapq
+import itertools
+import pathlib
+import random
+import socket
+import sys
+import threading
+import time
+from concurrent.futures import ThreadPoolExecutor
+
+sys.dont_write_bytecode = True
+sys.path.insert(0, str(pathlib.Path(__file__).resolve().parent.parent / "editor"))
+import client
+
+
+class Server:
+    """Answers `pace` requests a second, in turn and repeats included, as the real one does. Each
+    reply then takes `lag` seconds to arrive, and a part of them, `loss`, never do."""
+
+    def __init__(self, pace=10_000, lag=0, loss=0):
+        self.pace, self.lag, self.loss = pace, lag, loss
+        self.requests, self.busy_until = 0, 0
+        self.address = ("127.0.0.1", 0)
+
+    @contextlib.contextmanager
+    def running(self):
+        with socket.socket(socket.AF_INET, socket.SOCK_DGRAM) as link:
+            link.setsockopt(socket.SOL_SOCKET, socket.SO_RCVBUF, 1 << 22)
+            link.bind(self.address)
+            self.address, stop = link.getsockname(), threading.Event()
+            thread = threading.Thread(target=self.serve, args=(link, stop))
+            thread.start()
+            try:
+                yield self
+            finally:
+                stop.set()
+                thread.join()
+
+    def serve(self, link, stop):
+        link.settimeout(0.01)
+        chance, due = random.Random(1), []
+        while not stop.is_set():
+            with contextlib.suppress(TimeoutError):
+                request, sender = link.recvfrom(2048)
+                self.requests += 1
+                self.busy_until = max(self.busy_until, time.monotonic()) + 1 / self.pace
+                reply = (request[:3] + b"!" + request[4:20]).ljust(client.PACKET_SIZE, b"\0")
+                if chance.random() >= self.loss:
+                    heapq.heappush(due, (self.busy_until + self.lag, reply, sender))
+            while due and due[0][0] <= time.monotonic():
+                link.sendto(*heapq.heappop(due)[1:])
+
+
+def seconds_to_fetch(server, count, zoom=2):
+    start, positions = time.monotonic(), [(q, 0) for q in range(count)]
+    assert sorted(client.fetch(server.address, 7, positions, zoom=zoom)) == positions
+    return time.monotonic() - start
+
+
+def test_a_crowd_is_served_with_little_waste_and_leaves_the_server_free(editors, count, pace, apart):
+    def edit(number):
+        time.sleep(number * apart)
+        seconds_to_fetch(server, count)
+
+    with Server(pace).running() as server, ThreadPoolExecutor(editors) as pool:
+        list(pool.map(edit, range(editors)))
+        assert server.busy_until - time.monotonic() < 2, server.busy_until - time.monotonic()
+        assert server.requests < 1.25 * editors * count, server.requests
+
+
+def test_one_editor_keeps_many_requests_on_their_way_to_a_distant_server(lag, zoom):
+    with Server(lag=lag).running() as server:
+        # That's four round trips at the client's 32 a time, and one to see that there's room.
+        assert seconds_to_fetch(server, 120, zoom) < 6 * lag
+
+
+def test_lost_replies_are_asked_for_again(loss):
+    with Server(loss=loss).running() as server:
+        seconds_to_fetch(server, 100)
+
+
+def cases(test, arguments):
+    return [functools.partial(test, *each) for each in arguments]
+
+
+# Four cores make about 57 sheets a second at zoom 2, and a picture has 69.
+crowds = [(10, 69, 57), (10, 69, 25), (25, 40, 57), (3, 69, 10), (1, 40, 2)]
+tests = cases(test_a_crowd_is_served_with_little_waste_and_leaves_the_server_free,
+              [(*crowd, apart) for crowd in crowds for apart in (0, 0.3)])
+tests += cases(test_one_editor_keeps_many_requests_on_their_way_to_a_distant_server,
+               itertools.product((1, 1.5), (None, 2)))
+tests += cases(test_lost_replies_are_asked_for_again, [(0.02,), (0.15,)])
+
+with ThreadPoolExecutor(len(tests)) as runner:
+    results = [runner.submit(test) for test in tests]
+failures = [f"{test.func.__name__}{test.args}: {result.exception()!r}"
+            for test, result in zip(tests, results) if result.exception()]
+assert not failures, "\n".join(failures)
