@@ -53,6 +53,11 @@ Pad a request to at least 1,207 bytes, and at most 1,500. That way nobody can us
 multiply forged traffic. A shorter request gets its first 20 bytes back, under the tag `HEX<`. Any
 packet that isn't a request for a patch or a sheet is ignored. If no reply comes, ask again.
 
+A busy server makes a reply for every request that it has queued, repeats included. So the example
+client starts with 8 sheets on their way, and only goes up to 32 while replies come promptly. After
+2 seconds of silence it goes down to one, and it repeats a request only once it has made all the
+others. That way ten designers can zoom out at once, and leave no work behind.
+
 | A cell's bytes | Meaning |
 |-|-|
 | 0-1 | its height above the sea in meters, an i16. On a river or a lake, that's the water's |
@@ -190,4 +195,5 @@ stamp that never changed. So these are only tested:
 - **The programs in editor/:** that a fetched map never mixes two stamps, that names come with their
   cells, and that the map's edges can be drawn. Pictures of tiles are read back for where landmarks
   are, how much the marks cover, and what's blank. Pictures of both cells and tiles are read back
-  for every step of river, road and supply route, at many scales.
+  for every step of river, road and supply route, at many scales. Ten drawings are run at once, and
+  crowds of editors fetch from stand-ins for slow, distant and lossy servers.

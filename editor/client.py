@@ -1,8 +1,11 @@
 """A client for the map server, written from the protocol in README.md."""
 
+import contextlib
+import math
 import socket
 import struct
-from collections import namedtuple
+import time
+from collections import OrderedDict, namedtuple
 
 PACKET_SIZE = 1207
 MAX_PACKET_SIZE = 1500
@@ -12,6 +15,10 @@ TERRAINS = "deep_sea shallows lake marsh grass farmland forest desert hills moun
 SITES = [None, "village", "town", "city", "fort", None, None, None]
 SITES += "castle temple mine ruin tower camp battlefield monument".split()
 OFF_THE_MAP = 15
+
+SILENCE = 2  # seconds with no reply, after which the client asks again
+BUSY_DELAY = 0.5  # A reply that takes this much longer than the quickest was kept waiting.
+FIRST_SHEETS = 8  # Sheets are slow to make, so ask for few until the server is seen to keep up.
 
 Cell = namedtuple("Cell", "height terrain site inflows outflows roads supply river_width name")
 
@@ -72,36 +79,55 @@ def stamp(reply):
 
 
 def fetch(address, seed, positions, window=32, tries=5, zoom=None, names=True):
-    """Returns the reply for each patch, or given a zoom, for each sheet. It starts again if the
-    landmarks change along the way."""
+    """Returns the reply for each patch, or given a zoom, for each sheet, in the order of
+    `positions`. It starts again if the landmarks change along the way."""
     for _ in range(tries):
-        replies = fetch_once(address, seed, positions, window, tries, zoom, names)
+        with socket.socket(socket.AF_INET, socket.SOCK_DGRAM) as link:
+            link.connect(address)
+            replies = fetch_once(link, seed, positions, window, tries, zoom, names)
         if len({stamp(reply) for reply in replies.values()}) <= 1:
             return replies
     raise TimeoutError("the server's landmarks keep changing")
 
 
-def fetch_once(address, seed, positions, window, tries, zoom, names):
-    """Asks for a few at a time, and again if any are lost."""
-    replies = {}
-    with socket.socket(socket.AF_INET, socket.SOCK_DGRAM) as link:
-        link.connect(address)
-        link.settimeout(2)
-        for start in range(0, len(positions), window):
-            missing = set(positions[start : start + window])
-            for _ in range(tries):
-                for at in missing:
-                    link.send(request(seed, at, zoom, names))
-                try:
-                    while missing:
-                        reply = link.recv(2048)
-                        kind, reply_seed, q, r = struct.unpack_from(">4sQii", reply)
-                        if kind == tag(zoom, b"!") and reply_seed == seed and (q, r) in missing:
-                            replies[q, r] = reply
-                            missing.remove((q, r))
-                    break
-                except TimeoutError:
-                    pass
-            if missing:
+def fetch_once(link, seed, positions, window, tries, zoom, names):
+    """Awaits up to `window` replies at a time, and fewer if the server is busy. A late reply looks
+    like a lost one, and the server would make it twice, so nothing is asked for again until all
+    the rest has been."""
+    replies, awaited = {}, set()
+    missing = OrderedDict.fromkeys(positions, 0)  # with when each was asked for, earliest first
+    room = window if zoom is None else FIRST_SHEETS
+    quickest, silences = math.inf, 0
+    while missing:
+        while len(awaited) < min(room, window, len(missing)):
+            at, _ = missing.popitem(last=False)
+            missing[at] = time.monotonic()
+            awaited.add(at)
+            link.send(request(seed, at, zoom, names))
+
+        if answer := next_reply(link, seed, missing, zoom):
+            at, reply = answer
+            replies[at], silences = reply, 0
+            awaited.discard(at)
+            delay = time.monotonic() - missing.pop(at)
+            quickest = min(quickest, delay)
+            if delay < quickest + BUSY_DELAY:
+                room += 1
+        else:
+            awaited, room, silences = set(), 1, silences + 1
+            if silences == tries:
                 raise TimeoutError(f"no reply for {sorted(missing)}")
-    return replies
+    return {at: replies[at] for at in positions}
+
+
+def next_reply(link, seed, positions, zoom):
+    """Returns one of the positions and its reply, or None after a silence."""
+    deadline = time.monotonic() + SILENCE
+    while (left := deadline - time.monotonic()) > 0:
+        link.settimeout(left)
+        with contextlib.suppress(TimeoutError):
+            reply = link.recv(2048)
+            kind, reply_seed, q, r = struct.unpack_from(">4sQii", reply)
+            if kind == tag(zoom, b"!") and reply_seed == seed and (q, r) in positions:
+                return (q, r), reply
+    return None
