@@ -4,6 +4,7 @@
 import contextlib
 import os
 import pathlib
+import socket
 import subprocess
 import sys
 import time
@@ -12,6 +13,7 @@ EDITOR = pathlib.Path(__file__).resolve().parent.parent / "editor"
 sys.dont_write_bytecode = True
 sys.path.insert(0, str(EDITOR))
 import client
+import draw
 
 ADDRESS = ("127.0.0.1", int(os.environ["PORT"]))
 LANDMARKS = ["--landmarks", EDITOR / "landmarks.json"]
@@ -52,4 +54,36 @@ def test_ten_designers_who_zoom_out_at_once_get_their_pictures_and_leave_the_ser
     assert len({out.read_bytes() for out in outs}) == 1
 
 
+def test_a_drawing_outlasts_a_restart_and_shows_only_the_new_landmarks():
+    # The test plays the first server, so that it's sure to stop in the middle of the fetch.
+    patches = draw.visible_patches(draw.Picture(1600, 1100, client.center((-1, 4)), 4), (-1, 4))
+    with server(*LANDMARKS):
+        replies = client.fetch(ADDRESS, 10, patches, names=False)
+    by_request = {reply[4:20]: reply for reply in replies.values()}
+
+    link = socket.socket(socket.AF_INET, socket.SOCK_DGRAM)
+    link.bind(ADDRESS)
+    link.settimeout(30)
+    with drawing("restart.png", "--scale", "4") as process:
+        with link:
+            for _ in patches[:-40]:
+                request, sender = link.recvfrom(2048)
+                link.sendto(by_request[request[4:20]], sender)
+        time.sleep(7)
+        with server():
+            assert process.wait() == 0, process.stderr.read()
+            draw.draw_view(ADDRESS, 10, (-1, 4), 4).save("bare.png")
+    assert pathlib.Path("restart.png").read_bytes() == pathlib.Path("bare.png").read_bytes()
+
+
+def test_with_no_server_a_drawing_ends_with_one_line_and_no_picture():
+    start = time.monotonic()
+    with drawing("nothing.png") as process:
+        [line] = process.stderr.read().decode().splitlines()
+        assert process.wait() == 1 and "%s:%d" % ADDRESS in line, line
+    assert 10 <= time.monotonic() - start <= 15 and not os.path.exists("nothing.png")
+
+
+test_a_drawing_outlasts_a_restart_and_shows_only_the_new_landmarks()
+test_with_no_server_a_drawing_ends_with_one_line_and_no_picture()
 test_ten_designers_who_zoom_out_at_once_get_their_pictures_and_leave_the_server_free()
