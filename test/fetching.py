@@ -1,6 +1,6 @@
 #!/usr/bin/env python3
-"""Fetches from a stand-in for a server that's busy or far away. The cases mostly wait, so they all
-run at once."""
+"""Fetches from a stand-in for a server that's busy, far away or down. The cases mostly wait, so
+they all run at once."""
 
 import contextlib
 import functools
@@ -41,6 +41,16 @@ class Server:
             finally:
                 stop.set()
                 thread.join()
+
+    @contextlib.contextmanager
+    def down(self, refusing):
+        """Keeps the port, so that no other case takes it."""
+        with socket.socket(socket.AF_INET, socket.SOCK_DGRAM) as link:
+            link.bind(self.address)
+            self.address = link.getsockname()
+            if refusing:
+                link.connect(self.address)  # To anyone else, it's now as if the port were closed.
+            yield
 
     def serve(self, link, stop):
         link.settimeout(0.01)
@@ -85,6 +95,32 @@ def test_lost_replies_are_asked_for_again(loss):
         seconds_to_fetch(server, 100)
 
 
+def test_a_fetch_outlasts_any_outages_of_under_ten_seconds(outages, refusing):
+    """Each outage comes after the server has been up for a time."""
+    server, fetch = Server(pace=25), None
+    with ThreadPoolExecutor() as pool:
+        for up, down in outages:
+            with server.running():
+                fetch = fetch or pool.submit(seconds_to_fetch, server, 100)
+                time.sleep(up)
+            with server.down(refusing):
+                time.sleep(down)
+        with server.running():
+            fetch.result()
+
+
+def test_a_fetch_gives_up_10_to_15_seconds_after_the_last_reply(up, refusing):
+    server = Server(pace=25)
+    with ThreadPoolExecutor() as pool:
+        with server.running():
+            fetch = pool.submit(seconds_to_fetch, server, 100)
+            time.sleep(up)
+        with server.down(refusing):
+            start = time.monotonic()
+            assert isinstance(fetch.exception(), TimeoutError), fetch.exception()
+            assert 10 <= time.monotonic() - start <= 15, time.monotonic() - start
+
+
 def cases(test, arguments):
     return [functools.partial(test, *each) for each in arguments]
 
@@ -96,6 +132,11 @@ tests = cases(test_a_crowd_is_served_with_little_waste_and_leaves_the_server_fre
 tests += cases(test_one_editor_keeps_many_requests_on_their_way_to_a_distant_server,
                itertools.product((1, 1.5), (None, 2)))
 tests += cases(test_lost_replies_are_asked_for_again, [(0.02,), (0.15,)])
+outages = [[(up, down)] for up in (0, 1, 3.8) for down in (0.5, 3, 7, 9)] + [[(1, 7), (2, 7)]]
+tests += cases(test_a_fetch_outlasts_any_outages_of_under_ten_seconds,
+               itertools.product(outages, (False, True)))
+tests += cases(test_a_fetch_gives_up_10_to_15_seconds_after_the_last_reply,
+               itertools.product((0, 1, 3), (False, True)))
 
 with ThreadPoolExecutor(len(tests)) as runner:
     results = [runner.submit(test) for test in tests]
