@@ -19,6 +19,11 @@ To see the continent around that place, zoom out. `--zoom` is 0 to 4.
 At any `--scale` of 2 or more, each step of river, road and supply route is an unbroken line, unless
 a mark or another line covers it. Zoomed out, each step of a supply route is a dash.
 
+You can restart the server during a drawing. The example client treats a server that's down like one
+that's silent, and asks again until 10 seconds have passed with no reply. If that last try isn't
+answered in 2 more, draw.py prints one line with the server's address, writes no picture, and exits
+with 1.
+
 A patch takes about 5 ms and a sheet up to about 80 ms, and the server uses every core. Anyone who
 can reach it may ask for any patch or sheet. If one editor keeps asking faster than the server can
 answer, everyone's requests are dropped alike, and the others can be shut out. After a flood of
@@ -196,4 +201,5 @@ stamp that never changed. So these are only tested:
   cells, and that the map's edges can be drawn. Pictures of tiles are read back for where landmarks
   are, how much the marks cover, and what's blank. Pictures of both cells and tiles are read back
   for every step of river, road and supply route, at many scales. Ten drawings are run at once, and
-  crowds of editors fetch from stand-ins for slow, distant and lossy servers.
+  crowds of editors fetch from stand-ins for slow, distant and lossy servers. Fetches are run
+  through outages, both shorter and longer than 10 seconds.

@@ -80,7 +80,8 @@ def stamp(reply):
 
 def fetch(address, seed, positions, window=32, tries=5, zoom=None, names=True):
     """Returns the reply for each patch, or given a zoom, for each sheet, in the order of
-    `positions`. It starts again if the landmarks change along the way."""
+    `positions`. It starts again if the landmarks change along the way. It raises TimeoutError
+    once it has asked again `tries` times in a row with no reply, which takes 12 seconds for 5."""
     for _ in range(tries):
         with socket.socket(socket.AF_INET, socket.SOCK_DGRAM) as link:
             link.connect(address)
@@ -103,7 +104,8 @@ def fetch_once(link, seed, positions, window, tries, zoom, names):
             at, _ = missing.popitem(last=False)
             missing[at] = time.monotonic()
             awaited.add(at)
-            link.send(request(seed, at, zoom, names))
+            with contextlib.suppress(OSError):  # A server that's down is like one that's silent.
+                link.send(request(seed, at, zoom, names))
 
         if answer := next_reply(link, seed, missing, zoom):
             at, reply = answer
@@ -115,8 +117,8 @@ def fetch_once(link, seed, positions, window, tries, zoom, names):
                 room += 1
         else:
             awaited, room, silences = set(), 1, silences + 1
-            if silences == tries:
-                raise TimeoutError(f"no reply for {sorted(missing)}")
+            if silences > tries:
+                raise TimeoutError(f"no reply for {silences * SILENCE} seconds")
     return {at: replies[at] for at in positions}
 
 
@@ -125,7 +127,7 @@ def next_reply(link, seed, positions, zoom):
     deadline = time.monotonic() + SILENCE
     while (left := deadline - time.monotonic()) > 0:
         link.settimeout(left)
-        with contextlib.suppress(TimeoutError):
+        with contextlib.suppress(OSError):
             reply = link.recv(2048)
             kind, reply_seed, q, r = struct.unpack_from(">4sQii", reply)
             if kind == tag(zoom, b"!") and reply_seed == seed and (q, r) in positions:

@@ -5,6 +5,7 @@ import argparse
 import itertools
 import math
 import struct
+import sys
 import zlib
 
 import client
@@ -256,7 +257,10 @@ def main():
 
     host, port = options.server.rsplit(":", 1)
     scale = options.scale or (8 if options.zoom is None else 16)
-    picture = draw_view((host, int(port)), options.seed, options.patch, scale, options.zoom)
+    try:
+        picture = draw_view((host, int(port)), options.seed, options.patch, scale, options.zoom)
+    except TimeoutError as error:
+        sys.exit(f"draw.py: {options.server}: {error}")
     picture.save(options.out)
 
 
