@@ -89,6 +89,20 @@ test "the server won't start with a file that it can't honor in full" {
   })
 }
 
+test "the server won't start with an option that's given twice" {
+  (options, repeated) = each(
+    ("--listen 127.0.0.1:8090 --landmarks a.json --landmarks b.json", "--landmarks"),
+    ("--landmarks a.json --listen 127.0.0.1:8090 --landmarks a.json", "--landmarks"),
+    ("--listen 127.0.0.1:8090 --landmarks=a.json --landmarks b.json", "--landmarks"),
+    ("--listen 127.0.0.1:8090 --listen 127.0.0.1:8091", "--listen"),
+    ("--listen 127.0.0.1:8090 --landmarks a.json --listen=127.0.0.1:8090", "--listen"),
+  )
+  scenarios.run(main, autostart: false, files: [("a.json", "[]"), ("b.json", "[]")], () => {
+    result = run_command(options)
+    expect result.exit_code == 2 and result.stderr.contains(repeated) and result.stdout.is_empty()
+  })
+}
+
 test "a patch is the same whichever patches were asked for before it" {
   with_server(() => {
     first = send("ann", editor.request(10, -4, 12))
