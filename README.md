@@ -8,7 +8,9 @@ stored.
     stet build
     tmp/main --listen 127.0.0.1:7400 --landmarks editor/landmarks.json
 
-Then, in another terminal, draw part of a world. This needs only Python 3.10 or later.
+If an option is given twice, the server names it and exits with 2, without listening.
+
+In another terminal, draw part of a world. This needs only Python 3.10 or later.
 
     editor/draw.py 127.0.0.1:7400 map.png --seed 10 --patch -1 4
 
@@ -177,9 +179,9 @@ on earlier requests. It also checks, as it builds, the table of a patch's cells 
 The proofs start after the file's JSON has been read and a datagram has been received. They don't
 say that a reply is sent, or how soon. They would also hold of a map with no rivers or roads, or a
 stamp that never changed. So these are only tested:
-- **The server:** reading the JSON, exiting with 2 on a mistake in it, passing its landmarks and
-  each datagram on to be answered, and replying in time. Replies are compared across orders,
-  restarts, a flood and editors that ask at once.
+- **The server:** reading the JSON, exiting with 2 on a mistake in it or a repeated option, passing
+  its landmarks and each datagram on to be answered, and replying in time. Replies are compared
+  across orders, restarts, a flood and editors that ask at once.
 - **That the stamp changes** with a seed's landmarks and their names, and not with their order.
 - **That names change no cell and no tile.** The code that makes those is never given a name, and
   tests compare patches and sheets with and without names.

@@ -73,7 +73,7 @@ fn load_atlas(landmarks: cli.File?) -> Atlas {
 }
 
 fn main() -> u8 {
-  options = cli.read<Options>("hexmap") catch e { return cli.report(e) }
+  options = cli.read<Options>("hexmap", reject_repeats: true) catch e { return cli.report(e) }
   atlas = load_atlas(options.landmarks) catch e { return io.report(2, "hexmap: {e}") }
   _serving = serving.begin()
   socket = net.listen_udp(options.listen.host, options.listen.port)
