@@ -1,6 +1,11 @@
 // These tests run the real main on a simulated network and clock.
-import server/scenarios { checkpoint, run_command, send_sigterm, udp_connect_to, write_bytes }
+import json
+import server/scenarios {
+  checkpoint, run_command, send_sigterm, start, udp_connect_to, write_bytes,
+}
 import ./editor
+import ./hex { Hex }
+import ./tiling
 
 with scenarios
 
@@ -70,6 +75,64 @@ test "a name in the file comes with its patch, if the request has room for it" {
     expect send("ann", editor.request(7, 0, 0) + List.filled(293, u8(0)))
       == concat([cells, [84, 13], ` Æsir "Hall"`])
   })
+}
+
+fn tower(q: Int, r: Int, name: Str, seed: u64 = 10) -> Pin {
+  Pin { seed, q, r, kind: :tower, name }
+}
+
+// Starts the server, and returns what it logged and the size of its fullest reply for patch (0, 0).
+fn start_with(pins: [Pin]) -> (List<Text>, Size) {
+  var found: (List<Text>, Size) = ([], 0)
+  scenarios.run(main, autostart: false, files: [("pins.json", json.encode(copy pins))], () => {
+    since = checkpoint()
+    start(["--listen", "127.0.0.1:8090", "--landmarks", "pins.json"])
+    reply = send("ann", editor.request(10, 0, 0) + List.filled(293, u8(0)))
+    found = (since.log_lines(), reply.size)
+  })
+
+  found
+}
+
+fn warning(number: Int, q: Int, r: Int) -> Text {
+  "hexmap: landmark {number} in seed 10, at ({q}, {r}), has a name that no reply has room for"
+}
+
+test "the server warns of each name that the largest request doesn't get, in the file's order" {
+  wall = List.filled_by(12, i => tower(i - 6, 0, "Watchtower {(i + 1).zero_pad(2)} of the Wall"))
+  (pins, warnings) = each(
+    (wall, [warning(11, 4, 0), warning(12, 5, 0)]),
+    (wall.reversed(), [warning(1, 5, 0), warning(2, 4, 0)]),
+  )
+  (lines, size) = start_with(pins)
+  expect lines == warnings and size == 1477
+}
+
+test "a name is only warned of if its own seed's patch has no room for it" {
+  (sizes, last_seed, is_warned_of) = each(
+    ([146, 143][..], 10, false),
+    ([146, 144][..], 10, true),
+    ([146, 144][..], 11, false),
+    ([255, 100, 5][..], 10, true),
+  )
+  pins = List.filled_by(sizes.size, q => {
+    tower(q, 0, "x".repeat(sizes[q]), if q == sizes.size - 1 { u64(last_seed) } else { 10 })
+  })
+
+  expect start_with(pins).0 == if is_warned_of { [warning(2, 1, 0)] } else { [] }
+}
+
+test "after 20 warnings, one more line counts the others" {
+  (count, last) = each(
+    (21, ""),
+    (22, "hexmap: the same goes for 1 other"),
+    (169, "hexmap: the same goes for 148 others"),
+  )
+  cells = tiling.cells(Hex { q: 0, r: 0 })
+  (lines, size) = start_with(cells[..count].map(cell => tower(cell.q, cell.r, "x".repeat(255))))
+  expect lines.first_items(20)
+    == List.filled_by(20, i => warning(i + 2, cells[i + 1].q, cells[i + 1].r))
+  expect lines[20..].join("\n") == last and size == 1464
 }
 
 test "the server won't start with a file that it can't honor in full" {
