@@ -6,6 +6,7 @@ import json
 import os
 import pathlib
 import random
+import re
 import socket
 import subprocess
 import sys
@@ -21,12 +22,15 @@ chance = random.Random(1)
 
 @contextlib.contextmanager
 def server(pins):
+    """Yields the lines that it wrote to standard error before it said that it's listening."""
     pathlib.Path("names.json").write_bytes(json.dumps(pins, ensure_ascii=False).encode())
     command = [os.environ["PROGRAM"], "--listen", "%s:%d" % ADDRESS, "--landmarks", "names.json"]
-    with subprocess.Popen(command, stdout=subprocess.PIPE) as process:
+    log = pathlib.Path("log")
+    with (log.open("w") as errors,
+          subprocess.Popen(command, stdout=subprocess.PIPE, stderr=errors) as process):
         try:
-            assert process.stdout.readline().startswith(b"listening")
-            yield
+            assert process.stdout.readline().startswith(b"listening"), log.read_text()
+            yield log.read_text().splitlines()
         finally:
             process.terminate()
 
@@ -89,6 +93,27 @@ def test_names_are_whole_and_only_left_out_for_want_of_room():
                     assert len(reply) + 2 + len(given[at].encode()) > size, where
 
 
+def test_the_server_warns_of_a_name_exactly_when_the_largest_request_does_not_get_it():
+    views = [(seed, patch) for seed in (0, 10, 2**64 - 1)
+             for patch in [(0, 0), (1, 0), (-1, 1), (2**31 - 1, -(2**31))]]
+    counts = set()
+    for _ in range(100):
+        pins, shown = [], chance.sample(views, chance.randrange(1, 5))
+        for view in shown:
+            most, crowd = chance.choice([(3, 169), (40, 30), (100, 12), (256, 6), (256, 30)])
+            pins += pins_in(*view, chance.choices(range(most), k=chance.randrange(crowd + 1)))
+        chance.shuffle(pins)
+        with server(pins) as warnings:
+            got = {(seed, *at) for seed, patch in shown for at in names_in(ask(seed, patch, 1500))}
+
+        lost = [[number, *place] for number, pin in enumerate(pins, 1)
+                if pin["name"] and (place := (pin["seed"], pin["q"], pin["r"])) not in got]
+        numbers = [list(map(int, re.findall(r"-?\d+", line))) for line in warnings]
+        assert numbers == lost[:20] + ([[len(lost) - 20]] if lost[20:] else []), (warnings, lost)
+        counts.add(len(lost))
+    assert {0, 1} < counts and max(counts) > 20, counts
+
+
 def test_names_change_no_cell_and_no_tile():
     patches = [(q, r) for q in range(-4, 2) for r in range(4, 10)]
     places = [pin for patch in patches for pin in pins_in(10, patch, [0] * chance.randrange(4))]
@@ -105,4 +130,5 @@ def test_names_change_no_cell_and_no_tile():
 
 test_the_client_gives_each_name_with_its_cell()
 test_names_are_whole_and_only_left_out_for_want_of_room()
+test_the_server_warns_of_a_name_exactly_when_the_largest_request_does_not_get_it()
 test_names_change_no_cell_and_no_tile()
