@@ -1,12 +1,7 @@
 # Notes
 
 ## Open questions
-- **How should an editor get the names that don't fit in a reply?** The ticket on names has a reply
-  carry all of its patch's names, but rule 5 says that it's never larger than its request. A request
-  of 1,207 bytes leaves no room for names, and the largest leaves 293 bytes, where a patch's entries
-  can take 43,433. For now rule 5 stands: the cells are always sent, and a name that doesn't fit is
-  left out. An editor can't tell that landmark from one with no name. To send every name would take
-  a new kind of request, or a limit on a patch's names in the file.
+None.
 
 ## Rules that must always hold
 1. A patch is the same whichever patches were asked for before it.
@@ -27,6 +22,8 @@
 11. Naming or renaming a landmark changes no cell and no tile.
 12. At a scale of 2 or more, a picture shows every river, road and supply route that its replies
     have, unless a mark or another line covers it.
+13. The server warns of a name, or counts it among the others, exactly when the largest request
+    doesn't get it.
 
 ## Other rules
 - A landmark that's pinned at sea gets an island of one cell.

@@ -93,6 +93,12 @@ reply doesn't say whether any was left out, but none was if it's at least 257 by
 request. Most networks carry a datagram of 1,500 bytes in two fragments. If yours drops those, pad
 to less.
 
+A file may have names that even a request of 1,500 bytes doesn't get. Before it says that it's
+listening, the server warns of each on standard error, in the file's order, and then serves as
+usual. After 20 warnings, one more line counts any others. If every name fits, it writes nothing.
+
+    hexmap: landmark 11 in seed 10, at (4, 0), has a name that no reply has room for
+
 This prints `Old Tin Workings`. Run it in editor/, while the server is running.
 
     python3 -c 'import client

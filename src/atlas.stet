@@ -74,7 +74,7 @@ spec fn Pin.is_named_in(self, names: Names) -> Bool {
   }
 }
 
-spec fn Pin.is_on_the_map(self) -> Bool {
+pub spec fn Pin.is_on_the_map(self) -> Bool {
   any q: i32, r: i32 { tiling.covers(Hex { q, r }, Hex { q: @q, r: @r }) }
 }
 
@@ -95,6 +95,10 @@ pub fn Atlas.new(pins: [Pin]) -> Atlas fails PinError {
   // Each landmark has the name that it was given, and there are no other names.
   claim if succeeds {
     are_given_by(result.names, pins) and every pin in pins { pin.is_named_in(result.names) }
+  }
+
+  claim if succeeds {
+    every pin in pins { pin.is_on_the_map() }
   }
 
   // A file is only refused for a real mistake, in the landmark that the error names.

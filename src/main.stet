@@ -15,11 +15,11 @@ import ./protocol
 claim never uses Udp.reply except [handle_datagram]
 claim never uses Udp except [Udp.listen, Udp.receive, Udp.reply]
 
-// A larger datagram is dropped.
-const max_request_size = 1500
-
 // Beyond this many, requests wait in the socket, which drops them once it's full.
 const max_pending_requests = 1024
+
+// Beyond this many, lost names are only counted.
+const max_warnings = 20
 
 data Options is cli.Cli {
   listen: net.Address,   // where editors send their requests
@@ -30,7 +30,7 @@ data Datagram { sender: net.Peer, bytes: List<u8> }
 
 fn next_datagram(socket: net.Socket) -> tasks.Next<Datagram> {
   var bytes = List<u8>()
-  match Udp.receive(socket, edit bytes, max_request_size) {
+  match Udp.receive(socket, edit bytes, protocol.max_request_size) {
     :ok(_, sender) => :ok(Datagram { sender, bytes })
     :refused | :timed_out => :not_yet
     :closed | :canceled | :malformed => :done
@@ -60,6 +60,21 @@ fn serve(socket: net.Socket, atlas: Atlas) -> Bool {
   tasks.is_canceled()
 }
 
+fn warn_of_lost_names(atlas: Atlas, pins: [Pin]) {
+  proved require every pin in pins { pin.is_on_the_map() }
+
+  lost = protocol.lost_names(atlas, pins)
+  for index in lost.first_items(max_warnings) {
+    pin = pins[index]
+    landmark: LogLine = "landmark {index + 1} in seed {pin.seed}, at ({pin.q}, {pin.r}),"
+    Log.line("hexmap: {landmark} has a name that no reply has room for")
+  }
+
+  others = lost.size - max_warnings
+  if others == 1 { Log.line("hexmap: the same goes for 1 other") }
+  if others > 1 { Log.line("hexmap: the same goes for {others} others") }
+}
+
 // The file is read just once. Reloading it would change patches that editors have already seen.
 fn load_atlas(landmarks: cli.File?) -> Atlas {
   claim if succeeds and landmarks is not none {
@@ -69,7 +84,10 @@ fn load_atlas(landmarks: cli.File?) -> Atlas {
   }
 
   file = landmarks else return Atlas([])
-  Atlas(settings.json_file<List<Pin>>(file.path()))
+  pins = settings.json_file<List<Pin>>(file.path())
+  atlas = Atlas(pins)
+  warn_of_lost_names(atlas, pins)
+  atlas
 }
 
 fn main() -> u8 {

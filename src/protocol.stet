@@ -2,7 +2,7 @@
 
 part protocol_layout
 
-import ./atlas { Atlas }
+import ./atlas { Atlas, Pin }
 import ./cell { Cell, Site, Terrain }
 import ./hex { Direction, Hex }
 import ./names { Names }
@@ -24,6 +24,9 @@ const cell_size = 7
 // This leaves out a patch's names. It fits in the 1,232 bytes that any IPv6 path carries without
 // splitting a packet.
 pub const reply_size = header_size + 4 + tiling.cell_count * cell_size
+
+// A larger datagram is dropped.
+pub const max_request_size = 1500
 
 // It's for a sheet if it has a zoom, and otherwise for a patch.
 data Request { zoom: Zoom?, seed: u64, q: i32, r: i32 }
@@ -109,27 +112,51 @@ fn patch_reply(world: World, stamp: u32, request: Request) -> List<u8> {
   reply
 }
 
-// Has an entry for each of a patch's named cells, except those that don't fit in what's left of
-// `room`.
-fn name_entries(names: Names, seed: u64, cells: [Hex], room: Size) -> List<u8> {
+// Each of a patch's named cells either has an entry in `bytes`, or is left out.
+data NameEntries { bytes: List<u8>, left_out: List<Hex> }
+
+// Takes the cells in order, and leaves out a name that doesn't fit in what's left of `room`.
+fn name_entries(names: Names, seed: u64, cells: [Hex], room: Size) -> NameEntries {
   proved require cells.size <= tiling.cell_count
   claim never panics
-  claim result.size <= room
-  claim result == entries_that_fit(names, seed, cells, room)
-  claim reads_true(result, names, seed, cells, 0)
+  claim result.bytes.size <= room
+  claim result.bytes == entries_that_fit(names, seed, cells, room)
+  claim reads_true(result.bytes, names, seed, cells, 0)
 
   proof entries_read_true(names, seed, cells, room)
-  var bytes = List<u8>()
+  var bytes = List<u8>(), left_out = List<Hex>()
   for place, cell in cells {
     invariant bytes.size <= room and bytes == entries_that_fit(names, seed, cells[..place], room)
 
-    if names.by_place.get((seed, cell)) is some(name) and bytes.size + 2 + name.size <= room {
+    name = names.by_place.get((seed, cell)) else continue
+    if bytes.size + 2 + name.size <= room {
       bytes.extend([u8(place), u8(name.size)])
       bytes.extend(name)
+    } else {
+      left_out.push(cell)
     }
   }
 
-  bytes
+  NameEntries { bytes, left_out }
+}
+
+// Lists the positions in `pins` of the names that even the largest request doesn't get.
+pub fn lost_names(atlas: Atlas, pins: [Pin]) -> List<Int> {
+  proved require every pin in pins { pin.is_on_the_map() }
+
+  var lost = List<Int>(), by_patch = Map<(u64, Hex), List<Hex>>()
+  for index, pin in pins {
+    if pin.name.is_empty() { continue }
+
+    at = tiling.patch_of(pin.cell())
+    left_out = by_patch.get_or_insert_by((pin.seed, at), () => {
+      name_entries(atlas.names, pin.seed, tiling.cells(at), max_request_size - reply_size).left_out
+    })
+
+    if left_out.has(pin.cell()) { lost.push(index) }
+  }
+
+  lost
 }
 
 fn put_tile(edit bytes: List<u8>, tile: Tile?) {
@@ -204,5 +231,5 @@ pub fn answer(atlas: Atlas, packet: [u8]) -> List<u8>? uses nothing {
 
   // For the same reason, names only get the room that the request has to spare.
   cells = tiling.cells(Hex { q: request.q, r: request.r })
-  reply + name_entries(atlas.names, request.seed, cells, packet.size - reply_size)
+  reply + name_entries(atlas.names, request.seed, cells, packet.size - reply_size).bytes
 }
