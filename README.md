@@ -166,6 +166,8 @@ These are proved for every seed, every position that a request can name, and any
   follows a sheet's tiles.
 - **A name is only left out if it's empty or there's no room for it.** A patch with many names, or
   long ones, can lose some even with the largest request.
+- **The names that the server finds to be lost are exactly those that a request of 1,500 bytes
+  doesn't get,** each once and in the file's order. Printing and counting them is only tested.
 - **A seed with no names has the stamp of its landmarks alone.**
 - **A sheet's reply is the sheet that was asked for,** with that seed's stamp and its 169 tiles in
   the order and the layout above. The tiles with terrain 15 are exactly those beyond the last patch.
@@ -188,6 +190,8 @@ stamp that never changed. So these are only tested:
 - **The server:** reading the JSON, exiting with 2 on a mistake in it or a repeated option, passing
   its landmarks and each datagram on to be answered, and replying in time. Replies are compared
   across orders, restarts, a flood and editors that ask at once.
+- **The warnings of lost names:** their lines, their limit of 20, and that they come before the
+  server listens. They're compared with the replies for 100 random files.
 - **That the stamp changes** with a seed's landmarks and their names, and not with their order.
 - **That names change no cell and no tile.** The code that makes those is never given a name, and
   tests compare patches and sheets with and without names.

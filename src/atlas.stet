@@ -66,7 +66,7 @@ spec fn are_given_by(names: Names, pins: [Pin]) -> Bool {
   }
 }
 
-spec fn Pin.is_named_in(self, names: Names) -> Bool {
+pub spec fn Pin.is_named_in(self, names: Names) -> Bool {
   if names.by_place.get((@seed, Hex { q: @q, r: @r })) is some(name) {
     name == @name
   } else {

@@ -61,7 +61,7 @@ fn serve(socket: net.Socket, atlas: Atlas) -> Bool {
 }
 
 fn warn_of_lost_names(atlas: Atlas, pins: [Pin]) {
-  proved require every pin in pins { pin.is_on_the_map() }
+  proved require every pin in pins { pin.is_on_the_map() and pin.is_named_in(atlas.names) }
 
   lost = protocol.lost_names(atlas, pins)
   for index in lost.first_items(max_warnings) {

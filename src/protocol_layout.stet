@@ -86,6 +86,59 @@ proof fn reads_on(bytes: [u8], more: [u8], names: Names, seed: u64, cells: [Hex]
   }
 }
 
+// The places of the cells that an editor finds names for, when it reads these bytes as entries.
+spec fn places_in(bytes: [u8]) -> [Int] {
+  if bytes.size < 2 or bytes.size < 2 + Int(bytes[1]) { return [] }
+  [Int(bytes[0])] + places_in(bytes[2 + Int(bytes[1])..])
+}
+
+proof fn places_add_up(bytes: [u8], more: [u8], names: Names, seed: u64, cells: [Hex], first: Int) {
+  require reads_true(bytes, names, seed, cells, first)
+  claim places_in(bytes + more) == places_in(bytes) + places_in(more)
+
+  if bytes.size >= 2 {
+    places_add_up(bytes[2 + Int(bytes[1])..], more, names, seed, cells, Int(bytes[0]) + 1)
+  }
+}
+
+// The cell is one of `cells`, and an editor finds no name for it in these bytes.
+spec fn omits(bytes: [u8], cells: [Hex], cell: Hex) -> Bool {
+  any place in 0..cells.size { cells[place] == cell and not places_in(bytes).has(place) }
+}
+
+// The largest request for the patch `at` gets no name for the cell.
+spec fn is_omitted_from(names: Names, seed: u64, at: Hex, cell: Hex) -> Bool {
+  tiling.is_on_map(at)
+    and omits(entries_that_fit(names, seed, tiling.cells(at), 1500 - 1207), tiling.cells(at), cell)
+}
+
+spec fn is_lost(names: Names, pin: Pin) -> Bool {
+  not pin.name.is_empty()
+    and is_omitted_from(names, pin.seed, tiling.patch_of(pin.cell()), pin.cell())
+}
+
+// A name is listed as lost exactly when the reply to a request of 1,500 bytes for its patch lacks
+// it.
+pub proof fn lost_names_are_those_not_sent(
+  atlas: Atlas,
+  pins: [Pin],
+  index: Int,
+  packet: [u8],
+  q: i32,
+  r: i32,
+) {
+  require every pin in pins { pin.is_on_the_map() and pin.is_named_in(atlas.names) }
+  require 0 <= index < pins.size and tiling.covers(Hex { q, r }, pins[index].cell())
+  require packet.size == 1500 and packet.starts_with("HEX?") and packet.be64(4) == pins[index].seed
+  require packet.be32(12) == u32.wrap(q) and packet.be32(16) == u32.wrap(r)
+  claim answer(atlas, packet) is some(reply)
+    and lost_names(atlas, pins).has(index)
+      == (not pins[index].name.is_empty()
+        and omits(reply[1207..], tiling.cells(Hex { q, r }), pins[index].cell()))
+
+  tiling.no_overlap(Hex { q, r }, tiling.patch_of(pins[index].cell()), pins[index].cell())
+}
+
 spec fn shows_sheet(reply: [u8], world: World, stamp: u32, zoom: Zoom, middle: Hex) -> Bool {
   tiling.is_on_map(middle)
     and reply.be32(20) == stamp
