@@ -174,7 +174,6 @@ pub fn lost_names(atlas: Atlas, pins: [Pin]) -> List<Int> {
       lost.has(i) == (0 <= i < index and is_lost(atlas.names, pins[i]))
     }
 
-    invariant every i in 1..lost.size { lost[i - 1] < lost[i] }
     invariant every key, left_out in by_patch {
       tiling.is_on_map(key.1) and every cell: Hex {
         left_out.has(cell)

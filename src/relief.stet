@@ -97,10 +97,7 @@ pub fn patches_in(seed: u64, basin: Hex) -> List<Hex> {
   for r in (basin.r - 1) * basin_span..(basin.r + 2) * basin_span {
     invariant patches.size <= 3 * basin_span * (r - (basin.r - 1) * basin_span)
 
-    spec before = patches.size
     for q in (basin.q - 1) * basin_span..(basin.q + 2) * basin_span {
-      invariant patches.size <= before + q - (basin.q - 1) * basin_span
-
       if basin_of(seed, Hex { q, r }) == basin { patches.push(Hex { q, r }) }
     }
   }
