@@ -93,12 +93,6 @@ reply doesn't say whether any was left out, but none was if it's at least 257 by
 request. Most networks carry a datagram of 1,500 bytes in two fragments. If yours drops those, pad
 to less.
 
-A file may have names that even a request of 1,500 bytes doesn't get. Before it says that it's
-listening, the server warns of each on standard error, in the file's order, and then serves as
-usual. After 20 warnings, one more line counts any others. If every name fits, it writes nothing.
-
-    hexmap: landmark 11 in seed 10, at (4, 0), has a name that no reply has room for
-
 This prints `Old Tin Workings`. Run it in editor/, while the server is running.
 
     python3 -c 'import client
@@ -106,6 +100,12 @@ This prints `Old Tin Workings`. Run it in editor/, while the server is running.
     print(client.decode(patches[1, 8])[75, 60].name)'
 
 The client pads a patch's request to 1,500 bytes, or with `names=False` to 1,207.
+
+A file may have names that even a request of 1,500 bytes doesn't get. Before it says that it's
+listening, the server warns of each on standard error, in the file's order, and then serves as
+usual. After 20 warnings, one more line counts any others. If every name fits, it writes nothing.
+
+    hexmap: landmark 11 in seed 10, at (4, 0), has a name that no reply has room for
 
 ## Sheets
 A sheet is a zoomed-out view of 169 tiles. At zoom z, from 0 to 4, a tile is n = 2^z patches on a

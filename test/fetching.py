@@ -73,7 +73,7 @@ def seconds_to_fetch(server, count, zoom=2):
     return time.monotonic() - start
 
 
-def test_a_crowd_is_served_with_little_waste_and_leaves_the_server_free(editors, count, pace, apart):
+def test_a_crowd_wastes_little_and_leaves_the_server_free(editors, count, pace, apart):
     def edit(number):
         time.sleep(number * apart)
         seconds_to_fetch(server, count)
@@ -127,7 +127,7 @@ def cases(test, arguments):
 
 # Four cores make about 57 sheets a second at zoom 2, and a picture has 69.
 crowds = [(10, 69, 57), (10, 69, 25), (25, 40, 57), (3, 69, 10), (1, 40, 2)]
-tests = cases(test_a_crowd_is_served_with_little_waste_and_leaves_the_server_free,
+tests = cases(test_a_crowd_wastes_little_and_leaves_the_server_free,
               [(*crowd, apart) for crowd in crowds for apart in (0, 0.3)])
 tests += cases(test_one_editor_keeps_many_requests_on_their_way_to_a_distant_server,
                itertools.product((1, 1.5), (None, 2)))
