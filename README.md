@@ -105,7 +105,7 @@ A file may have names that even a request of 1,500 bytes doesn't get. Before it 
 listening, the server warns of each on standard error, in the file's order, and then serves as
 usual. After 20 warnings, one more line counts any others. If every name fits, it writes nothing.
 
-    hexmap: landmark 11 in seed 10, at (4, 0), has a name that no reply has room for
+    hexmap: landmark 11 in seed 10, at (4, 0), has a name that the largest request doesn't get
 
 ## Sheets
 A sheet is a zoomed-out view of 169 tiles. At zoom z, from 0 to 4, a tile is n = 2^z patches on a

@@ -67,7 +67,7 @@ fn warn_of_lost_names(atlas: Atlas, pins: [Pin]) {
   for index in lost.first_items(max_warnings) {
     pin = pins[index]
     landmark: LogLine = "landmark {index + 1} in seed {pin.seed}, at ({pin.q}, {pin.r}),"
-    Log.line("hexmap: {landmark} has a name that no reply has room for")
+    Log.line("hexmap: {landmark} has a name that the largest request doesn't get")
   }
 
   others = lost.size - max_warnings
