@@ -95,7 +95,8 @@ fn start_with(pins: [Pin]) -> (List<Text>, Size) {
 }
 
 fn warning(number: Int, q: Int, r: Int) -> Text {
-  "hexmap: landmark {number} in seed 10, at ({q}, {r}), has a name that the largest request doesn't get"
+  landmark = "landmark {number} in seed 10, at ({q}, {r}),"
+  "hexmap: {landmark} has a name that the largest request doesn't get"
 }
 
 test "the server warns of each name that the largest request doesn't get, in the file's order" {
