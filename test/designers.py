@@ -1,4 +1,4 @@
-#!/usr/bin/env python3
+#!/usr/bin/env -S python3 -B
 """Runs the drawing tool as designers do, against the built server."""
 
 import contextlib
@@ -9,41 +9,17 @@ import subprocess
 import sys
 import time
 
-EDITOR = pathlib.Path(__file__).resolve().parent.parent / "editor"
-sys.dont_write_bytecode = True
-sys.path.insert(0, str(EDITOR))
-import client
-import draw
-
-ADDRESS = ("127.0.0.1", int(os.environ["PORT"]))
-LANDMARKS = ["--landmarks", EDITOR / "landmarks.json"]
-
-
-@contextlib.contextmanager
-def running(*command, **options):
-    with subprocess.Popen(command, **options) as process:
-        try:
-            yield process
-        finally:
-            process.terminate()
-
-
-@contextlib.contextmanager
-def server(*options):
-    command = [os.environ["PROGRAM"], "--listen", "%s:%d" % ADDRESS, *options]
-    with running(*command, stdout=subprocess.PIPE) as process:
-        assert process.stdout.readline().startswith(b"listening")
-        yield
+from support import ADDRESS, EXAMPLE_PINS, client, draw, running, server
 
 
 def drawing(out, *options):
     arguments = ["%s:%d" % ADDRESS, out, "--seed", "10", "--patch", "-1", "4", *options]
-    return running(sys.executable, "-B", EDITOR / "draw.py", *arguments, stderr=subprocess.PIPE)
+    return running(sys.executable, "-B", draw.__file__, *arguments, stderr=subprocess.PIPE)
 
 
 def test_ten_designers_who_zoom_out_at_once_get_their_pictures_and_leave_the_server_free():
     outs = [pathlib.Path(f"{number}.png") for number in range(10)]
-    with server(*LANDMARKS), contextlib.ExitStack() as stack:
+    with server(EXAMPLE_PINS), contextlib.ExitStack() as stack:
         drawings = [stack.enter_context(drawing(out, "--zoom", "2")) for out in outs]
         codes = [process.wait() for process in drawings]
         assert codes == [0] * 10, codes
@@ -57,7 +33,7 @@ def test_ten_designers_who_zoom_out_at_once_get_their_pictures_and_leave_the_ser
 def test_a_drawing_outlasts_a_restart_and_shows_only_the_new_landmarks():
     # The test plays the first server, so that it's sure to stop in the middle of the fetch.
     patches = draw.visible_patches(draw.Picture(1600, 1100, client.center((-1, 4)), 4), (-1, 4))
-    with server(*LANDMARKS):
+    with server(EXAMPLE_PINS):
         replies = client.fetch(ADDRESS, 10, patches, names=False)
     by_request = {reply[4:20]: reply for reply in replies.values()}
 

@@ -1,4 +1,4 @@
-#!/usr/bin/env python3
+#!/usr/bin/env -S python3 -B
 """Tests the programs in editor/ against a stand-in for the server."""
 
 import contextlib
@@ -11,10 +11,7 @@ import subprocess
 import sys
 import threading
 
-sys.dont_write_bytecode = True
-sys.path.insert(0, str(pathlib.Path(__file__).resolve().parent.parent / "editor"))
-import client
-import draw
+from support import client, draw
 
 
 @contextlib.contextmanager

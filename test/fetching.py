@@ -1,4 +1,4 @@
-#!/usr/bin/env python3
+#!/usr/bin/env -S python3 -B
 """Fetches from a stand-in for a server that's busy, far away or down. The cases mostly wait, so
 they all run at once."""
 
@@ -6,17 +6,13 @@ import contextlib
 import functools
 import heapq
 import itertools
-import pathlib
 import random
 import socket
-import sys
 import threading
 import time
 from concurrent.futures import ThreadPoolExecutor
 
-sys.dont_write_bytecode = True
-sys.path.insert(0, str(pathlib.Path(__file__).resolve().parent.parent / "editor"))
-import client
+from support import client
 
 
 class Server:

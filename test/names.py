@@ -1,38 +1,13 @@
-#!/usr/bin/env python3
+#!/usr/bin/env -S python3 -B
 """Fetches landmarks' names from the built server, with the example client."""
 
-import contextlib
-import json
-import os
-import pathlib
 import random
 import re
 import socket
-import subprocess
-import sys
 
-EDITOR = pathlib.Path(__file__).resolve().parent.parent / "editor"
-sys.dont_write_bytecode = True
-sys.path.insert(0, str(EDITOR))
-import client
+from support import ADDRESS, EXAMPLE_PINS, client, server
 
-ADDRESS = ("127.0.0.1", int(os.environ["PORT"]))
 chance = random.Random(1)
-
-
-@contextlib.contextmanager
-def server(pins):
-    """Yields the lines that it wrote to standard error before it said that it's listening."""
-    pathlib.Path("names.json").write_bytes(json.dumps(pins, ensure_ascii=False).encode())
-    command = [os.environ["PROGRAM"], "--listen", "%s:%d" % ADDRESS, "--landmarks", "names.json"]
-    log = pathlib.Path("log")
-    with (log.open("w") as errors,
-          subprocess.Popen(command, stdout=subprocess.PIPE, stderr=errors) as process):
-        try:
-            assert process.stdout.readline().startswith(b"listening"), log.read_text()
-            yield log.read_text().splitlines()
-        finally:
-            process.terminate()
 
 
 def names_in(*replies):
@@ -66,7 +41,7 @@ def pins_in(seed, patch, sizes):
 
 def test_the_client_gives_each_name_with_its_cell():
     monument = dict(seed=10, q=0, r=0, kind="monument", name="Þórsmörk")
-    with server(json.loads((EDITOR / "landmarks.json").read_text()) + [monument]):
+    with server(EXAMPLE_PINS + [monument]):
         assert fetch_names([(1, 8)]) == {(75, 60): "Old Tin Workings"}
         assert fetch_names([(0, 0)]) == {(0, 0): "Þórsmörk"}
         assert fetch_names([(1, 8)], names=False) == fetch_names([(1, 8)], zoom=0) == {}
@@ -103,7 +78,7 @@ def test_the_server_warns_of_a_name_exactly_when_the_largest_request_does_not_ge
             most, crowd = chance.choice([(3, 169), (40, 30), (100, 12), (256, 6), (256, 30)])
             pins += pins_in(*view, chance.choices(range(most), k=chance.randrange(crowd + 1)))
         chance.shuffle(pins)
-        with server(pins) as warnings:
+        with server(pins) as (_, warnings):
             got = {(seed, *at) for seed, patch in shown for at in names_in(ask(seed, patch, 1500))}
 
         lost = [[number, *place] for number, pin in enumerate(pins, 1)

@@ -1,21 +1,12 @@
-#!/usr/bin/env python3
+#!/usr/bin/env -S python3 -B
 """Draws cells and tiles from the built server, and reads the pixels back."""
 
 import itertools
 import math
-import os
-import pathlib
 import random
-import subprocess
-import sys
 
-EDITOR = pathlib.Path(__file__).resolve().parent.parent / "editor"
-sys.dont_write_bytecode = True
-sys.path.insert(0, str(EDITOR))
-import client
-import draw
+from support import ADDRESS, EXAMPLE_PINS, client, draw, server
 
-ADDRESS = ("127.0.0.1", int(os.environ["PORT"]))
 WIDTH, HEIGHT = 400, 300
 BLANK = (0, 0, 0)
 RIVERS = [draw.RIVER_COLOR, draw.LARGE_RIVER_COLOR]
@@ -190,17 +181,11 @@ def test_what_is_off_the_map_is_blank():
         assert all(y < HEIGHT / 2 + abs(x - WIDTH / 2) + 16 for x, y in blank), zoom
 
 
-command = [os.environ["PROGRAM"], "--listen", "%s:%d" % ADDRESS]
-command += ["--landmarks", EDITOR / "landmarks.json"]
-with subprocess.Popen(command, stdout=subprocess.PIPE) as process:
-    try:
-        assert process.stdout.readline().startswith(b"listening")
-        test_any_step_is_an_unbroken_line_or_has_its_dash()
-        test_a_picture_shows_every_step_that_its_replies_have()
-        test_routes_that_run_east_and_west_are_drawn()
-        test_landmarks_lie_as_they_do_in_a_picture_of_cells()
-        test_landmarks_on_neighboring_tiles_can_both_be_seen()
-        test_marks_leave_the_land_in_view_and_large_rivers_stand_out()
-        test_what_is_off_the_map_is_blank()
-    finally:
-        process.terminate()
+with server(EXAMPLE_PINS):
+    test_any_step_is_an_unbroken_line_or_has_its_dash()
+    test_a_picture_shows_every_step_that_its_replies_have()
+    test_routes_that_run_east_and_west_are_drawn()
+    test_landmarks_lie_as_they_do_in_a_picture_of_cells()
+    test_landmarks_on_neighboring_tiles_can_both_be_seen()
+    test_marks_leave_the_land_in_view_and_large_rivers_stand_out()
+    test_what_is_off_the_map_is_blank()

@@ -1,40 +1,21 @@
-#!/usr/bin/env python3
+#!/usr/bin/env -S python3 -B
 """Surveys worlds through the built server, and checks the rules on the bytes that it sends."""
 
-import contextlib
-import json
-import os
-import pathlib
 import random
 import socket
-import subprocess
-import sys
 import time
 from concurrent.futures import ThreadPoolExecutor
 
-sys.dont_write_bytecode = True
-sys.path.insert(0, str(pathlib.Path(__file__).resolve().parent.parent / "editor"))
-import client
+from support import ADDRESS, client, server
 
-ADDRESS = ("127.0.0.1", int(os.environ["PORT"]))
 WATER = {"deep_sea", "shallows", "lake"}
 FIRST, LAST = -(2**31), 2**31 - 1
 chance = random.Random(1)
 
 
-@contextlib.contextmanager
-def server(pins):
-    """Runs the server with `pins`, which maps each (seed, cell) to a kind of landmark."""
-    entries = [dict(seed=seed, q=q, r=r, kind=kind) for (seed, (q, r)), kind in pins.items()]
-    pathlib.Path("landmarks.json").write_text(json.dumps(entries))
-    command = [os.environ["PROGRAM"], "--listen", "%s:%d" % ADDRESS, "--landmarks", "landmarks.json"]
-    with subprocess.Popen(command, stdout=subprocess.PIPE) as process:
-        try:
-            assert process.stdout.readline().startswith(b"listening")
-            yield
-        finally:
-            process.terminate()
-    assert process.returncode == 0
+def listed(pins):
+    """Takes a kind of landmark for each (seed, cell), and returns the entries of their file."""
+    return [dict(seed=seed, q=q, r=r, kind=kind) for (seed, (q, r)), kind in pins.items()]
 
 
 def square(q, r, side):
@@ -148,7 +129,7 @@ for seed, patches in areas:
             pins[seed, cell] = chance.choice(client.SITES[8:])
 pins.update({(5, (10_000 + i % 400 * 3, i // 400 * 3)): "ruin" for i in range(100_000)})
 
-with server(pins):
+with server(listed(pins)):
     surveys = [client.fetch(ADDRESS, seed, patches) for seed, patches in areas]
     views = [(area, zoom) for area in range(len(areas)) for zoom in range(5)]
     sheets = [fetch_tiles(*areas[area], zoom) for area, zoom in views]
@@ -161,7 +142,7 @@ checked = [check_tiles(tiles, zoom, surveys[area]) for (area, zoom), tiles in zi
 assert checked[:5] == [324, 81, 16, 2, 0] and checked[5:8] == [100, 16, 4], checked
 
 # After a restart and a flood, editors that ask at once, in other orders, get the same bytes.
-with server(dict(reversed(pins.items()))), ThreadPoolExecutor(len(areas)) as editors:
+with server(listed(pins)[::-1]), ThreadPoolExecutor(len(areas)) as editors:
     flood()
     shuffled = [(seed, chance.sample(patches, len(patches))) for seed, patches in areas]
     again = editors.map(lambda area: client.fetch(ADDRESS, *area, window=8, tries=20), shuffled)
@@ -171,7 +152,7 @@ with server(dict(reversed(pins.items()))), ThreadPoolExecutor(len(areas)) as edi
 
 # With a few hundred landmarks in view, a sheet comes sooner than 50 patches.
 camps = chance.sample(square(-24, -24, 48), 400)
-with server({(10, client.center(patch)): "camp" for patch in camps}):
+with server(listed({(10, client.center(patch)): "camp" for patch in camps})):
     limit = seconds_for(10, square(-3, -3, 8)[:50])
     for zoom in range(5):
         assert seconds_for(10, [(0, 0)], zoom) < limit, (zoom, limit)
