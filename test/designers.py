@@ -9,7 +9,7 @@ import subprocess
 import sys
 import time
 
-from support import ADDRESS, EXAMPLE_PINS, client, draw, running, server
+from support import ADDRESS, EXAMPLE_PINS, client, draw, run_tests, running, server
 
 
 def drawing(out, *options):
@@ -60,6 +60,4 @@ def test_with_no_server_a_drawing_ends_with_one_line_and_no_picture():
     assert 10 <= time.monotonic() - start <= 15 and not os.path.exists("nothing.png")
 
 
-test_a_drawing_outlasts_a_restart_and_shows_only_the_new_landmarks()
-test_with_no_server_a_drawing_ends_with_one_line_and_no_picture()
-test_ten_designers_who_zoom_out_at_once_get_their_pictures_and_leave_the_server_free()
+run_tests()

@@ -11,7 +11,7 @@ import subprocess
 import sys
 import threading
 
-from support import client, draw
+from support import client, draw, run_tests
 
 
 @contextlib.contextmanager
@@ -117,11 +117,4 @@ def test_the_last_tile_can_be_drawn():
     assert pathlib.Path("tiles.png").read_bytes().startswith(b"\x89PNG")
 
 
-test_a_map_is_whole_and_of_one_world_whenever_the_landmarks_change()
-test_there_is_no_map_if_the_landmarks_never_settle()
-test_a_restart_with_new_landmarks_drops_the_older_patches()
-test_a_picture_shows_all_of_the_map_that_is_in_view_and_no_more()
-test_the_last_patch_can_be_drawn()
-test_the_sheets_of_a_picture_have_every_tile_that_is_in_view()
-test_a_tile_is_drawn_where_its_patches_are_in_a_picture_of_cells()
-test_the_last_tile_can_be_drawn()
+run_tests()

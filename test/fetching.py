@@ -3,7 +3,6 @@
 they all run at once."""
 
 import contextlib
-import functools
 import heapq
 import itertools
 import random
@@ -12,7 +11,7 @@ import threading
 import time
 from concurrent.futures import ThreadPoolExecutor
 
-from support import client
+from support import cases, client, run_tests
 
 
 class Server:
@@ -69,6 +68,11 @@ def seconds_to_fetch(server, count, zoom=2):
     return time.monotonic() - start
 
 
+# Four cores make about 57 sheets a second at zoom 2, and a picture has 69.
+CROWDS = [(10, 69, 57), (10, 69, 25), (25, 40, 57), (3, 69, 10), (1, 40, 2)]
+
+
+@cases((*crowd, apart) for crowd in CROWDS for apart in (0, 0.3))
 def test_a_crowd_wastes_little_and_leaves_the_server_free(editors, count, pace, apart):
     def edit(number):
         time.sleep(number * apart)
@@ -80,19 +84,25 @@ def test_a_crowd_wastes_little_and_leaves_the_server_free(editors, count, pace, 
         assert server.requests < 1.25 * editors * count, server.requests
 
 
+@cases(itertools.product((1, 1.5), (None, 2)))
 def test_one_editor_keeps_many_requests_on_their_way_to_a_distant_server(lag, zoom):
     with Server(lag=lag).running() as server:
         # That's four round trips at the client's 32 a time, and one to see that there's room.
         assert seconds_to_fetch(server, 120, zoom) < 6 * lag
 
 
+@cases([(0.02,), (0.15,)])
 def test_lost_replies_are_asked_for_again(loss):
     with Server(loss=loss).running() as server:
         seconds_to_fetch(server, 100)
 
 
+# Each outage comes after the server has been up for a time.
+OUTAGES = [[(up, down)] for up in (0, 1, 3.8) for down in (0.5, 3, 7, 9)] + [[(1, 7), (2, 7)]]
+
+
+@cases(itertools.product(OUTAGES, (False, True)))
 def test_a_fetch_outlasts_any_outages_of_under_ten_seconds(outages, refusing):
-    """Each outage comes after the server has been up for a time."""
     server, fetch = Server(pace=25), None
     with ThreadPoolExecutor() as pool:
         for up, down in outages:
@@ -105,6 +115,7 @@ def test_a_fetch_outlasts_any_outages_of_under_ten_seconds(outages, refusing):
             fetch.result()
 
 
+@cases(itertools.product((0, 1, 3), (False, True)))
 def test_a_fetch_gives_up_10_to_15_seconds_after_the_last_reply(up, refusing):
     server = Server(pace=25)
     with ThreadPoolExecutor() as pool:
@@ -117,25 +128,4 @@ def test_a_fetch_gives_up_10_to_15_seconds_after_the_last_reply(up, refusing):
             assert 10 <= time.monotonic() - start <= 15, time.monotonic() - start
 
 
-def cases(test, arguments):
-    return [functools.partial(test, *each) for each in arguments]
-
-
-# Four cores make about 57 sheets a second at zoom 2, and a picture has 69.
-crowds = [(10, 69, 57), (10, 69, 25), (25, 40, 57), (3, 69, 10), (1, 40, 2)]
-tests = cases(test_a_crowd_wastes_little_and_leaves_the_server_free,
-              [(*crowd, apart) for crowd in crowds for apart in (0, 0.3)])
-tests += cases(test_one_editor_keeps_many_requests_on_their_way_to_a_distant_server,
-               itertools.product((1, 1.5), (None, 2)))
-tests += cases(test_lost_replies_are_asked_for_again, [(0.02,), (0.15,)])
-outages = [[(up, down)] for up in (0, 1, 3.8) for down in (0.5, 3, 7, 9)] + [[(1, 7), (2, 7)]]
-tests += cases(test_a_fetch_outlasts_any_outages_of_under_ten_seconds,
-               itertools.product(outages, (False, True)))
-tests += cases(test_a_fetch_gives_up_10_to_15_seconds_after_the_last_reply,
-               itertools.product((0, 1, 3), (False, True)))
-
-with ThreadPoolExecutor(len(tests)) as runner:
-    results = [runner.submit(test) for test in tests]
-failures = [f"{test.func.__name__}{test.args}: {result.exception()!r}"
-            for test, result in zip(tests, results) if result.exception()]
-assert not failures, "\n".join(failures)
+run_tests(at_once=True)

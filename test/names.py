@@ -5,7 +5,7 @@ import random
 import re
 import socket
 
-from support import ADDRESS, EXAMPLE_PINS, client, server
+from support import ADDRESS, EXAMPLE_PINS, client, run_tests, server
 
 chance = random.Random(1)
 
@@ -103,7 +103,4 @@ def test_names_change_no_cell_and_no_tile():
     assert maps[0] == maps[1] == maps[2] and len(stamps) == 3
 
 
-test_the_client_gives_each_name_with_its_cell()
-test_names_are_whole_and_only_left_out_for_want_of_room()
-test_the_server_warns_of_a_name_exactly_when_the_largest_request_does_not_get_it()
-test_names_change_no_cell_and_no_tile()
+run_tests()

@@ -5,7 +5,7 @@ import itertools
 import math
 import random
 
-from support import ADDRESS, EXAMPLE_PINS, client, draw, server
+from support import ADDRESS, EXAMPLE_PINS, client, draw, run_tests, server
 
 WIDTH, HEIGHT = 400, 300
 BLANK = (0, 0, 0)
@@ -182,10 +182,4 @@ def test_what_is_off_the_map_is_blank():
 
 
 with server(EXAMPLE_PINS):
-    test_any_step_is_an_unbroken_line_or_has_its_dash()
-    test_a_picture_shows_every_step_that_its_replies_have()
-    test_routes_that_run_east_and_west_are_drawn()
-    test_landmarks_lie_as_they_do_in_a_picture_of_cells()
-    test_landmarks_on_neighboring_tiles_can_both_be_seen()
-    test_marks_leave_the_land_in_view_and_large_rivers_stand_out()
-    test_what_is_off_the_map_is_blank()
+    run_tests()

@@ -4,10 +4,13 @@ import contextlib
 import json
 import os
 import pathlib
+import re
 import subprocess
 import sys
 import tempfile
+import traceback
 from collections import namedtuple
+from concurrent.futures import ThreadPoolExecutor
 
 EDITOR = pathlib.Path(__file__).resolve().parent.parent / "editor"
 sys.path.insert(0, str(EDITOR))
@@ -20,6 +23,33 @@ EXAMPLE_PINS = json.loads((EDITOR / "landmarks.json").read_text())
 
 # The warnings are the lines that it wrote to standard error before it said that it's listening.
 Server = namedtuple("Server", "address warnings")
+
+
+def cases(arguments):
+    """Has a test run once for each tuple of arguments."""
+
+    def mark(test):
+        test.cases = list(arguments)
+        return test
+
+    return mark
+
+
+def run_tests(at_once=False):
+    """Runs each of the script's functions whose name begins with test_, and reports all that fail.
+    The names come from its text, so a test that's defined after this call is an error."""
+    script = sys.modules["__main__"]
+    names = re.findall(r"^def (test_\w+)", pathlib.Path(script.__file__).read_text(), re.MULTILINE)
+    assert len(set(names)) == len(names), "two tests have the same name"
+    tests = [getattr(script, name) for name in names]
+    runs = [(test, case) for test in tests for case in getattr(test, "cases", [()])]
+
+    with ThreadPoolExecutor(len(runs) if at_once else 1) as runner:
+        results = [runner.submit(test, *case) for test, case in runs]
+    failures = [f"{test.__name__}{case} failed:\n" + "".join(traceback.format_exception(error))
+                for (test, case), result in zip(runs, results) if (error := result.exception())]
+    if failures:
+        sys.exit("\n".join(failures))
 
 
 @contextlib.contextmanager

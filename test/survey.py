@@ -1,12 +1,13 @@
 #!/usr/bin/env -S python3 -B
 """Surveys worlds through the built server, and checks the rules on the bytes that it sends."""
 
+import functools
 import random
 import socket
 import time
 from concurrent.futures import ThreadPoolExecutor
 
-from support import ADDRESS, client, server
+from support import ADDRESS, client, run_tests, server
 
 WATER = {"deep_sea", "shallows", "lake"}
 FIRST, LAST = -(2**31), 2**31 - 1
@@ -27,6 +28,24 @@ def cells_in(patch):
     return [(q + east, r + south) for east, south in client.OFFSETS]
 
 
+def scatter_pins(areas):
+    """Returns a kind of landmark for each (seed, cell). Seed 5 is crowded with them."""
+    pins = {}
+    for seed, patches in areas:
+        for patch in patches:
+            count = chance.choice([0, 1, 30, 120, 169] if seed == 5 else [0] * 9 + [1])
+            for cell in chance.sample(cells_in(patch), count):
+                pins[seed, cell] = chance.choice(client.SITES[8:])
+    return pins | {(5, (10_000 + i % 400 * 3, i // 400 * 3)): "ruin" for i in range(100_000)}
+
+
+# The origin, a country that's crowded with landmarks, and the four corners of the map.
+AREAS = [(10, square(-12, 0, 18)), (5, square(-5, -5, 10))]
+AREAS += [(2**64 - 1, square(q, r, 5)) for q in (FIRST, LAST - 4) for r in (FIRST, LAST - 4)]
+VIEWS = [(area, zoom) for area in range(len(AREAS)) for zoom in range(5)]
+PINS = scatter_pins(AREAS)
+
+
 def check_edges(cells):
     for at, cell in cells.items():
         for mine, theirs in [("outflows", "inflows"), ("inflows", "outflows"),
@@ -35,11 +54,13 @@ def check_edges(cells):
                 assert neighbor not in cells or at in getattr(cells[neighbor], theirs), (at, cell)
 
 
-def check_rules(seed, replies, pins):
-    cells = {}
-    for reply in replies.values():
-        assert len(reply) == client.PACKET_SIZE
-        cells.update(client.decode(reply))
+def cells_of(replies):
+    return {at: cell for reply in replies.values() for at, cell in client.decode(reply).items()}
+
+
+def check_rules(seed, replies):
+    cells = cells_of(replies)
+    assert all(len(reply) == client.PACKET_SIZE for reply in replies.values())
     assert len(cells) == 169 * len(replies)
 
     check_edges(cells)
@@ -49,20 +70,19 @@ def check_rules(seed, replies, pins):
             assert neighbor not in cells or cells[neighbor].height <= cell.height, where
         if cell.site in ("village", "town", "city"):
             assert len(cell.inflows) >= 2, where
-        if (seed, at) in pins:
-            assert cell.site == pins[seed, at] and cell.terrain not in WATER, where
+        if (seed, at) in PINS:
+            assert cell.site == PINS[seed, at] and cell.terrain not in WATER, where
         if cell.outflows and not cell.inflows:
-            follow_river(seed, cells, at, pins)
-    return cells
+            follow_river(seed, cells, at)
 
 
-def follow_river(seed, cells, at, pins):
+def follow_river(seed, cells, at):
     passed = set()
     while at in cells and cells[at].outflows:
         assert at not in passed, (seed, at)
         passed.add(at)
         [at] = cells[at].outflows
-    assert at not in cells or cells[at].terrain in WATER or (seed, at) in pins, (seed, at)
+    assert at not in cells or cells[at].terrain in WATER or (seed, at) in PINS, (seed, at)
 
 
 def fetch_tiles(seed, patches, zoom):
@@ -117,42 +137,50 @@ def flood():
             link.sendto(junk if number % 2 else client.request(1, (number, 0)), ADDRESS)
 
 
-# The origin, the four corners of the map, and a country that's crowded with landmarks.
-areas = [(10, square(-12, 0, 18)), (5, square(-5, -5, 10))]
-areas += [(2**64 - 1, square(q, r, 5)) for q in (FIRST, LAST - 4) for r in (FIRST, LAST - 4)]
+@functools.cache
+def survey():
+    """Returns the replies for each area's patches, and each view's tiles."""
+    with server(listed(PINS)):
+        return ([client.fetch(ADDRESS, seed, patches) for seed, patches in AREAS],
+                [fetch_tiles(*AREAS[area], zoom) for area, zoom in VIEWS])
 
-pins = {}
-for seed, patches in areas:
-    for patch in patches:
-        count = chance.choice([0, 1, 30, 120, 169] if seed == 5 else [0] * 9 + [1])
-        for cell in chance.sample(cells_in(patch), count):
-            pins[seed, cell] = chance.choice(client.SITES[8:])
-pins.update({(5, (10_000 + i % 400 * 3, i // 400 * 3)): "ruin" for i in range(100_000)})
 
-with server(listed(pins)):
-    surveys = [client.fetch(ADDRESS, seed, patches) for seed, patches in areas]
-    views = [(area, zoom) for area in range(len(areas)) for zoom in range(5)]
-    sheets = [fetch_tiles(*areas[area], zoom) for area, zoom in views]
+def test_edges_meet_rivers_run_down_to_water_and_towns_and_landmarks_are_in_place():
+    replies, _ = survey()
+    for (seed, _), patches in zip(AREAS, replies):
+        check_rules(seed, patches)
 
-surveyed = [check_rules(seed, replies, pins) for (seed, _), replies in zip(areas, surveys)]
-for layer in ("outflows", "roads", "supply"):
-    assert sum(len(getattr(cell, layer)) for cell in surveyed[0].values()) > 500, layer
 
-checked = [check_tiles(tiles, zoom, surveys[area]) for (area, zoom), tiles in zip(views, sheets)]
-assert checked[:5] == [324, 81, 16, 2, 0] and checked[5:8] == [100, 16, 4], checked
+def test_the_land_around_the_origin_has_rivers_roads_and_supply_routes():
+    replies, _ = survey()
+    cells = cells_of(replies[0]).values()
+    for layer in ("outflows", "roads", "supply"):
+        assert sum(len(getattr(cell, layer)) for cell in cells) > 500, layer
 
-# After a restart and a flood, editors that ask at once, in other orders, get the same bytes.
-with server(listed(pins)[::-1]), ThreadPoolExecutor(len(areas)) as editors:
-    flood()
-    shuffled = [(seed, chance.sample(patches, len(patches))) for seed, patches in areas]
-    again = editors.map(lambda area: client.fetch(ADDRESS, *area, window=8, tries=20), shuffled)
-    assert list(again) == surveys
-    again = editors.map(lambda view: fetch_tiles(*areas[view[0]], view[1]), reversed(views))
-    assert list(again) == sheets[::-1]
 
-# With a few hundred landmarks in view, a sheet comes sooner than 50 patches.
-camps = chance.sample(square(-24, -24, 48), 400)
-with server(listed({(10, client.center(patch)): "camp" for patch in camps})):
-    limit = seconds_for(10, square(-3, -3, 8)[:50])
-    for zoom in range(5):
-        assert seconds_for(10, [(0, 0)], zoom) < limit, (zoom, limit)
+def test_tiles_meet_and_show_the_sites_and_crossings_of_their_cells():
+    replies, sheets = survey()
+    counts = [check_tiles(tiles, zoom, replies[area]) for (area, zoom), tiles in zip(VIEWS, sheets)]
+    assert counts[:5] == [324, 81, 16, 2, 0] and counts[5:8] == [100, 16, 4], counts
+
+
+def test_after_a_restart_and_a_flood_editors_that_ask_at_once_in_other_orders_get_the_same_map():
+    replies, sheets = survey()
+    with server(listed(PINS)[::-1]), ThreadPoolExecutor(len(AREAS)) as editors:
+        flood()
+        shuffled = [(seed, chance.sample(patches, len(patches))) for seed, patches in AREAS]
+        again = editors.map(lambda area: client.fetch(ADDRESS, *area, window=8, tries=20), shuffled)
+        assert list(again) == replies
+        again = editors.map(lambda view: fetch_tiles(*AREAS[view[0]], view[1]), reversed(VIEWS))
+        assert list(again) == sheets[::-1]
+
+
+def test_with_a_few_hundred_landmarks_in_view_a_sheet_comes_sooner_than_50_patches():
+    camps = chance.sample(square(-24, -24, 48), 400)
+    with server(listed({(10, client.center(patch)): "camp" for patch in camps})):
+        limit = seconds_for(10, square(-3, -3, 8)[:50])
+        for zoom in range(5):
+            assert seconds_for(10, [(0, 0)], zoom) < limit, (zoom, limit)
+
+
+run_tests()
