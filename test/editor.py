@@ -5,36 +5,10 @@ import contextlib
 import itertools
 import math
 import pathlib
-import socket
-import struct
 import subprocess
 import sys
-import threading
 
-from support import client, draw, run_tests
-
-
-@contextlib.contextmanager
-def server(stamp_of):
-    """Yields the address of a server of open sea, whose nth reply has the stamp `stamp_of(n)`."""
-
-    def serve():
-        for number in itertools.count():
-            request, sender = link.recvfrom(2048)
-            if not request:
-                return
-            reply = request[:3] + b"!" + request[4:20] + struct.pack(">I", stamp_of(number))
-            link.sendto(reply.ljust(client.PACKET_SIZE, b"\0"), sender)
-
-    with socket.socket(socket.AF_INET, socket.SOCK_DGRAM) as link:
-        link.bind(("127.0.0.1", 0))
-        thread = threading.Thread(target=serve)
-        thread.start()
-        try:
-            yield link.getsockname()
-        finally:
-            link.sendto(b"", link.getsockname())
-            thread.join()
+from support import StandIn, client, draw, run_tests
 
 
 def stamps(replies):
@@ -43,8 +17,8 @@ def stamps(replies):
 
 def test_a_restart_with_new_landmarks_drops_the_older_patches():
     patches = [(q, 0) for q in range(40)]
-    with server(lambda number: 1 if number < 32 else 2) as address:
-        replies = client.fetch(address, 7, patches)
+    with StandIn(stamp_of=lambda number: 1 if number < 32 else 2).running() as server:
+        replies = client.fetch(server.address, 7, patches)
     assert sorted(replies) == patches and stamps(replies) == {2}, stamps(replies)
 
 
@@ -52,20 +26,23 @@ def test_a_map_is_whole_and_of_one_world_whenever_the_landmarks_change():
     patches = [(q, 0) for q in range(5)]
     for window, zoom in itertools.product((1, 2, 5), (None, 2)):
         for changes in itertools.combinations_with_replacement(range(12), 2):
-            with server(lambda number: sum(number >= change for change in changes)) as address:
-                replies = client.fetch(address, 7, patches, window, zoom=zoom)
+            server = StandIn(stamp_of=lambda number: sum(number >= change for change in changes))
+            with server.running():
+                replies = client.fetch(server.address, 7, patches, window, zoom=zoom)
             assert sorted(replies) == patches and len(stamps(replies)) == 1, (window, changes)
             assert {reply[:4] for reply in replies.values()} == {b"ZM2!" if zoom else b"HEX!"}
 
 
 def test_there_is_no_map_if_the_landmarks_never_settle():
-    with server(lambda number: number) as address, contextlib.suppress(TimeoutError):
-        client.fetch(address, 7, [(0, 0), (1, 0)])
+    server = StandIn(stamp_of=lambda number: number)
+    with server.running(), contextlib.suppress(TimeoutError):
+        client.fetch(server.address, 7, [(0, 0), (1, 0)])
         raise AssertionError("it returned a map")
 
 
 def test_the_last_patch_can_be_drawn():
-    with server(lambda _: 0) as (host, port):
+    with StandIn().running() as server:
+        host, port = server.address
         arguments = [f"{host}:{port}", "map.png", "--patch", "2147483647", "0", "--scale", "40"]
         subprocess.run([sys.executable, "-B", draw.__file__, *arguments], check=True)
     assert pathlib.Path("map.png").read_bytes().startswith(b"\x89PNG")
@@ -111,7 +88,8 @@ def test_a_tile_is_drawn_where_its_patches_are_in_a_picture_of_cells():
 
 
 def test_the_last_tile_can_be_drawn():
-    with server(lambda _: 0) as (host, port):
+    with StandIn().running() as server:
+        host, port = server.address
         arguments = [f"{host}:{port}", "tiles.png", "--patch", "2147483647", "0", "--zoom", "0"]
         subprocess.run([sys.executable, "-B", draw.__file__, *arguments], check=True)
     assert pathlib.Path("tiles.png").read_bytes().startswith(b"\x89PNG")

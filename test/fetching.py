@@ -2,64 +2,11 @@
 """Fetches from a stand-in for a server that's busy, far away or down. The cases mostly wait, so
 they all run at once."""
 
-import contextlib
-import heapq
 import itertools
-import random
-import socket
-import threading
 import time
 from concurrent.futures import ThreadPoolExecutor
 
-from support import cases, client, run_tests
-
-
-class Server:
-    """Answers `pace` requests a second, in turn and repeats included, as the real one does. Each
-    reply then takes `lag` seconds to arrive, and a part of them, `loss`, never do."""
-
-    def __init__(self, pace=10_000, lag=0, loss=0):
-        self.pace, self.lag, self.loss = pace, lag, loss
-        self.requests, self.busy_until = 0, 0
-        self.address = ("127.0.0.1", 0)
-
-    @contextlib.contextmanager
-    def running(self):
-        with socket.socket(socket.AF_INET, socket.SOCK_DGRAM) as link:
-            link.setsockopt(socket.SOL_SOCKET, socket.SO_RCVBUF, 1 << 22)
-            link.bind(self.address)
-            self.address, stop = link.getsockname(), threading.Event()
-            thread = threading.Thread(target=self.serve, args=(link, stop))
-            thread.start()
-            try:
-                yield self
-            finally:
-                stop.set()
-                thread.join()
-
-    @contextlib.contextmanager
-    def down(self, refusing):
-        """Keeps the port, so that no other case takes it."""
-        with socket.socket(socket.AF_INET, socket.SOCK_DGRAM) as link:
-            link.bind(self.address)
-            self.address = link.getsockname()
-            if refusing:
-                link.connect(self.address)  # To anyone else, it's now as if the port were closed.
-            yield
-
-    def serve(self, link, stop):
-        link.settimeout(0.01)
-        chance, due = random.Random(1), []
-        while not stop.is_set():
-            with contextlib.suppress(TimeoutError):
-                request, sender = link.recvfrom(2048)
-                self.requests += 1
-                self.busy_until = max(self.busy_until, time.monotonic()) + 1 / self.pace
-                reply = (request[:3] + b"!" + request[4:20]).ljust(client.PACKET_SIZE, b"\0")
-                if chance.random() >= self.loss:
-                    heapq.heappush(due, (self.busy_until + self.lag, reply, sender))
-            while due and due[0][0] <= time.monotonic():
-                link.sendto(*heapq.heappop(due)[1:])
+from support import StandIn, cases, client, run_tests
 
 
 def seconds_to_fetch(server, count, zoom=2):
@@ -78,7 +25,7 @@ def test_a_crowd_wastes_little_and_leaves_the_server_free(editors, count, pace, 
         time.sleep(number * apart)
         seconds_to_fetch(server, count)
 
-    with Server(pace).running() as server, ThreadPoolExecutor(editors) as pool:
+    with StandIn(pace).running() as server, ThreadPoolExecutor(editors) as pool:
         list(pool.map(edit, range(editors)))
         assert server.busy_until - time.monotonic() < 2, server.busy_until - time.monotonic()
         assert server.requests < 1.25 * editors * count, server.requests
@@ -86,14 +33,14 @@ def test_a_crowd_wastes_little_and_leaves_the_server_free(editors, count, pace, 
 
 @cases(itertools.product((1, 1.5), (None, 2)))
 def test_one_editor_keeps_many_requests_on_their_way_to_a_distant_server(lag, zoom):
-    with Server(lag=lag).running() as server:
+    with StandIn(lag=lag).running() as server:
         # That's four round trips at the client's 32 a time, and one to see that there's room.
         assert seconds_to_fetch(server, 120, zoom) < 6 * lag
 
 
 @cases([(0.02,), (0.15,)])
 def test_lost_replies_are_asked_for_again(loss):
-    with Server(loss=loss).running() as server:
+    with StandIn(loss=loss).running() as server:
         seconds_to_fetch(server, 100)
 
 
@@ -103,7 +50,7 @@ OUTAGES = [[(up, down)] for up in (0, 1, 3.8) for down in (0.5, 3, 7, 9)] + [[(1
 
 @cases(itertools.product(OUTAGES, (False, True)))
 def test_a_fetch_outlasts_any_outages_of_under_ten_seconds(outages, refusing):
-    server, fetch = Server(pace=25), None
+    server, fetch = StandIn(pace=25), None
     with ThreadPoolExecutor() as pool:
         for up, down in outages:
             with server.running():
@@ -117,7 +64,7 @@ def test_a_fetch_outlasts_any_outages_of_under_ten_seconds(outages, refusing):
 
 @cases(itertools.product((0, 1, 3), (False, True)))
 def test_a_fetch_gives_up_10_to_15_seconds_after_the_last_reply(up, refusing):
-    server = Server(pace=25)
+    server = StandIn(pace=25)
     with ThreadPoolExecutor() as pool:
         with server.running():
             fetch = pool.submit(seconds_to_fetch, server, 100)

@@ -1,13 +1,20 @@
 """What the scripts in this folder share. They get the programs in editor/ from here too."""
 
 import contextlib
+import heapq
 import json
+import math
 import os
 import pathlib
+import random
 import re
+import socket
+import struct
 import subprocess
 import sys
 import tempfile
+import threading
+import time
 import traceback
 from collections import namedtuple
 from concurrent.futures import ThreadPoolExecutor
@@ -79,3 +86,54 @@ def server(pins=None, address=ADDRESS):
             host, port = greeting.removeprefix("listening on ").split(":")
             yield Server((host, int(port)), log.read_text().splitlines())
         assert process.returncode == 0, (process.returncode, log.read_text())
+
+
+class StandIn:
+    """Plays a server of open sea, whose nth reply has the stamp `stamp_of(n)`. It answers `pace`
+    requests a second, in turn and repeats included, as the real one does. Each reply then takes
+    `lag` seconds to arrive, and a part of them, `loss`, never do."""
+
+    def __init__(self, pace=math.inf, lag=0, loss=0, stamp_of=lambda _: 0):
+        self.pace, self.lag, self.loss, self.stamp_of = pace, lag, loss, stamp_of
+        self.requests, self.busy_until = 0, 0
+        self.address = ("127.0.0.1", 0)
+
+    @contextlib.contextmanager
+    def running(self):
+        with socket.socket(socket.AF_INET, socket.SOCK_DGRAM) as link:
+            link.setsockopt(socket.SOL_SOCKET, socket.SO_RCVBUF, 1 << 22)
+            link.bind(self.address)
+            self.address, stop = link.getsockname(), threading.Event()
+            thread = threading.Thread(target=self.serve, args=(link, stop))
+            thread.start()
+            try:
+                yield self
+            finally:
+                stop.set()
+                thread.join()
+
+    @contextlib.contextmanager
+    def down(self, refusing):
+        """Keeps the port, so that no other test takes it."""
+        with socket.socket(socket.AF_INET, socket.SOCK_DGRAM) as link:
+            link.bind(self.address)
+            self.address = link.getsockname()
+            if refusing:
+                link.connect(self.address)  # To anyone else, it's now as if the port were closed.
+            yield
+
+    def serve(self, link, stop):
+        link.settimeout(0.01)
+        chance, due = random.Random(1), []
+        while not stop.is_set():
+            with contextlib.suppress(TimeoutError):
+                request, sender = link.recvfrom(2048)
+                stamp = struct.pack(">I", self.stamp_of(self.requests))
+                header = request[:3] + b"!" + request[4:20] + stamp
+                reply = header.ljust(client.PACKET_SIZE, b"\0")
+                self.requests += 1
+                self.busy_until = max(self.busy_until, time.monotonic()) + 1 / self.pace
+                if chance.random() >= self.loss:
+                    heapq.heappush(due, (self.busy_until + self.lag, reply, sender))
+            while due and due[0][0] <= time.monotonic():
+                link.sendto(*heapq.heappop(due)[1:])
