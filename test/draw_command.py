@@ -1,5 +1,6 @@
 #!/usr/bin/env -S python3 -B
-"""Runs the drawing tool as designers do, against the built server."""
+"""Tests editor/draw.py as a command: its options, its files, how it ends, and many at once. This is
+apart from draw_pictures.py so that each takes under a minute."""
 
 import contextlib
 import os
@@ -9,18 +10,36 @@ import subprocess
 import sys
 import time
 
-from support import ADDRESS, EXAMPLE_PINS, client, draw, run_tests, running, server
+from support import ADDRESS, EXAMPLE_PINS, StandIn, cases, client, draw, run_tests, running, server
+
+EXAMPLE_VIEW = ["--seed", "10", "--patch", "-1", "4"]
 
 
-def drawing(out, *options):
-    arguments = ["%s:%d" % ADDRESS, out, "--seed", "10", "--patch", "-1", "4", *options]
-    return running(sys.executable, "-B", draw.__file__, *arguments, stderr=subprocess.PIPE)
+def drawing(out, *options, address=ADDRESS):
+    command = [sys.executable, "-B", draw.__file__, "%s:%d" % address, out, *options]
+    return running(*command, stderr=subprocess.PIPE)
+
+
+def drawn(*options, address=ADDRESS):
+    """Returns the file that it writes."""
+    out = pathlib.Path("map.png")
+    out.unlink(missing_ok=True)
+    with drawing(out, *options, address=address) as process:
+        assert process.wait() == 0, process.stderr.read()
+    return out.read_bytes()
+
+
+@cases([("--scale", "40"), ("--zoom", "0")])
+def test_the_last_patch_and_the_last_tile_can_be_drawn(*options):
+    with StandIn().running() as stand_in:
+        file = drawn("--patch", "2147483647", "0", *options, address=stand_in.address)
+    assert file.startswith(b"\x89PNG")
 
 
 def test_ten_designers_who_zoom_out_at_once_get_their_pictures_and_leave_the_server_free():
     outs = [pathlib.Path(f"{number}.png") for number in range(10)]
     with server(EXAMPLE_PINS), contextlib.ExitStack() as stack:
-        drawings = [stack.enter_context(drawing(out, "--zoom", "2")) for out in outs]
+        drawings = [stack.enter_context(drawing(out, *EXAMPLE_VIEW, "--zoom", "2")) for out in outs]
         codes = [process.wait() for process in drawings]
         assert codes == [0] * 10, codes
 
@@ -40,7 +59,7 @@ def test_a_drawing_outlasts_a_restart_and_shows_only_the_new_landmarks():
     link = socket.socket(socket.AF_INET, socket.SOCK_DGRAM)
     link.bind(ADDRESS)
     link.settimeout(30)
-    with drawing("restart.png", "--scale", "4") as process:
+    with drawing("restart.png", *EXAMPLE_VIEW, "--scale", "4") as process:
         with link:
             for _ in patches[:-40]:
                 request, sender = link.recvfrom(2048)
@@ -54,7 +73,7 @@ def test_a_drawing_outlasts_a_restart_and_shows_only_the_new_landmarks():
 
 def test_with_no_server_a_drawing_ends_with_one_line_and_no_picture():
     start = time.monotonic()
-    with drawing("nothing.png") as process:
+    with drawing("nothing.png", *EXAMPLE_VIEW) as process:
         [line] = process.stderr.read().decode().splitlines()
         assert process.wait() == 1 and "%s:%d" % ADDRESS in line, line
     assert 10 <= time.monotonic() - start <= 15 and not os.path.exists("nothing.png")

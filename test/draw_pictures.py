@@ -1,5 +1,6 @@
 #!/usr/bin/env -S python3 -B
-"""Draws cells and tiles from the built server, and reads the pixels back."""
+"""Tests what editor/draw.py's pictures show, by calling its functions and reading the pixels back.
+A test that runs it as a command goes in draw_command.py."""
 
 import itertools
 import math
@@ -13,6 +14,45 @@ RIVERS = [draw.RIVER_COLOR, draw.LARGE_RIVER_COLOR]
 MARKS = [color for _, color in [*draw.SITE_MARKS.values(), draw.LANDMARK_MARK]]
 MARKS += [draw.OUTLINE_COLOR, (255, 255, 255)]
 chance = random.Random(1)
+
+
+def test_a_picture_shows_all_of_the_map_that_is_in_view_and_no_more():
+    def in_view(middle):
+        return draw.visible_patches(draw.Picture(400, 300, client.center(middle), 8), middle)
+
+    first, last = -(2**31), 2**31 - 1
+    for q, r in itertools.product([first, first + 1, 0, last - 1, last], repeat=2):
+        around = [(q + east, r + south) for east, south in in_view((0, 0))]
+        on_map = [patch for patch in around if first <= min(patch) and max(patch) <= last]
+        assert (q, r) in on_map and in_view((q, r)) == on_map, (q, r)
+
+
+def test_the_sheets_of_a_picture_have_every_tile_that_is_in_view():
+    ends = [-(2**31), -(2**31) + 70, -1, 2**31 - 3, 2**31 - 1]
+    for zoom, q, r in itertools.product(range(5), ends, ends):
+        picture = draw.TilePicture(300, 200, (q, r), 8, zoom)
+        sheets = draw.visible_sheets(picture)
+        assert all(client.is_on_map(sheet) for sheet in sheets), (zoom, q, r)
+        fetched = {(a + east, b + south) for a, b in sheets for east, south in client.OFFSETS}
+        for east, south in itertools.product(range(-30, 31), repeat=2):
+            tile = (q >> zoom) + east, (r >> zoom) + south
+            x, y = picture.pixel_of(tile)
+            if -8 < x < 308 and -8 < y < 208 and client.is_on_map(tile, zoom):
+                assert tile in fetched, (zoom, q, r, tile)
+
+
+def test_a_tile_is_drawn_where_its_patches_are_in_a_picture_of_cells():
+    for zoom, middle in itertools.product(range(5), [(-1, 4), (2**31 - 1, -(2**31))]):
+        n = 2**zoom
+        tiles = draw.TilePicture(400, 300, middle, 20, zoom)
+        cells = draw.Picture(400, 300, client.center(middle), 20 / 13 / n)
+        home = middle[0] // n, middle[1] // n
+        for a, b in client.neighbors(home, 63):
+            patches = itertools.product(range(a * n, a * n + n), range(b * n, b * n + n))
+            pixels = [cells.pixel_of(client.center(patch)) for patch in patches]
+            mean = [sum(axis) / n**2 for axis in zip(*pixels)]
+            assert math.dist(tiles.pixel_of((a, b)), mean) < 1e-6, (zoom, a, b)
+            assert math.isclose(math.dist(tiles.pixel_of((a, b)), tiles.pixel_of(home)), 20)
 
 
 def pixels_of(zoom, scale, patch=(-1, 4)):

@@ -1,5 +1,5 @@
 #!/usr/bin/env -S python3 -B
-"""Surveys worlds through the built server, and checks the rules on the bytes that it sends."""
+"""Tests the cells and tiles that the built server sends, by surveying parts of several worlds."""
 
 import functools
 import random

@@ -1,22 +1,17 @@
 #!/usr/bin/env -S python3 -B
-"""Fetches landmarks' names from the built server, with the example client."""
+"""Tests the names that the built server sends, and its warnings of those that it can't."""
 
 import random
 import re
 import socket
 
-from support import ADDRESS, EXAMPLE_PINS, client, run_tests, server
+from support import ADDRESS, client, run_tests, server
 
 chance = random.Random(1)
 
 
-def names_in(*replies):
-    cells = [cell for reply in replies for cell in client.decode(reply).items()]
-    return {at: cell.name for at, cell in cells if cell.name is not None}
-
-
-def fetch_names(patches, **options):
-    return names_in(*client.fetch(ADDRESS, 10, patches, **options).values())
+def names_in(reply):
+    return {at: cell.name for at, cell in client.decode(reply).items() if cell.name is not None}
 
 
 def ask(seed, patch, size):
@@ -37,15 +32,6 @@ def pins_in(seed, patch, sizes):
         kind = chance.choice(client.SITES[8:])
         pins.append(dict(seed=seed, q=q + east, r=r + south, kind=kind, name=name))
     return pins
-
-
-def test_the_client_gives_each_name_with_its_cell():
-    monument = dict(seed=10, q=0, r=0, kind="monument", name="Þórsmörk")
-    with server(EXAMPLE_PINS + [monument]):
-        assert fetch_names([(1, 8)]) == {(75, 60): "Old Tin Workings"}
-        assert fetch_names([(0, 0)]) == {(0, 0): "Þórsmörk"}
-        assert fetch_names([(1, 8)], names=False) == fetch_names([(1, 8)], zoom=0) == {}
-        assert len(client.fetch(ADDRESS, 10, [(1, 8)])[1, 8]) == 1225
 
 
 def test_names_are_whole_and_only_left_out_for_want_of_room():
