@@ -3,6 +3,7 @@
 
 import random
 import ./cell { Cell, Landmark }
+import ./grids { flood }
 import ./hex { Direction, Hex }
 import ./patch
 import ./relief
@@ -10,16 +11,6 @@ import ./tiling
 import ./world { World }
 
 type Land = Map<Hex, Cell>
-
-fn flood(starts: [Hex], next: fn(Hex) -> List<Hex>) -> Set<Hex> {
-  var reached = Set.of(starts), done = 0
-  while done < reached.size {
-    reached.extend(next(reached.key_at(done)))
-    done += 1
-  }
-
-  reached
-}
 
 // Returns the cells of `land` that can be reached by leaving each one in the `ways` given.
 fn travel(land: Land, starts: [Hex], ways: fn(Cell) -> List<Direction>) -> Set<Hex> {

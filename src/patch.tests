@@ -1,4 +1,5 @@
 import ./cell { Landmark, Settlement }
+import ./grids { expect_edges_to_meet, flood }
 
 type Region = Map<Hex, Cell>
 
@@ -16,15 +17,11 @@ fn region(world: World, middle: Hex, reach: Int) -> Region {
   cells
 }
 
-fn back(way: Direction) -> Direction { Direction.all[(Int(way) + 3) % 6] }
-
 fn expect_rules(world: World, cells: Region) {
+  expect_edges_to_meet(cells)
   for at, cell in cells {
     for way in Direction.all {
       next = cells.get(at.step(way)) else continue
-      expect cell.outflows.has(way) == next.inflows.has(back(way))
-      expect cell.roads.has(way) == next.roads.has(back(way))
-      expect cell.supply.has(way) == next.supply.has(back(way))
       if cell.outflows.has(way) { expect next.height <= cell.height }
       if cell.terrain is :lake and next.terrain is :lake { expect next.height == cell.height }
     }
@@ -134,12 +131,8 @@ test "supplies reach every fort and landmark in a basin from a town, and run dow
   for at in 0..patches.size by 20 { world.pin(tiling.center(patches[at]), :camp) }
   cells = Map.of(patches.flat_map(patch => generate(world, patch)), cell => (cell.at, cell))
 
-  var supplied = Set.of(cells.keys().filter(at => cells[at].site is :settlement(_))), next = 0
-  while next < supplied.size {
-    at = supplied.key_at(next)
-    supplied.extend(cells[at].supply.map(way => at.step(way)))
-    next += 1
-  }
+  towns = cells.keys().filter(at => cells[at].site is :settlement(_))
+  supplied = flood(towns, at => cells[at].supply.map(way => at.step(way)))
 
   expect cells.any((_, cell) => cell.site is :fort)
   expect cells.all(
@@ -192,14 +185,7 @@ test "a river doesn't rise inside a ring of landmarks, and flow out through one"
 
 // Returns the cells that can get to one of `ends` without setting foot on a landmark on the way.
 fn with_a_clear_way(world: World, cells: Region, ends: [Hex]) -> Set<Hex> {
-  var clear = Set.of(ends), done = 0
-  while done < clear.size {
-    around = clear.key_at(done).neighbors()
-    clear.extend(around.filter(next => cells.has(next) and not world.is_pinned(next)))
-    done += 1
-  }
-
-  clear
+  flood(ends, at => at.neighbors().filter(next => cells.has(next) and not world.is_pinned(next)))
 }
 
 fn expect_rivers_to_go_around(world: World, patch: Hex) {

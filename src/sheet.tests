@@ -1,6 +1,7 @@
 import random
 import ./border { Border }
 import ./cell { Landmark }
+import ./grids { expect_edges_to_meet }
 import ./patch
 
 const origin = Hex { q: 0, r: 0 }
@@ -110,8 +111,6 @@ test "the widest views have no rivers, roads or sites of their own" {
   expect sites_in(3, Hex { q: -1, r: -1 }).has(:settlement(:town))
 }
 
-fn back(way: Direction) -> Direction { Direction.all[(Int(way) + 3) % 6] }
-
 test "sheets that overlap have the same tiles, and their edges meet" {
   set_time_limit(120s)
   zoom: Zoom = each(0..=4)
@@ -121,14 +120,7 @@ test "sheets that overlap have the same tiles, and their edges meet" {
     for at, tile in sheet(world, zoom, middle) { expect tiles.get_or_insert(at, tile) == tile }
   }
 
-  for at, tile in tiles {
-    for way in Direction.all {
-      next = tiles.get(at.step(way)) else continue
-      expect tile.outflows.has(way) == next.inflows.has(back(way))
-      expect tile.roads.has(way) == next.roads.has(back(way))
-      expect tile.supply.has(way) == next.supply.has(back(way))
-    }
-  }
+  expect_edges_to_meet(tiles)
 }
 
 // A slow model of a tile that's n patches on a side, which looks at every one of its cells.
