@@ -22,7 +22,7 @@ fn send(client: Str, packet: [u8]) -> List<u8> {
 test "a patch arrives in one packet, even after packets that aren't requests" {
   with_server(() => {
     expect send("stranger", "hello").is_empty()
-    expect send("stranger", editor.request(7, 0, 0) + List.filled(294, u8(0))).is_empty()
+    expect send("stranger", editor.request(7, 0, 0, size: 1501)).is_empty()
 
     reply = send("ann", editor.request(7, -3, 4))
     expect reply.size == 1207 and reply.starts_with(editor.header("HEX!", 7, -3, 4))
@@ -72,7 +72,7 @@ test "a name in the file comes with its patch, if the request has room for it" {
   scenarios.run(main, settings: arguments, files: [("pins.json", pins)], () => {
     cells = send("ann", editor.request(7, 0, 0))
     expect cells.size == 1207
-    expect send("ann", editor.request(7, 0, 0) + List.filled(293, u8(0)))
+    expect send("ann", editor.request(7, 0, 0, size: 1500))
       == concat([cells, [84, 13], ` Æsir "Hall"`])
   })
 }
@@ -87,7 +87,7 @@ fn start_with(pins: [Pin]) -> (List<Text>, Size) {
   scenarios.run(main, autostart: false, files: [("pins.json", json.encode(copy pins))], () => {
     since = checkpoint()
     start(["--listen", "127.0.0.1:8090", "--landmarks", "pins.json"])
-    reply = send("ann", editor.request(10, 0, 0) + List.filled(293, u8(0)))
+    reply = send("ann", editor.request(10, 0, 0, size: 1500))
     found = (since.log_lines(), reply.size)
   })
 

@@ -168,9 +168,7 @@ fn reply_with(
   seed: u64 = 10,
   size: Size = 1500,
 ) -> List<u8> {
-  var request = editor.header(tag, seed, q, r)
-  request.grow_to(size, 0)
-  answer(Atlas(pins), request) else []
+  answer(Atlas(pins), editor.padded(tag, seed, q, r, size)) else []
 }
 
 test "naming a landmark changes the stamp, and no cell or tile" {
