@@ -123,7 +123,7 @@ test "a name is only warned of if its own seed's patch has no room for it" {
   expect start_with(pins).0 == if is_warned_of { [warning(2, 1, 0)] } else { [] }
 }
 
-test "after 20 warnings, one more line counts the others" {
+test "after 20 warnings of lost names, one more line counts the others" {
   (count, last) = each(
     (21, ""),
     (22, "hexmap: the same goes for 1 other"),

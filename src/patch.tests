@@ -55,7 +55,7 @@ fn expect_rules(world: World, cells: Region) {
 // Few positions, so that the landmarks crowd a patch and its borders.
 type Near = Int where -9 <= it <= 9
 
-test "the rules hold anywhere, with any landmarks" (
+test "patches' edges meet, rivers run downhill and sites are in place, with any landmarks" (
   seed: u64,
   q: i32,
   r: i32,
@@ -152,7 +152,7 @@ test "rivers go around landmarks that are pinned in their beds" {
   expect world.landmarks.size > 200 and world.landmarks.all((at, _) => cells[at].river_width == 0)
 }
 
-test "the rules hold where every cell is pinned" {
+test "edges meet and rivers run downhill at a river's mouth where every cell is pinned" {
   wild = sample(World(sample_seed))
   water = each(Terrain.shallows, Terrain.lake)
   mouth = wild.values().first_where(cell => cell.terrain == water and not cell.inflows.is_empty())

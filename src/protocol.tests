@@ -11,7 +11,7 @@ test "a request gets a whole patch, under its own seed and position" (seed: u64,
   expect reply.starts_with(editor.header("HEX!", seed, q, r))
 }
 
-test "a request without its padding is told so" {
+test "a patch's request without its padding is told so" {
   size = each(20, 21, 1206)
   expect ask(editor.request(7, -1, 2)[..size]) == editor.header("HEX<", 7, -1, 2)
 }
@@ -65,15 +65,15 @@ fn replies_for_square(seed: u64, corner: Hex, pins: [Pin]) -> List<List<u8>> {
   square(corner).map(at => answer(atlas, editor.request(seed, i32(at.q), i32(at.r))) else [])
 }
 
-fn checksum(seed: u64, q: Int, r: Int, spacing: Int) -> u32 {
+fn checksum_of_pinned_patches(seed: u64, q: Int, r: Int, spacing: Int) -> u32 {
   corner = Hex { q, r }
   replies = replies_for_square(seed, corner, scatter(seed, corner, spacing))
   crc.crc32(0, replies.flat_map(reply => reply))
 }
 
-// The same goes for where landmarks move rivers and roads to, and for their stamp. The spacings
-// give no landmarks, a few, one or two in each patch, a crowd, and no cell without one.
-test checksum {
+// Where landmarks move rivers and roads to has to stay the same too, and so does their stamp. The
+// spacings give no landmarks, a few, one or two in each patch, a crowd, and no cell without one.
+test checksum_of_pinned_patches {
   10, -7, -33, 99_999                                 => 4233802734
   10, -7, -33, 1_201                                  => 1574321587
   10, -7, -33, 101                                    => 3882618126
@@ -142,7 +142,7 @@ test "a sheet's request without its padding is told so" {
   expect ask(editor.padded("ZM{zoom}?", 10, -1, 2)[..size]) == editor.header("ZM{zoom}<", 10, -1, 2)
 }
 
-test "any other zoom or tag is ignored" {
+test "a sheet's request is ignored if its zoom or tag is unknown, or its header is cut short" {
   tag = each("ZM5?", "ZM/?", "ZMX?", "HE2?", "zm2?", "ZM2!", "ZM2<")
   expect ask(editor.padded(tag, 10, 0, 0)) is none
   expect ask(editor.padded("ZM2?", 10, 0, 0)[..each(2, 3, 19)]) is none

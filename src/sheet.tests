@@ -29,7 +29,7 @@ test "a tile has the land at the center of its middle patch" {
   expect relief.height(10, Hex { q: -88, r: -4 }) == 72
 }
 
-test "that's so at every zoom, and whatever rivers do to the land" {
+test "at every zoom, a tile has its middle patch's land from before rivers change it" {
   (zoom, n, half) = each((0, 1, 0), (1, 2, 1), (2, 4, 2), (3, 8, 4), (4, 16, 8))
   for at, tile in sheet(World(10), zoom, origin) {
     cell = tiling.center(Hex { q: at.q * n + half, r: at.r * n + half })
@@ -46,7 +46,7 @@ test "a tile shows the landmark with the lowest code, whichever was pinned first
   expect landmarks_shown(world, 4) == [(-1, 0, :castle), (0, 0, :mine)]
 }
 
-test "the same goes for landmarks in one patch" {
+test "of several landmarks in one patch, a tile shows the one with the lowest code" {
   pins: List<(Int, Int, Landmark)> = [(0, 0, :camp), (7, 0, :temple), (0, -7, :ruin)]
   expect landmarks_shown(pinned(each(pins, pins.reversed())), each(0..=4)) == [(0, 0, :temple)]
 }

@@ -193,7 +193,7 @@ spec fn middle_crossing(patches: Link) -> Link {
   Link { from, to: from.plus(Hex { q, r }) }
 }
 
-test "each side has eleven crossings, on cells of its own" (q: i32, r: i32) {
+test "each side of a patch has eleven crossings, on cells of its own" (q: i32, r: i32) {
   patch = Hex { q, r }
   sides = patch.neighbors().map(to => crossings(Link { from: patch, to }))
   expect sides.all(side => side.size == 11)
