@@ -53,6 +53,17 @@ test "the server stops cleanly when it's told to" {
   })
 }
 
+test "a reply is the same whatever its request is padded with, and with no file or an empty one" {
+  plain = protocol.answer(Atlas([]), editor.request(10, 0, 0, size: 1500)) else []
+  expect plain.size == 1207 and plain.be32(20) == 0
+
+  arguments = "--listen 127.0.0.1:8090{each("", " --landmarks pins.json")}"
+  scenarios.run(main, settings: arguments.words().list(), files: [("pins.json", "[]")], () => {
+    request = editor.padded("HEX?", 10, 0, 0, size: 1500, filler: each(0, 0xff))
+    expect send("ann", request) == plain
+  })
+}
+
 test "a landmark in the file appears in its own seed's world" {
   pins = `[{"seed": 7, "q": 0, "r": 0, "kind": "temple", "name": "Dawn Shrine"}]`
   arguments = ["--listen", "127.0.0.1:8090", "--landmarks", "pins.json"]
@@ -150,6 +161,27 @@ test "the server won't start with a file that it can't honor in full" {
   scenarios.run(main, autostart: false, files: [("pins.json", pins)], () => {
     result = run_command("--listen 127.0.0.1:8090 --landmarks pins.json")
     expect result.exit_code == 2 and result.stderr.contains(complaint)
+  })
+}
+
+test "the server names only the first mistake in a file" {
+  (second, complaint) = each(
+    (tower(17_179_869_177, -32_212_254_713, ""), "is beyond the last patch"),
+    (tower(0, 0, "x".repeat(256)), "is on the same cell as an earlier one"),
+  )
+  pins: List<Pin> = [tower(0, 0, ""), second]
+  scenarios.run(main, autostart: false, files: [("pins.json", json.encode(pins))], () => {
+    result = run_command("--listen 127.0.0.1:8090 --landmarks pins.json")
+    expect result.exit_code == 2 and result.stderr.trim() == "hexmap: landmark 2 {complaint}"
+  })
+}
+
+test "the server won't start without an address, or with a file that doesn't exist" {
+  (options, missing) =
+    each(("", "--listen"), ("--listen 127.0.0.1:8090 --landmarks lost.json", "lost.json"))
+  scenarios.run(main, autostart: false, () => {
+    result = run_command(options)
+    expect result.exit_code == 2 and result.stderr.contains(missing)
   })
 }
 

@@ -253,3 +253,18 @@ test "a name that's left out doesn't keep out a shorter one after it" {
   reply = reply_with(camps([longest, longest, one_over, last_to_fit, "a"]), "HEX?", 0, 0)
   expect reply.size == 1500 and ending(reply) == entry(0, longest) + entry(3, last_to_fit)
 }
+
+test "a larger request can get a long name in place of shorter ones after it" {
+  (first, second, third) = ("a".repeat(255), "b".repeat(100), "c".repeat(5))
+  pins = List.filled_by(3, q => {
+    Pin { seed: 10, q, r: 0, kind: :camp, name: [first, second, third][q] }
+  })
+
+  (size, size_sent, entries) = each(
+    (1463, 1316, entry(85, second) + entry(86, third)),
+    (1464, 1464, entry(84, first)),
+    (1500, 1471, entry(84, first) + entry(86, third)),
+  )
+  reply = reply_with(pins, "HEX?", 0, 0, size: size)
+  expect reply.size == size_sent and ending(reply) == entries
+}

@@ -6,9 +6,11 @@ import contextlib
 import os
 import pathlib
 import socket
+import struct
 import subprocess
 import sys
 import time
+import zlib
 
 from support import ADDRESS, EXAMPLE_PINS, StandIn, cases, client, draw, run_tests, running, server
 
@@ -27,6 +29,30 @@ def drawn(*options, address=ADDRESS):
     with drawing(out, *options, address=address) as process:
         assert process.wait() == 0, process.stderr.read()
     return out.read_bytes()
+
+
+def pixels_in(file):
+    """Reads a PNG file as draw.py writes it: one chunk of rows, each with a 0 before its pixels."""
+    width, height = struct.unpack_from(">II", file, 16)
+    rows, size = zlib.decompress(file[41:-16]), 1 + 3 * width
+    assert rows[::size] == bytes(height)
+    return b"".join(rows[start + 1 : start + size] for start in range(0, len(rows), size))
+
+
+@cases([(2675158523,), (1920672041, "--zoom", "1"), (1091229804, "--zoom", "4")])
+def test_the_example_pictures_stay_the_same_from_one_release_to_the_next(checksum, *options):
+    with server(EXAMPLE_PINS):
+        assert zlib.crc32(pixels_in(drawn(*EXAMPLE_VIEW, *options))) == checksum
+
+
+def test_the_default_picture_is_of_seed_7_around_the_origin_at_scale_8():
+    with server(EXAMPLE_PINS):
+        assert drawn() == drawn("--seed", "7", "--patch", "0", "0", "--scale", "8")
+
+
+def test_a_zoom_beyond_4_is_refused():
+    with drawing("refused.png", "--zoom", "5") as process:
+        assert process.wait() == 2 and not os.path.exists("refused.png")
 
 
 @cases([("--scale", "40"), ("--zoom", "0")])
