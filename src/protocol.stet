@@ -1,6 +1,6 @@
 // The packets that an editor and the server exchange. README.md gives their layout.
 
-part protocol_layout
+part protocol_layout, protocol_names, protocol_lost_names
 
 import ./atlas { Atlas, Pin }
 import ./cell { Cell, Site, Terrain }
@@ -110,89 +110,6 @@ fn patch_reply(world: World, stamp: u32, request: Request) -> List<u8> {
   }
 
   reply
-}
-
-// Each of a patch's named cells either has an entry in `bytes`, or is left out.
-data NameEntries { bytes: List<u8>, left_out: List<Hex> }
-
-// Takes the cells in order, and leaves out a name that doesn't fit in what's left of `room`.
-fn name_entries(names: Names, seed: u64, cells: [Hex], room: Size) -> NameEntries {
-  proved require cells.size <= tiling.cell_count
-  claim never panics
-  claim result.bytes.size <= room
-  claim result.bytes == entries_that_fit(names, seed, cells, room)
-  claim reads_true(result.bytes, names, seed, cells, 0)
-  claim every cell: Hex {
-    result.left_out.has(cell)
-      == (names.by_place.has((seed, cell)) and omits(result.bytes, cells, cell))
-  }
-
-  proof entries_read_true(names, seed, cells, room)
-  var bytes = List<u8>(), left_out = List<Hex>()
-  for place, cell in cells {
-    invariant bytes.size <= room and bytes == entries_that_fit(names, seed, cells[..place], room)
-    invariant every done in places_in(bytes) { done < place }
-    invariant every other: Hex {
-      left_out.has(other)
-        == (names.by_place.has((seed, other)) and omits(bytes, cells[..place], other))
-    }
-
-    name = names.by_place.get((seed, cell)) else continue
-    if bytes.size + 2 + name.size <= room {
-      proof entries_read_true(names, seed, cells[..place], room)
-      proof places_add_up(
-        bytes,
-        [u8(place), u8(name.size)] + name.bytes,
-        names,
-        seed,
-        cells[..place],
-        0,
-      )
-      bytes.extend([u8(place), u8(name.size)])
-      bytes.extend(name)
-    } else {
-      left_out.push(cell)
-    }
-  }
-
-  NameEntries { bytes, left_out }
-}
-
-// Lists the positions in `pins` of the names that even the largest request doesn't get.
-pub fn lost_names(atlas: Atlas, pins: [Pin]) -> List<Int> {
-  proved require every pin in pins { pin.is_on_the_map() and pin.is_named_in(atlas.names) }
-  claim never panics
-  claim every index: Int {
-    result.has(index) == (0 <= index < pins.size and is_lost(atlas.names, pins[index]))
-  }
-
-  claim every i in 1..result.size { result[i - 1] < result[i] }
-
-  var lost = List<Int>(), by_patch = Map<(u64, Hex), List<Hex>>()
-  for index, pin in pins {
-    invariant every i: Int {
-      lost.has(i) == (0 <= i < index and is_lost(atlas.names, pins[i]))
-    }
-
-    invariant every key, left_out in by_patch {
-      tiling.is_on_map(key.1) and every cell: Hex {
-        left_out.has(cell)
-          == (atlas.names.by_place.has((key.0, cell))
-            and is_omitted_from(atlas.names, key.0, key.1, cell))
-      }
-    }
-
-    if pin.name.is_empty() { continue }
-
-    at = tiling.patch_of(pin.cell())
-    left_out = by_patch.get_or_insert_by((pin.seed, at), () => {
-      name_entries(atlas.names, pin.seed, tiling.cells(at), max_request_size - reply_size).left_out
-    })
-
-    if left_out.has(pin.cell()) { lost.push(index) }
-  }
-
-  lost
 }
 
 fn put_tile(edit bytes: List<u8>, tile: Tile?) {

@@ -1,5 +1,5 @@
-// What a reply's bytes mean, as README.md gives it. This takes none of its numbers from the code
-// that packs them.
+// What a reply's bytes mean, as README.md gives it: a patch, a sheet, each cell or tile, and then
+// the names. This takes none of its numbers from the code that packs them.
 
 part of protocol
 
@@ -35,108 +35,6 @@ spec fn shows_patch(reply: [u8], world: World, stamp: u32, at: Hex) -> Bool {
 spec fn holds_cells(reply: [u8], cells: [Cell]) -> Bool {
   reply.size == 24 + 7 * cells.size
     and every i, cell in cells { spells(reply[24 + 7 * i..31 + 7 * i], cell) }
-}
-
-// Takes the cells in order, and has an entry for each name that there's still room for.
-spec fn entries_that_fit(names: Names, seed: u64, cells: [Hex], room: Int) -> [u8] {
-  last = cells.last() else return []
-  earlier = entries_that_fit(names, seed, cells[..cells.size - 1], room)
-  name = names.by_place.get((seed, last)) else return earlier
-  entry = [u8.wrap(cells.size - 1), u8.wrap(name.size)] + name.bytes
-  if earlier.size + entry.size <= room { earlier + entry } else { earlier }
-}
-
-// An editor that reads these bytes as entries finds no scraps, and only the whole name of each cell
-// that they mention. The places rise, and none is before `first`.
-spec fn reads_true(bytes: [u8], names: Names, seed: u64, cells: [Hex], first: Int) -> Bool {
-  if bytes.size < 2 { return bytes.is_empty() }
-  (place, end) = (Int(bytes[0]), 2 + Int(bytes[1]))
-  first <= place < cells.size
-    and end <= bytes.size
-    and names.by_place.get((seed, cells[place])) is some(name)
-    and bytes[2..end] == name.bytes
-    and reads_true(bytes[end..], names, seed, cells, place + 1)
-}
-
-proof fn entries_read_true(names: Names, seed: u64, cells: [Hex], room: Int) {
-  require cells.size <= 256
-  claim reads_true(entries_that_fit(names, seed, cells, room), names, seed, cells, 0)
-
-  if cells.last() is some(last) {
-    before = cells[..cells.size - 1]
-    earlier = entries_that_fit(names, seed, before, room)
-    entries_read_true(names, seed, before, room)
-    reads_on(earlier, [], names, seed, cells, 0)
-    if names.by_place.get((seed, last)) is some(name) {
-      entry = [u8.wrap(cells.size - 1), u8.wrap(name.size)] + name.bytes
-      reads_on(earlier, entry, names, seed, cells, 0)
-    }
-  }
-}
-
-// Entries for the earlier cells can be followed by one for the last, or by nothing.
-proof fn reads_on(bytes: [u8], more: [u8], names: Names, seed: u64, cells: [Hex], first: Int) {
-  require 0 <= first < cells.size and reads_true(bytes, names, seed, cells[..cells.size - 1], first)
-  require reads_true(more, names, seed, cells, cells.size - 1)
-  claim reads_true(bytes + more, names, seed, cells, first)
-
-  if bytes.size >= 2 {
-    end = 2 + Int(bytes[1])
-    reads_on(bytes[end..], more, names, seed, cells, Int(bytes[0]) + 1)
-  }
-}
-
-// The places of the cells that an editor finds names for, when it reads these bytes as entries.
-spec fn places_in(bytes: [u8]) -> [Int] {
-  if bytes.size < 2 or bytes.size < 2 + Int(bytes[1]) { return [] }
-  [Int(bytes[0])] + places_in(bytes[2 + Int(bytes[1])..])
-}
-
-proof fn places_add_up(bytes: [u8], more: [u8], names: Names, seed: u64, cells: [Hex], first: Int) {
-  require reads_true(bytes, names, seed, cells, first)
-  claim places_in(bytes + more) == places_in(bytes) + places_in(more)
-
-  if bytes.size >= 2 {
-    places_add_up(bytes[2 + Int(bytes[1])..], more, names, seed, cells, Int(bytes[0]) + 1)
-  }
-}
-
-// The cell is one of `cells`, and an editor finds no name for it in these bytes.
-spec fn omits(bytes: [u8], cells: [Hex], cell: Hex) -> Bool {
-  any place in 0..cells.size { cells[place] == cell and not places_in(bytes).has(place) }
-}
-
-// The largest request for the patch `at` gets no name for the cell.
-spec fn is_omitted_from(names: Names, seed: u64, at: Hex, cell: Hex) -> Bool {
-  tiling.is_on_map(at)
-    and omits(entries_that_fit(names, seed, tiling.cells(at), 1500 - 1207), tiling.cells(at), cell)
-}
-
-spec fn is_lost(names: Names, pin: Pin) -> Bool {
-  not pin.name.is_empty()
-    and is_omitted_from(names, pin.seed, tiling.patch_of(pin.cell()), pin.cell())
-}
-
-// A name is listed as lost exactly when the reply to a request of 1,500 bytes for its patch lacks
-// it.
-pub proof fn lost_names_are_those_not_sent(
-  atlas: Atlas,
-  pins: [Pin],
-  index: Int,
-  packet: [u8],
-  q: i32,
-  r: i32,
-) {
-  require every pin in pins { pin.is_on_the_map() and pin.is_named_in(atlas.names) }
-  require 0 <= index < pins.size and tiling.covers(Hex { q, r }, pins[index].cell())
-  require packet.size == 1500 and packet.starts_with("HEX?") and packet.be64(4) == pins[index].seed
-  require packet.be32(12) == u32.wrap(q) and packet.be32(16) == u32.wrap(r)
-  claim answer(atlas, packet) is some(reply)
-    and lost_names(atlas, pins).has(index)
-      == (not pins[index].name.is_empty()
-        and omits(reply[1207..], tiling.cells(Hex { q, r }), pins[index].cell()))
-
-  tiling.no_overlap(Hex { q, r }, tiling.patch_of(pins[index].cell()), pins[index].cell())
 }
 
 spec fn shows_sheet(reply: [u8], world: World, stamp: u32, zoom: Zoom, middle: Hex) -> Bool {
@@ -220,4 +118,36 @@ spec fn terrain_number(terrain: Terrain) -> Int {
     :mountain => 9
     :snow => 10
   }
+}
+
+// Takes the cells in order, and has an entry for each name that there's still room for.
+spec fn entries_that_fit(names: Names, seed: u64, cells: [Hex], room: Int) -> [u8] {
+  last = cells.last() else return []
+  earlier = entries_that_fit(names, seed, cells[..cells.size - 1], room)
+  name = names.by_place.get((seed, last)) else return earlier
+  entry = [u8.wrap(cells.size - 1), u8.wrap(name.size)] + name.bytes
+  if earlier.size + entry.size <= room { earlier + entry } else { earlier }
+}
+
+// An editor that reads these bytes as entries finds no scraps, and only the whole name of each cell
+// that they mention. The places rise, and none is before `first`.
+spec fn reads_true(bytes: [u8], names: Names, seed: u64, cells: [Hex], first: Int) -> Bool {
+  if bytes.size < 2 { return bytes.is_empty() }
+  (place, end) = (Int(bytes[0]), 2 + Int(bytes[1]))
+  first <= place < cells.size
+    and end <= bytes.size
+    and names.by_place.get((seed, cells[place])) is some(name)
+    and bytes[2..end] == name.bytes
+    and reads_true(bytes[end..], names, seed, cells, place + 1)
+}
+
+// The places of the cells that an editor finds names for, when it reads these bytes as entries.
+spec fn places_in(bytes: [u8]) -> [Int] {
+  if bytes.size < 2 or bytes.size < 2 + Int(bytes[1]) { return [] }
+  [Int(bytes[0])] + places_in(bytes[2 + Int(bytes[1])..])
+}
+
+// The cell is one of `cells`, and an editor finds no name for it in these bytes.
+spec fn omits(bytes: [u8], cells: [Hex], cell: Hex) -> Bool {
+  any place in 0..cells.size { cells[place] == cell and not places_in(bytes).has(place) }
 }
