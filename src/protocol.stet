@@ -31,6 +31,8 @@ pub const max_request_size = 1500
 // It's for a sheet if it has a zoom, and otherwise for a patch.
 data Request { zoom: Zoom?, seed: u64, q: i32, r: i32 }
 
+fn Request.position(self) -> Hex { Hex { q: @q, r: @r } }
+
 fn tag(zoom: Zoom?, mark: u8) -> [u8; 4] {
   if zoom is some(level) { ['Z', 'M', '0' + u8(level), mark] } else { ['H', 'E', 'X', mark] }
 }
@@ -93,25 +95,6 @@ fn put_cell(edit bytes: List<u8>, cell: Cell) {
   bytes.put_be32(u32(cell.river_width) << 24 | links)
 }
 
-fn patch_reply(world: World, stamp: u32, request: Request) -> List<u8> {
-  claim never panics
-  claim result.size == reply_size
-  claim result[..20] == header(reply_mark, request)
-  claim shows_patch(result, world, stamp, Hex { q: request.q, r: request.r })
-
-  var reply = header(reply_mark, request)
-  reply.put_be32(stamp)
-  spec start = reply
-  cells = patch.generate(world, Hex { q: request.q, r: request.r })
-  for done, cell in cells {
-    invariant holds_cells(reply, cells[..done]) and reply[..24] == start
-
-    put_cell(edit reply, cell)
-  }
-
-  reply
-}
-
 fn put_tile(edit bytes: List<u8>, tile: Tile?) {
   claim bytes.size == (old bytes).size + cell_size and bytes[..(old bytes).size] == old bytes
   claim spells_tile(bytes[(old bytes).size..], tile)
@@ -122,30 +105,54 @@ fn put_tile(edit bytes: List<u8>, tile: Tile?) {
   }
 }
 
-fn sheet_reply(world: World, stamp: u32, zoom: Zoom, request: Request) -> List<u8> {
+fn put_cells(edit reply: List<u8>, cells: [Cell]) {
+  proved require reply.size == 24 and cells.size == tiling.cell_count
   claim never panics
-  claim result.size == reply_size
-  claim result[..20] == header(reply_mark, request)
-  claim shows_sheet(result, world, stamp, zoom, Hex { q: request.q, r: request.r })
+  claim holds_cells(reply, cells) and reply[..24] == old reply
 
-  var reply = header(reply_mark, request)
-  reply.put_be32(stamp)
-  spec start = reply
-  tiles = sheet.generate(world, zoom, Hex { q: request.q, r: request.r })
+  for done, cell in cells {
+    invariant holds_cells(reply, cells[..done]) and reply[..24] == old reply
+
+    put_cell(edit reply, cell)
+  }
+}
+
+fn put_tiles(edit reply: List<u8>, tiles: [Tile?]) {
+  proved require reply.size == 24 and tiles.size == tiling.cell_count
+  claim never panics
+  claim holds_tiles(reply, tiles) and reply[..24] == old reply
+
   for done, tile in tiles {
-    invariant holds_tiles(reply, tiles[..done]) and reply[..24] == start
+    invariant holds_tiles(reply, tiles[..done]) and reply[..24] == old reply
 
     put_tile(edit reply, tile)
   }
-
-  reply
 }
 
-fn full_reply(world: World, stamp: u32, request: Request) -> List<u8> {
-  match request.zoom {
-    some(zoom) => sheet_reply(world, stamp, zoom, request)
-    none => patch_reply(world, stamp, request)
+// All of the reply to a padded request. A patch's names get up to `room` bytes.
+fn full_reply(world: World, names: Names, stamp: u32, request: Request, room: Size) -> List<u8> {
+  claim never panics
+  claim reply_size <= result.size <= reply_size + room
+  claim result[..20] == header(reply_mark, request)
+  claim match request.zoom {
+    some(zoom) =>
+      result.size == reply_size and shows_sheet(result, world, stamp, zoom, request.position())
+    none => shows_patch(result[..reply_size], world, stamp, request.position())
+      and shows_names(result[reply_size..], names, request.seed, request.position(), room)
   }
+
+  at = request.position()
+  var reply = header(reply_mark, request)
+  reply.put_be32(stamp)
+  match request.zoom {
+    some(zoom) => put_tiles(edit reply, sheet.generate(world, zoom, at))
+    none => {
+      put_cells(edit reply, patch.generate(world, at))
+      reply.extend(name_entries(names, request.seed, tiling.cells(at), room).bytes)
+    }
+  }
+
+  reply
 }
 
 // Returns none for anything but a request, so that two servers can't keep replying to each other.
@@ -174,15 +181,10 @@ pub fn answer(atlas: Atlas, packet: [u8]) -> List<u8>? uses nothing {
   // A sender's address can be forged, and larger replies could be used to flood its real owner.
   if packet.size < reply_size { return header(too_short_mark, request) }
 
-  stamp = atlas.stamp(request.seed)
-  reply = match atlas.worlds.get(request.seed) {
-    some(world) => full_reply(world, stamp, request)
-    none => full_reply(World(request.seed), stamp, request)
-  }
-
-  if request.zoom is not none { return reply }
-
   // For the same reason, names only get the room that the request has to spare.
-  cells = tiling.cells(Hex { q: request.q, r: request.r })
-  reply + name_entries(atlas.names, request.seed, cells, packet.size - reply_size).bytes
+  (stamp, room) = (atlas.stamp(request.seed), packet.size - reply_size)
+  match atlas.worlds.get(request.seed) {
+    some(world) => full_reply(world, atlas.names, stamp, request, room)
+    none => full_reply(World(request.seed), atlas.names, stamp, request, room)
+  }
 }

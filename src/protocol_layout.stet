@@ -18,8 +18,7 @@ spec fn replies_to(reply: [u8], packet: [u8], atlas: Atlas) -> Bool {
   if packet.starts_with("HEX") {
     return reply.size >= 1207
       and shows_patch(reply[..1207], world, stamp, at)
-      and reply[1207..] == entries_that_fit(atlas.names, seed, tiling.cells(at), packet.size - 1207)
-      and reads_true(reply[1207..], atlas.names, seed, tiling.cells(at), 0)
+      and shows_names(reply[1207..], atlas.names, seed, at, packet.size - 1207)
   }
 
   '0' <= packet[2] <= '4' and shows_sheet(reply, world, stamp, Int(packet[2]) - 48, at)
@@ -118,6 +117,12 @@ spec fn terrain_number(terrain: Terrain) -> Int {
     :mountain => 9
     :snow => 10
   }
+}
+
+spec fn shows_names(bytes: [u8], names: Names, seed: u64, at: Hex, room: Int) -> Bool {
+  tiling.is_on_map(at)
+    and bytes == entries_that_fit(names, seed, tiling.cells(at), room)
+    and reads_true(bytes, names, seed, tiling.cells(at), 0)
 }
 
 // Takes the cells in order, and has an entry for each name that there's still room for.
