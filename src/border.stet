@@ -6,6 +6,7 @@ import ./cell { Traffic }
 import ./drainage { Flow, Level }
 import ./hex { Hex, Link }
 import ./noise { Noise }
+import ./plans { Plans }
 import ./relief
 import ./tiling
 import ./world { World }
@@ -113,19 +114,14 @@ pub fn Border.of(world: World, patch: Hex) -> Border {
   claim result.patch == patch and result.is_in(world) and result.drains()
   claim result.is_whole()
 
+  var plans = Plans(), seams = Map<Hex, Seam>()
   home = relief.basin_of(world.seed, patch)
-  home_plan = basin.plan(world, home)
-  var basins = Map<Hex, Basin>(), seams = Map<Hex, Seam>()
+  home_plan = plans.get(world, home)
   neighbors = patch.neighbors()
   for done, neighbor in neighbors {
     invariant every other in neighbors[..done] { seams.has(other) }
     invariant every other, found in seams { patch.touches(other) and found.is_in_range() }
-    invariant every name, plan in basins {
-      relief.is_basin_in_range(name)
-        and basin.plan(world, name) returns _
-        and identical(plan, basin.plan(world, name))
-    }
-
+    invariant plans.are_for(world)
     invariant every other, found in seams {
       patch.touches(other)
         and seam_between(world, Link.between(patch, other)) returns _
@@ -137,16 +133,11 @@ pub fn Border.of(world: World, patch: Hex) -> Border {
     // A seam that's on a divide follows the plan of just one of its basins.
     pair = Link.between(patch, neighbor)
     owner = relief.basin_of(world.seed, pair.from)
-    if owner == home {
-      seams[neighbor] = seam(world, home_plan, pair)
-    } else {
-      if not basins.has(owner) { basins[owner] = basin.plan(world, owner) }
-      found = seam(world, basins[owner], pair)
+    found = seam(world, plans.get(world, owner), pair)
 
-      // Rivers never cross a divide.
-      prove found.river is none
-      seams[neighbor] = found
-    }
+    // Rivers never cross a divide.
+    prove owner == home or found.river is none
+    seams[neighbor] = found
   }
 
   with_gates(patch, seams, proof_only(home_plan))

@@ -1,10 +1,11 @@
 // What crosses the sides of some patches, straight from their basins' plans. That's all that a tile
 // needs, and it takes a small part of the time that the patches' cells would.
 
-import ./basin { Basin }
+import ./basin
 import ./border { Seam }
 import ./cell { Traffic }
 import ./hex { Hex, Link }
+import ./plans { Plans }
 import ./relief
 import ./tiling
 import ./world { World }
@@ -31,17 +32,6 @@ pub fn Side.of(world: World, step: Link) -> Side {
   Side { step, seam: border.planned_seam(world, plan, pair) }
 }
 
-// The basins that have been planned so far, by name.
-pub type Plans = Map<Hex, Basin>
-
-pub spec fn are_for(plans: Plans, world: World) -> Bool {
-  every name, plan in plans {
-    relief.is_basin_in_range(name)
-      and basin.plan(world, name) returns _
-      and identical(plan, basin.plan(world, name))
-  }
-}
-
 pub spec fn have_sides(world: World, steps: [Link]) -> Bool {
   every step in steps { is_step(step) and Side.of(world, step) returns _ }
 }
@@ -53,23 +43,22 @@ pub spec fn sides_at(world: World, steps: [Link]) -> [Side] {
 }
 
 pub fn sides(world: World, steps: [Link], edit plans: Plans) -> List<Side> {
-  proved require are_for(plans, world) and every step in steps { is_step(step) }
+  proved require plans.are_for(world) and every step in steps { is_step(step) }
   claim never panics
   claim terminates
-  claim are_for(plans, world)
+  claim plans.are_for(world)
   claim have_sides(world, steps) and result == sides_at(world, steps)
 
   var found = List<Side>()
   for done, step in steps {
-    invariant are_for(plans, world) and found.size == done
+    invariant plans.are_for(world) and found.size == done
     invariant every i in 0..done {
       Side.of(world, steps[i]) returns _ and found[i] == Side.of(world, steps[i])
     }
 
     pair = Link.between(step.from, step.to)
-    owner = relief.basin_of(world.seed, pair.from)
-    if not plans.has(owner) { plans[owner] = basin.plan(world, owner) }
-    found.push(Side { step, seam: border.planned_seam(world, plans[owner], pair) })
+    plan = plans.get(world, relief.basin_of(world.seed, pair.from))
+    found.push(Side { step, seam: border.planned_seam(world, plan, pair) })
   }
 
   found

@@ -4,8 +4,9 @@ part sheet_edges, sheet_rules
 
 import ./cell { Cell, Settlement, Site, Traffic }
 import ./hex { Direction, Hex, Link }
-import ./outline { Plans, Side }
+import ./outline { Side }
 import ./patch
+import ./plans { Plans }
 import ./relief
 import ./rivers
 import ./sites
@@ -49,7 +50,7 @@ pub fn generate(world: World, zoom: Zoom, middle: Hex) -> List<Tile?> uses nothi
   var tiles = List<Tile?>(), plans = Plans()
   offsets = tiling.cells(Hex { q: 0, r: 0 })
   for done, offset in offsets {
-    invariant outline.are_for(plans, world) and tiles.size == done
+    invariant plans.are_for(world) and tiles.size == done
     invariant every i in 0..done { is_tile(world, zoom, middle.plus(offsets[i]), tiles[i]) }
 
     at = middle.plus(offset)
