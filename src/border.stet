@@ -14,10 +14,11 @@ import ./world { World }
 // Upstream of its gate a river is no lower than `level`, and downstream it's no higher.
 pub data RiverGate { link: Link, level: Level, flow: Flow, has_barges: Bool }
 
-// All that crosses one side of a patch.
+// All that crosses one side of a patch. In a seam from `planned_seam`, the links of its road and
+// its river join the two patches. In any other, they join the two cells where each crosses.
 pub data Seam {
   river: RiverGate?,
-  road: Link?,       // a `Link.between` its cells
+  road: Link?,       // a `Link.between` its two ends
   is_pass: Bool,     // whether the road crosses a divide
   has_wagons: Bool,  // whether it carries supplies
 }
@@ -27,7 +28,8 @@ pub fn Seam.has_supply(self, link: Link) -> Bool {
   @river is some(gate) and gate.has_barges and Link.between(gate.link.from, gate.link.to) == link
 }
 
-// A river that goes from `step.from` to `step.to` is one that goes out.
+// The step is between cells or between patches, as the seam's links are. A river that goes from
+// `step.from` to `step.to` is one that goes out.
 pub fn Seam.carries(self, traffic: Traffic, step: Link) -> Bool {
   match traffic {
     :river_in => @river?.link == step.reversed()

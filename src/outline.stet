@@ -11,9 +11,9 @@ import ./tiling
 import ./world { World }
 
 // One side of the patch `step.from`. Its seam is a planned one, whose links are between patches.
-pub data Side { step: Link, seam: Seam }
+pub data PatchSide { step: Link, seam: Seam }
 
-pub fn Side.carries(self, traffic: Traffic) -> Bool { @seam.carries(traffic, @step) }
+pub fn PatchSide.carries(self, traffic: Traffic) -> Bool { @seam.carries(traffic, @step) }
 
 // The step is from a patch on the map to one of its neighbors.
 pub spec fn is_step(step: Link) -> Bool {
@@ -21,7 +21,7 @@ pub spec fn is_step(step: Link) -> Bool {
 }
 
 // What a side is. `sides` gets the same answers without planning a basin more than once.
-pub fn Side.of(world: World, step: Link) -> Side {
+pub fn PatchSide.of(world: World, step: Link) -> PatchSide {
   proved require is_step(step)
   claim never panics
   claim terminates
@@ -29,36 +29,36 @@ pub fn Side.of(world: World, step: Link) -> Side {
 
   pair = Link.between(step.from, step.to)
   plan = basin.plan(world, relief.basin_of(world.seed, pair.from))
-  Side { step, seam: border.planned_seam(world, plan, pair) }
+  PatchSide { step, seam: border.planned_seam(world, plan, pair) }
 }
 
 pub spec fn have_sides(world: World, steps: [Link]) -> Bool {
-  every step in steps { is_step(step) and Side.of(world, step) returns _ }
+  every step in steps { is_step(step) and PatchSide.of(world, step) returns _ }
 }
 
-pub spec fn sides_at(world: World, steps: [Link]) -> [Side] {
+pub spec fn sides_at(world: World, steps: [Link]) -> [PatchSide] {
   require have_sides(world, steps)
 
-  steps.map(step => Side.of(world, step))
+  steps.map(step => PatchSide.of(world, step))
 }
 
-pub fn sides(world: World, steps: [Link], edit plans: Plans) -> List<Side> {
+pub fn sides(world: World, steps: [Link], edit plans: Plans) -> List<PatchSide> {
   proved require plans.are_for(world) and every step in steps { is_step(step) }
   claim never panics
   claim terminates
   claim plans.are_for(world)
   claim have_sides(world, steps) and result == sides_at(world, steps)
 
-  var found = List<Side>()
+  var found = List<PatchSide>()
   for done, step in steps {
     invariant plans.are_for(world) and found.size == done
     invariant every i in 0..done {
-      Side.of(world, steps[i]) returns _ and found[i] == Side.of(world, steps[i])
+      PatchSide.of(world, steps[i]) returns _ and found[i] == PatchSide.of(world, steps[i])
     }
 
     pair = Link.between(step.from, step.to)
     plan = plans.get(world, relief.basin_of(world.seed, pair.from))
-    found.push(Side { step, seam: border.planned_seam(world, plan, pair) })
+    found.push(PatchSide { step, seam: border.planned_seam(world, plan, pair) })
   }
 
   found

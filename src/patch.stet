@@ -57,9 +57,9 @@ fn Layers.of(world: World, patch: Hex) -> Layers {
 }
 
 // What crosses one side of a cell.
-data Side { way: Direction, flows_in: Bool, flows_out: Bool, has_road: Bool, has_supply: Bool }
+data CellSide { way: Direction, flows_in: Bool, flows_out: Bool, has_road: Bool, has_supply: Bool }
 
-spec fn shows(cell: Cell, side: Side) -> Bool {
+spec fn shows(cell: Cell, side: CellSide) -> Bool {
   cell.inflows.has(side.way) == side.flows_in
     and cell.outflows.has(side.way) == side.flows_out
     and cell.roads.has(side.way) == side.has_road
@@ -88,7 +88,7 @@ fn Layers.cell(self, world: World, at: Hex) -> Cell {
 }
 
 // Only a seam decides what crosses the border, and only the patch decides what's within it.
-fn Layers.side(self, at: Hex, way: Direction) -> Side {
+fn Layers.side(self, at: Hex, way: Direction) -> CellSide {
   proved require @border.is_whole() and tiling.covers(@border.patch, at)
   claim never panics
   claim result.way == way
@@ -97,14 +97,14 @@ fn Layers.side(self, at: Hex, way: Direction) -> Side {
   (inward, outward) = (Link { from: next, to: at }, Link { from: at, to: next })
   either = Link.between(at, next)
   match @border.seam_at(next) {
-    some(seam) => Side {
+    some(seam) => CellSide {
       way,
       flows_in: seam.river?.link == inward,
       flows_out: seam.river?.link == outward,
       has_road: seam.road == either,
       has_supply: seam.has_supply(either),
     }
-    none => Side {
+    none => CellSide {
       way,
       flows_in: @rivers.links.has(inward),
       flows_out: @rivers.links.has(outward),

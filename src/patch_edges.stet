@@ -41,14 +41,14 @@ pub spec fn crosses(world: World, step: Link, traffic: Traffic) -> Bool {
 // A patch's cells show just what's planned for each of its sides.
 pub proof fn follows_the_plan(world: World, step: Link, traffic: Traffic) {
   require outline.is_step(step)
-  require generate(world, step.from) returns _ and outline.Side.of(world, step) returns _
+  require generate(world, step.from) returns _ and outline.PatchSide.of(world, step) returns _
 
-  claim crosses(world, step, traffic) == outline.Side.of(world, step).carries(traffic)
+  claim crosses(world, step, traffic) == outline.PatchSide.of(world, step).carries(traffic)
 
   cells = generate(world, step.from)
   layers = Layers.of(world, step.from)
   seam = layers.border.seams[step.to]
-  border.crosses_as_planned(world, step, outline.Side.of(world, step).seam, seam, traffic)
+  border.crosses_as_planned(world, step, outline.PatchSide.of(world, step).seam, seam, traffic)
   prove every cell in cells {
     every way: Direction {
       if tiling.covers(step.to, cell.at.step(way)) {

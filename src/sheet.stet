@@ -4,7 +4,7 @@ part sheet_edges, sheet_rules
 
 import ./cell { Cell, Settlement, Site, Traffic }
 import ./hex { Direction, Hex, Link }
-import ./outline { Side }
+import ./outline { PatchSide }
 import ./patch
 import ./plans { Plans }
 import ./relief
@@ -90,7 +90,7 @@ fn steps_from(zoom: Zoom, at: Hex) -> List<Link> {
 }
 
 // `sides` are those of the tile's patches, and are empty at a zoom that doesn't show crossings.
-fn tile(world: World, zoom: Zoom, at: Hex, sides: [Side]) -> Tile {
+fn tile(world: World, zoom: Zoom, at: Hex, sides: [PatchSide]) -> Tile {
   proved require is_on_map(zoom, at)
   claim never panics
   claim terminates
@@ -116,7 +116,7 @@ fn tile(world: World, zoom: Zoom, at: Hex, sides: [Side]) -> Tile {
 }
 
 // A step between patches needn't be in the same direction as the one between their tiles.
-fn crossed(zoom: Zoom, at: Hex, sides: [Side], traffic: Traffic) -> List<Direction> {
+fn crossed(zoom: Zoom, at: Hex, sides: [PatchSide], traffic: Traffic) -> List<Direction> {
   proved require is_on_map(zoom, at)
   claim never panics
   claim every way: Direction { result.has(way) == lead_out(zoom, at, sides, traffic, way) }
@@ -126,7 +126,7 @@ fn crossed(zoom: Zoom, at: Hex, sides: [Side], traffic: Traffic) -> List<Directi
   })
 }
 
-fn river_width(zoom: Zoom, at: Hex, sides: [Side]) -> u8 {
+fn river_width(zoom: Zoom, at: Hex, sides: [PatchSide]) -> u8 {
   exits = sides.filter(side => side.carries(:river_out) and tile_of(zoom, side.step.to) != at)
   flow = exits.filter_map(side => side.seam.river?.flow).max() else return 0
   u8(rivers.usual_width(flow).clamp(1, 255))
@@ -166,7 +166,7 @@ fn patches_in(zoom: Zoom, at: Hex) -> List<Hex> {
   patches
 }
 
-fn site(world: World, patches: [Hex], sides: [Side]) -> Site {
+fn site(world: World, patches: [Hex], sides: [PatchSide]) -> Site {
   claim never panics
   claim terminates
   claim every patch in patches {
@@ -189,7 +189,7 @@ fn site(world: World, patches: [Hex], sides: [Side]) -> Site {
   if sides.any(side => side.seam.is_pass) { :fort } else { :empty }
 }
 
-fn settlement_in(patch: Hex, sides: [Side]) -> Settlement? {
+fn settlement_in(patch: Hex, sides: [PatchSide]) -> Settlement? {
   own = sides.filter(side => side.step.from == patch)
   inflows = own.filter(side => side.carries(:river_in)).filter_map(side => side.seam.river?.flow)
   sites.settlement(inflows, own.any(side => side.carries(:river_out)))

@@ -54,7 +54,7 @@ pub proof fn zooming_in_agrees(
   follows_the_plans(world, zoom, shown, traffic, way)
   prove every step: Link {
     if zoom <= 2 and leaves(zoom, shown.at, way, step) {
-      patch.crosses(world, step, traffic) == Side.of(world, step).carries(traffic)
+      patch.crosses(world, step, traffic) == PatchSide.of(world, step).carries(traffic)
     }
   } by {
     patch.follows_the_plan(world, step, traffic)
@@ -80,20 +80,20 @@ proof fn follows_the_plans(
   claim is_on_map(zoom, shown.at)
   claim if zoom <= 2 {
     every step: Link {
-      if leaves(zoom, shown.at, way, step) { Side.of(world, step) returns _ }
+      if leaves(zoom, shown.at, way, step) { PatchSide.of(world, step) returns _ }
     }
   }
 
   claim shown.carries(traffic, way)
     == (zoom <= 2 and any step: Link {
-      leaves(zoom, shown.at, way, step) and Side.of(world, step).carries(traffic)
+      leaves(zoom, shown.at, way, step) and PatchSide.of(world, step).carries(traffic)
     })
 
   steps = steps_from(zoom, shown.at)
   sides = outline.sides_at(world, steps)
   prove shown.carries(traffic, way) == lead_out(zoom, shown.at, sides, traffic, way)
   prove every step: Link {
-    if zoom <= 2 and leaves(zoom, shown.at, way, step) { sides.has(Side.of(world, step)) }
+    if zoom <= 2 and leaves(zoom, shown.at, way, step) { sides.has(PatchSide.of(world, step)) }
   }
 }
 
@@ -120,12 +120,12 @@ proof fn enters(
   follows_the_plans(world, zoom, a, sent, way)
   follows_the_plans(world, zoom, b, received, back)
   prove every step: Link {
-    if zoom <= 2 and leaves(zoom, a.at, way, step) and Side.of(world, step).carries(sent) {
+    if zoom <= 2 and leaves(zoom, a.at, way, step) and PatchSide.of(world, step).carries(sent) {
       b.carries(received, back)
     }
   } by {
     prove leaves(zoom, b.at, back, step.reversed())
-    prove Side.of(world, step.reversed()).seam == Side.of(world, step).seam
-    prove Side.of(world, step.reversed()).carries(received)
+    prove PatchSide.of(world, step.reversed()).seam == PatchSide.of(world, step).seam
+    prove PatchSide.of(world, step.reversed()).carries(received)
   }
 }

@@ -47,7 +47,13 @@ spec fn is_shown(world: World, zoom: Zoom, shown: Tile) -> Bool {
 }
 
 // The traffic crosses one of these sides into the tile's neighbor.
-spec fn lead_out(zoom: Zoom, at: Hex, sides: [Side], traffic: Traffic, way: Direction) -> Bool {
+spec fn lead_out(
+  zoom: Zoom,
+  at: Hex,
+  sides: [PatchSide],
+  traffic: Traffic,
+  way: Direction,
+) -> Bool {
   any side in sides {
     covers(zoom, Hex { q: at.q + way.q, r: at.r + way.r }, side.step.to) and side.carries(traffic)
   }

@@ -6,7 +6,8 @@ import ./hex { Hex, Link }
 pub const radius = 7
 pub const cell_count = 169
 
-// These are the patches that a request can name.
+// This has every patch that a request can name, and also those with a q or an r of 2^31, which is
+// one past the last.
 pub spec fn is_on_map(patch: Hex) -> Bool { patch.is_within(1 << 31) }
 
 // Making a patch looks at land beyond it, and so beyond the map. Nothing overflows this far out.
@@ -84,7 +85,6 @@ pub fn cells(patch: Hex) -> List<Hex> {
   proved require is_patch_in_range(patch)
   claim never panics
   claim result.size == cell_count
-  claim every cell in result { covers(patch, cell) }
   claim every cell: Hex { result.has(cell) == covers(patch, cell) }
   claim lists(result, patch)
 
