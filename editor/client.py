@@ -12,8 +12,8 @@ MAX_PACKET_SIZE = 1500
 DIRECTIONS = [(1, 0), (0, 1), (-1, 1), (-1, 0), (0, -1), (1, -1)]
 OFFSETS = [(q, r) for r in range(-7, 8) for q in range(-7, 8) if abs(q + r) <= 7]
 TERRAINS = "deep_sea shallows lake marsh grass farmland forest desert hills mountain snow".split()
-SITES = [None, "village", "town", "city", "fort", None, None, None]
-SITES += "castle temple mine ruin tower camp battlefield monument".split()
+LANDMARKS = "castle temple mine ruin tower camp battlefield monument".split()
+SITES = [None, "village", "town", "city", "fort", None, None, None, *LANDMARKS]
 OFF_THE_MAP = 15
 
 SILENCE = 2  # seconds with no reply, after which the client asks again

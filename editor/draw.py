@@ -7,6 +7,7 @@ import math
 import struct
 import sys
 import zlib
+from collections import namedtuple
 
 import client
 
@@ -17,18 +18,21 @@ TERRAIN_COLORS = {
     "mountain": (138, 126, 116), "snow": (238, 238, 242),
 }
 RIVER_COLOR = (58, 120, 200)
-SITE_MARKS = {
-    "village": (0.35, (250, 244, 226)), "town": (0.55, (250, 244, 226)),
-    "city": (0.85, (250, 244, 226)), "fort": (0.45, (70, 70, 80)),
-}
+LARGE_RIVER_COLOR = (24, 78, 176)
 ROAD_COLOR = (104, 70, 40)
 SUPPLY_COLOR = (255, 150, 40)
-LANDMARK_MARK = (0.6, (214, 60, 214))
+SETTLEMENT_COLOR = (250, 244, 226)
 OUTLINE_COLOR = (30, 24, 20)
 
-# Most tiles can have a site, so their marks are small. These are radii, as parts of the scale.
-TILE_MARK_SIZES = {"village": 0.06, "town": 0.1, "city": 0.19, "fort": 0.1}
-LARGE_RIVER_COLOR = (24, 78, 176)
+# The radii are parts of the scale. Most tiles can have a site, so their marks are small.
+Mark = namedtuple("Mark", "color radius_on_cell radius_on_tile")
+SITE_MARKS = {
+    "village": Mark(SETTLEMENT_COLOR, 0.35, 0.06),
+    "town": Mark(SETTLEMENT_COLOR, 0.55, 0.1),
+    "city": Mark(SETTLEMENT_COLOR, 0.85, 0.19),
+    "fort": Mark((70, 70, 80), 0.45, 0.1),
+}
+LANDMARK_MARK = Mark((214, 60, 214), 0.6, 0.36)
 
 # This is a little over, so that rounding can't lose a pixel between two dots.
 HALF_A_PIXEL = 0.501
@@ -174,9 +178,10 @@ def draw_links(picture, cells):
 def draw_sites(picture, cells):
     for at, cell in cells.items():
         if cell.site:
-            size, color = SITE_MARKS.get(cell.site, LANDMARK_MARK)
-            picture.dot(*picture.pixel_of(at), size * picture.scale + 1.5, OUTLINE_COLOR)
-            picture.dot(*picture.pixel_of(at), size * picture.scale, color)
+            mark = SITE_MARKS.get(cell.site, LANDMARK_MARK)
+            radius = mark.radius_on_cell * picture.scale
+            picture.dot(*picture.pixel_of(at), radius + 1.5, OUTLINE_COLOR)
+            picture.dot(*picture.pixel_of(at), radius, mark.color)
 
 
 def river_width(source, target):
@@ -215,14 +220,14 @@ def draw_tile_links(picture, tiles):
 def draw_tile_sites(picture, tiles):
     """Leaves out a site whose mark would be a speck. A landmark's is large at any scale."""
     for at, tile in tiles.items():
-        radius = TILE_MARK_SIZES.get(tile.site, 0) * picture.scale
-        if radius >= 1.5:
+        mark = SITE_MARKS.get(tile.site)
+        if mark and (radius := mark.radius_on_tile * picture.scale) >= 1.5:
             picture.dot(*picture.pixel_of(at), radius + 0.8, OUTLINE_COLOR)
-            picture.dot(*picture.pixel_of(at), radius, SITE_MARKS[tile.site][1])
+            picture.dot(*picture.pixel_of(at), radius, mark.color)
 
     # The rings go first, so that none covers the landmark on the next tile.
-    landmarks = [at for at, tile in tiles.items() if tile.site in client.SITES[8:]]
-    radius, fill = max(0.36 * picture.scale, 3), LANDMARK_MARK[1]
+    landmarks = [at for at, tile in tiles.items() if tile.site in client.LANDMARKS]
+    radius, fill = max(LANDMARK_MARK.radius_on_tile * picture.scale, 3), LANDMARK_MARK.color
     for ring, color in [(6, fill), (4, (255, 255, 255)), (2, OUTLINE_COLOR), (0, fill)]:
         for at in landmarks:
             picture.dot(*picture.pixel_of(at), radius + ring, color)

@@ -11,8 +11,8 @@ from support import ADDRESS, EXAMPLE_PINS, client, draw, run_tests, server
 WIDTH, HEIGHT = 400, 300
 BLANK = (0, 0, 0)
 RIVERS = [draw.RIVER_COLOR, draw.LARGE_RIVER_COLOR]
-MARKS = [color for _, color in [*draw.SITE_MARKS.values(), draw.LANDMARK_MARK]]
-MARKS += [draw.OUTLINE_COLOR, (255, 255, 255)]
+SITES = [draw.OUTLINE_COLOR, *(mark.color for mark in draw.SITE_MARKS.values())]
+MARKS = SITES + [draw.LANDMARK_MARK.color, (255, 255, 255)]
 chance = random.Random(1)
 
 
@@ -66,7 +66,7 @@ def where(pixels, *colors):
 
 def landmarks(pixels):
     """Returns the middle of each solid spot of the landmarks' color, from north to south."""
-    left, middles = where(pixels, draw.LANDMARK_MARK[1]), []
+    left, middles = where(pixels, draw.LANDMARK_MARK.color), []
     while left:
         spot = [left.pop()]
         for x, y in spot:
@@ -200,13 +200,13 @@ def test_landmarks_lie_as_they_do_in_a_picture_of_cells():
 def test_landmarks_on_neighboring_tiles_can_both_be_seen():
     for scale in (8, 16, 40):
         assert len(landmarks(pixels_of(4, scale))) == 2, scale
-    assert len(where(pixels_of(4, 2), draw.LANDMARK_MARK[1])) > 60
+    assert len(where(pixels_of(4, 2), draw.LANDMARK_MARK.color)) > 60
 
 
 def test_marks_leave_the_land_in_view_and_large_rivers_stand_out():
     for zoom, scale in [(0, 16), (1, 16), (2, 8), (2, 16), (2, 40)]:
         pixels = pixels_of(zoom, scale)
-        marks = where(pixels, draw.OUTLINE_COLOR, *(color for _, color in draw.SITE_MARKS.values()))
+        marks = where(pixels, *SITES)
         assert 0 < len(marks) < len(pixels) / 15, (zoom, scale, len(marks))
         for color in (draw.RIVER_COLOR, draw.LARGE_RIVER_COLOR, draw.ROAD_COLOR, draw.SUPPLY_COLOR):
             assert 0 < len(where(pixels, color)) < len(pixels) / 5, (zoom, scale, color)

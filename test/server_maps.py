@@ -35,7 +35,7 @@ def scatter_pins(areas):
         for patch in patches:
             count = chance.choice([0, 1, 30, 120, 169] if seed == 5 else [0] * 9 + [1])
             for cell in chance.sample(cells_in(patch), count):
-                pins[seed, cell] = chance.choice(client.SITES[8:])
+                pins[seed, cell] = chance.choice(client.LANDMARKS)
     return pins | {(5, (10_000 + i % 400 * 3, i // 400 * 3)): "ruin" for i in range(100_000)}
 
 
@@ -101,7 +101,7 @@ def check_tiles(tiles, zoom, replies):
     patches = {patch: client.decode(reply) for patch, reply in replies.items()}
     around = {neighbor for patch in patches for neighbor in client.neighbors(patch, 63)}
     tile_over = {cell: (q >> zoom, r >> zoom) for q, r in around for cell in cells_in((q, r))}
-    ranking = client.SITES[8:] + (["city", "town", "village", "fort"] if zoom <= 2 else [])
+    ranking = client.LANDMARKS + (["city", "town", "village", "fort"] if zoom <= 2 else [])
     count = 0
     for (a, b), tile in tiles.items():
         covered = square(a << zoom, b << zoom, 1 << zoom)

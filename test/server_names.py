@@ -29,7 +29,7 @@ def pins_in(seed, patch, sizes):
         letters = "".join(chance.choices('aZ "\\\n\0ö城🏰', k=size))
         name = letters.encode()[:size].decode(errors="ignore")
         name += "x" * (size - len(name.encode()))
-        kind = chance.choice(client.SITES[8:])
+        kind = chance.choice(client.LANDMARKS)
         pins.append(dict(seed=seed, q=q + east, r=r + south, kind=kind, name=name))
     return pins
 
