@@ -37,20 +37,49 @@ LANDMARK_MARK = Mark((214, 60, 214), 0.6, 0.36)
 # This is a little over, so that rounding can't lose a pixel between two dots.
 HALF_A_PIXEL = 0.501
 
+# A patch or a sheet can show in a picture if its center is within this many steps of it: 7 to its
+# rim, and 2 more for the widest river or mark that's drawn there.
+VIEW_MARGIN = 9
+
+# Rows of patches, or of sheets, are a little over this many steps apart.
+ROW_SPACING = 11
+
+
+def plus(a, b):
+    return a[0] + b[0], a[1] + b[1]
+
 
 class Picture:
-    """A picture with the cell `middle` at its middle, and `scale` pixels between cells."""
-
-    steep_rise = 200  # in meters, from one cell to the next
+    """A picture with the patch `middle` at its middle, and `scale` pixels to a step. Each kind of
+    picture says where its hexes lie, what to ask the server for, and how links and sites look."""
 
     def __init__(self, width, height, middle, scale):
         self.width, self.height, self.middle, self.scale = width, height, middle, scale
         self.rows = [bytearray(3 * width) for _ in range(height)]
 
-    def pixel_of(self, cell):
-        q, r = cell[0] - self.middle[0], cell[1] - self.middle[1]
-        return (self.width / 2 + (q + r / 2) * self.scale,
-                self.height / 2 + r * self.scale * math.sqrt(3) / 2)
+    def places_in_view(self, home):
+        """Lists the patches in view, counting from one whose center is the hex `home`, which is at
+        the picture's middle. Sheets fit together just as patches do, so it serves for them too."""
+        steps_to_corner = math.hypot(self.width, self.height) / self.scale / 2
+        reach = int(steps_to_corner / ROW_SPACING) + 2  # The 2 is for the margin and for rounding.
+        margin, places = VIEW_MARGIN * self.scale, []
+        for place in itertools.product(range(-reach, reach + 1), repeat=2):
+            x, y = self.pixel_of(plus(home, client.center(place)))
+            if -margin < x < self.width + margin and -margin < y < self.height + margin:
+                places.append(place)
+        return places
+
+    def draw(self, cells):
+        self.draw_terrain(cells)
+        self.draw_links(cells)
+        self.draw_sites(cells)
+
+    def draw_terrain(self, cells):
+        for (q, r), cell in cells.items():
+            # The light comes from the north-west.
+            rise = max(cell.height, 0) - max(cells.get((q, r - 1), cell).height, 0)
+            light = 1 + 0.25 * math.tanh(rise / self.steep_rise)
+            self.hexagon((q, r), [min(int(c * light), 255) for c in TERRAIN_COLORS[cell.terrain]])
 
     def rows_near(self, y, reach):
         return range(max(math.ceil(y - reach), 0), min(math.floor(y + reach) + 1, self.height))
@@ -59,12 +88,6 @@ class Picture:
         left, right = max(round(left), 0), min(round(right), self.width)
         if left < right:
             self.rows[row][3 * left : 3 * right] = bytes(color) * (right - left)
-
-    def hexagon(self, cell, color):
-        (x, y), reach = self.pixel_of(cell), self.scale / math.sqrt(3)
-        for row in self.rows_near(y, reach):
-            half = min(self.scale / 2, (reach - abs(row - y)) * math.sqrt(3)) + 0.5
-            self.fill(row, x - half, x + half, color)
 
     def dot(self, x, y, radius, color):
         """Always fills the pixel that (x, y) is in, given a radius of half a pixel or more."""
@@ -96,13 +119,67 @@ class Picture:
             file.write(chunk(b"IHDR" + header) + chunk(b"IDAT" + pixels) + chunk(b"IEND"))
 
 
+class CellPicture(Picture):
+    """A picture of patches, in which a step is from one cell to the next."""
+
+    steep_rise = 200  # in meters, from one cell to the next
+
+    def __init__(self, width, height, middle, scale):
+        super().__init__(width, height, middle, scale)
+        self.middle_cell = client.center(middle)
+
+    def positions_to_fetch(self):
+        """Lists the patches that are in view and on the map."""
+        patches = [plus(self.middle, place) for place in self.places_in_view(self.middle_cell)]
+        return [patch for patch in patches if client.is_on_map(patch)]
+
+    def pixel_of(self, cell):
+        q, r = cell[0] - self.middle_cell[0], cell[1] - self.middle_cell[1]
+        return (self.width / 2 + (q + r / 2) * self.scale,
+                self.height / 2 + r * self.scale * math.sqrt(3) / 2)
+
+    def hexagon(self, cell, color):
+        (x, y), reach = self.pixel_of(cell), self.scale / math.sqrt(3)
+        for row in self.rows_near(y, reach):
+            half = min(self.scale / 2, (reach - abs(row - y)) * math.sqrt(3)) + 0.5
+            self.fill(row, x - half, x + half, color)
+
+    def draw_links(self, cells):
+        for at, cell in cells.items():
+            for neighbor in cell.inflows + cell.outflows:
+                self.spoke(at, neighbor, 0.12 + cell.river_width / 90, RIVER_COLOR)
+        for at, cell in cells.items():
+            for neighbor in cell.roads:
+                self.spoke(at, neighbor, 0.3, ROAD_COLOR)
+        for at, cell in cells.items():
+            for neighbor in cell.supply:
+                self.spoke(at, neighbor, 0.12, SUPPLY_COLOR)
+
+    def draw_sites(self, cells):
+        for at, cell in cells.items():
+            if cell.site:
+                mark = SITE_MARKS.get(cell.site, LANDMARK_MARK)
+                radius = mark.radius_on_cell * self.scale
+                self.dot(*self.pixel_of(at), radius + 1.5, OUTLINE_COLOR)
+                self.dot(*self.pixel_of(at), radius, mark.color)
+
+
 class TilePicture(Picture):
-    """A picture with the patch `middle` at its middle, and `scale` pixels between tiles. Rows of
-    patches are at an angle to those of cells, so the tiles are turned to keep north up."""
+    """A picture of sheets, in which a step is from one tile to the next. Rows of patches are at an
+    angle to those of cells, so the tiles are turned to keep north up."""
 
     def __init__(self, width, height, middle, scale, zoom):
         super().__init__(width, height, middle, scale)
         self.zoom, self.steep_rise = zoom, 600 << zoom
+
+    def positions_to_fetch(self):
+        """Lists sheets that have all the tiles in view."""
+        home = [coordinate >> self.zoom for coordinate in self.middle]
+        sheets = [plus(home, client.center(place)) for place in self.places_in_view(home)]
+
+        # A sheet that's moved back onto the map keeps all of its tiles that were on it.
+        last = (2**31 >> self.zoom) - 1
+        return sorted({tuple(max(-last - 1, min(at, last)) for at in sheet) for sheet in sheets})
 
     @staticmethod
     def turned(q, r):
@@ -126,62 +203,45 @@ class TilePicture(Picture):
             lefts, rights = zip(*spans)
             self.fill(row, x + max(lefts), x + min(rights), color)
 
+    def draw_links(self, tiles):
+        """Nearly every tile may have a road and a stream, so only large rivers are bold."""
+        rivers = []
+        for at, tile in tiles.items():
+            for neighbor in tile.roads:
+                self.spoke(at, neighbor, 0.06, ROAD_COLOR)
+            rivers += [(river_width(tile, tiles.get(to, tile)), at, to) for to in tile.outflows]
+            rivers += [(river_width(tiles.get(up, tile), tile), at, up) for up in tile.inflows]
 
-def visible_sheets(picture):
-    """Lists sheets that have all the tiles in view. Sheets fit together just as patches do."""
-    a, b = (coordinate >> picture.zoom for coordinate in picture.middle)
-    margin = 9 * picture.scale
-    reach = int(math.hypot(picture.width, picture.height) / picture.scale / 22) + 2
-    last = (2**31 >> picture.zoom) - 1
-    sheets = set()
-    for place in itertools.product(range(-reach, reach + 1), repeat=2):
-        q, r = client.center(place)
-        x, y = picture.pixel_of((a + q, b + r))
-        if -margin < x < picture.width + margin and -margin < y < picture.height + margin:
-            # A sheet that's moved back onto the map keeps all of its tiles that were on it.
-            sheets.add(tuple(max(-last - 1, min(at, last)) for at in (a + q, b + r)))
-    return sorted(sheets)
+        # The wider the view, the larger a river has to be to stand out.
+        large = 35 + 8 * self.zoom
+        for meters, at, neighbor in sorted(rivers):
+            if meters < large:
+                self.spoke(at, neighbor, meters / 350, RIVER_COLOR)
+            else:
+                width = max(min(meters / 180, 0.6), 2.5 / self.scale)
+                self.spoke(at, neighbor, width, LARGE_RIVER_COLOR)
 
+        # Supply routes are dashed, so that the road or river shows between the dashes. At a small
+        # scale a dash is just a dot, or it would run into the next.
+        gap = 0.7 if self.scale >= 5 else 1
+        for at, tile in tiles.items():
+            for neighbor in tile.supply:
+                self.spoke(at, neighbor, 0.06, SUPPLY_COLOR, gap)
 
-def visible_patches(picture, middle):
-    margin = 9 * picture.scale
-    reach = int(math.hypot(picture.width, picture.height) / picture.scale / 22) + 2
-    patches = []
-    for q in range(middle[0] - reach, middle[0] + reach + 1):
-        for r in range(middle[1] - reach, middle[1] + reach + 1):
-            x, y = picture.pixel_of(client.center((q, r)))
-            if -margin < x < picture.width + margin and -margin < y < picture.height + margin:
-                patches.append((q, r))
-    return [patch for patch in patches if client.is_on_map(patch)]
+    def draw_sites(self, tiles):
+        """Leaves out a site whose mark would be a speck. A landmark's is large at any scale."""
+        for at, tile in tiles.items():
+            mark = SITE_MARKS.get(tile.site)
+            if mark and (radius := mark.radius_on_tile * self.scale) >= 1.5:
+                self.dot(*self.pixel_of(at), radius + 0.8, OUTLINE_COLOR)
+                self.dot(*self.pixel_of(at), radius, mark.color)
 
-
-def draw_terrain(picture, cells):
-    for (q, r), cell in cells.items():
-        # The light comes from the north-west.
-        rise = max(cell.height, 0) - max(cells.get((q, r - 1), cell).height, 0)
-        light = 1 + 0.25 * math.tanh(rise / picture.steep_rise)
-        picture.hexagon((q, r), [min(int(c * light), 255) for c in TERRAIN_COLORS[cell.terrain]])
-
-
-def draw_links(picture, cells):
-    for at, cell in cells.items():
-        for neighbor in cell.inflows + cell.outflows:
-            picture.spoke(at, neighbor, 0.12 + cell.river_width / 90, RIVER_COLOR)
-    for at, cell in cells.items():
-        for neighbor in cell.roads:
-            picture.spoke(at, neighbor, 0.3, ROAD_COLOR)
-    for at, cell in cells.items():
-        for neighbor in cell.supply:
-            picture.spoke(at, neighbor, 0.12, SUPPLY_COLOR)
-
-
-def draw_sites(picture, cells):
-    for at, cell in cells.items():
-        if cell.site:
-            mark = SITE_MARKS.get(cell.site, LANDMARK_MARK)
-            radius = mark.radius_on_cell * picture.scale
-            picture.dot(*picture.pixel_of(at), radius + 1.5, OUTLINE_COLOR)
-            picture.dot(*picture.pixel_of(at), radius, mark.color)
+        # The rings go first, so that none covers the landmark on the next tile.
+        landmarks = [at for at, tile in tiles.items() if tile.site in client.LANDMARKS]
+        radius, fill = max(LANDMARK_MARK.radius_on_tile * self.scale, 3), LANDMARK_MARK.color
+        for ring, color in [(6, fill), (4, (255, 255, 255)), (2, OUTLINE_COLOR), (0, fill)]:
+            for at in landmarks:
+                self.dot(*self.pixel_of(at), radius + ring, color)
 
 
 def river_width(source, target):
@@ -191,62 +251,19 @@ def river_width(source, target):
     return source.river_width
 
 
-def draw_tile_links(picture, tiles):
-    """Nearly every tile may have a road and a stream, so only large rivers are bold."""
-    rivers = []
-    for at, tile in tiles.items():
-        for neighbor in tile.roads:
-            picture.spoke(at, neighbor, 0.06, ROAD_COLOR)
-        rivers += [(river_width(tile, tiles.get(to, tile)), at, to) for to in tile.outflows]
-        rivers += [(river_width(tiles.get(up, tile), tile), at, up) for up in tile.inflows]
-
-    # The wider the view, the larger a river has to be to stand out.
-    large = 35 + 8 * picture.zoom
-    for meters, at, neighbor in sorted(rivers):
-        if meters < large:
-            picture.spoke(at, neighbor, meters / 350, RIVER_COLOR)
-        else:
-            width = max(min(meters / 180, 0.6), 2.5 / picture.scale)
-            picture.spoke(at, neighbor, width, LARGE_RIVER_COLOR)
-
-    # Supply routes are dashed, so that the road or river shows between the dashes. At a small
-    # scale a dash is just a dot, or it would run into the next.
-    gap = 0.7 if picture.scale >= 5 else 1
-    for at, tile in tiles.items():
-        for neighbor in tile.supply:
-            picture.spoke(at, neighbor, 0.06, SUPPLY_COLOR, gap)
-
-
-def draw_tile_sites(picture, tiles):
-    """Leaves out a site whose mark would be a speck. A landmark's is large at any scale."""
-    for at, tile in tiles.items():
-        mark = SITE_MARKS.get(tile.site)
-        if mark and (radius := mark.radius_on_tile * picture.scale) >= 1.5:
-            picture.dot(*picture.pixel_of(at), radius + 0.8, OUTLINE_COLOR)
-            picture.dot(*picture.pixel_of(at), radius, mark.color)
-
-    # The rings go first, so that none covers the landmark on the next tile.
-    landmarks = [at for at, tile in tiles.items() if tile.site in client.LANDMARKS]
-    radius, fill = max(LANDMARK_MARK.radius_on_tile * picture.scale, 3), LANDMARK_MARK.color
-    for ring, color in [(6, fill), (4, (255, 255, 255)), (2, OUTLINE_COLOR), (0, fill)]:
-        for at in landmarks:
-            picture.dot(*picture.pixel_of(at), radius + ring, color)
+def blank_picture(width, height, middle, scale, zoom=None):
+    """Returns a picture for cells, or given a zoom, for tiles."""
+    if zoom is None:
+        return CellPicture(width, height, middle, scale)
+    return TilePicture(width, height, middle, scale, zoom)
 
 
 def draw_view(address, seed, patch, scale, zoom=None, size=(1600, 1100)):
-    """Returns a picture of cells, or given a zoom, of tiles."""
-    if zoom is None:
-        picture = Picture(*size, client.center(patch), scale)
-        positions, layers = visible_patches(picture, patch), [draw_links, draw_sites]
-    else:
-        picture = TilePicture(*size, patch, scale, zoom)
-        positions, layers = visible_sheets(picture), [draw_tile_links, draw_tile_sites]
-
-    cells = {}
-    for reply in client.fetch(address, seed, positions, zoom=zoom, names=False).values():
+    picture, cells = blank_picture(*size, patch, scale, zoom), {}
+    replies = client.fetch(address, seed, picture.positions_to_fetch(), zoom=zoom, names=False)
+    for reply in replies.values():
         cells.update(client.decode(reply))
-    for draw_layer in [draw_terrain, *layers]:
-        draw_layer(picture, cells)
+    picture.draw(cells)
     return picture
 
 

@@ -77,7 +77,7 @@ def test_ten_designers_who_zoom_out_at_once_get_their_pictures_and_leave_the_ser
 
 def test_a_drawing_outlasts_a_restart_and_shows_only_the_new_landmarks():
     # The test plays the first server, so that it's sure to stop in the middle of the fetch.
-    patches = draw.visible_patches(draw.Picture(1600, 1100, client.center((-1, 4)), 4), (-1, 4))
+    patches = draw.CellPicture(1600, 1100, (-1, 4), 4).positions_to_fetch()
     with server(EXAMPLE_PINS):
         replies = client.fetch(ADDRESS, 10, patches, names=False)
     by_request = {reply[4:20]: reply for reply in replies.values()}

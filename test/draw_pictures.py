@@ -18,7 +18,7 @@ chance = random.Random(1)
 
 def test_a_picture_shows_all_of_the_map_that_is_in_view_and_no_more():
     def in_view(middle):
-        return draw.visible_patches(draw.Picture(400, 300, client.center(middle), 8), middle)
+        return draw.CellPicture(400, 300, middle, 8).positions_to_fetch()
 
     first, last = -(2**31), 2**31 - 1
     for q, r in itertools.product([first, first + 1, 0, last - 1, last], repeat=2):
@@ -31,7 +31,7 @@ def test_the_sheets_of_a_picture_have_every_tile_that_is_in_view():
     ends = [-(2**31), -(2**31) + 70, -1, 2**31 - 3, 2**31 - 1]
     for zoom, q, r in itertools.product(range(5), ends, ends):
         picture = draw.TilePicture(300, 200, (q, r), 8, zoom)
-        sheets = draw.visible_sheets(picture)
+        sheets = picture.positions_to_fetch()
         assert all(client.is_on_map(sheet) for sheet in sheets), (zoom, q, r)
         fetched = {(a + east, b + south) for a, b in sheets for east, south in client.OFFSETS}
         for east, south in itertools.product(range(-30, 31), repeat=2):
@@ -45,7 +45,7 @@ def test_a_tile_is_drawn_where_its_patches_are_in_a_picture_of_cells():
     for zoom, middle in itertools.product(range(5), [(-1, 4), (2**31 - 1, -(2**31))]):
         n = 2**zoom
         tiles = draw.TilePicture(400, 300, middle, 20, zoom)
-        cells = draw.Picture(400, 300, client.center(middle), 20 / 13 / n)
+        cells = draw.CellPicture(400, 300, middle, 20 / 13 / n)
         home = middle[0] // n, middle[1] // n
         for a, b in client.neighbors(home, 63):
             patches = itertools.product(range(a * n, a * n + n), range(b * n, b * n + n))
@@ -132,15 +132,13 @@ def has_dash(picture, start, end, colors):
 def lone_step(scale, zoom, way, leaves, enters, meters):
     """Draws one step on a blank picture, at any offset from the pixels. Returns its ends too."""
     size = math.ceil(2 * scale) + chance.randrange(10, 20)
-    middle = [chance.choice([0, chance.random() / scale]) for _ in range(2)]
+    q, r = [chance.choice([0, chance.random() / scale]) for _ in range(2)]
+    # The offset is in steps. Between cells, that's a smaller part of a patch: this undoes `center`.
+    middle = ((8 * q - 7 * r) / 169, (7 * q + 15 * r) / 169) if zoom is None else (q, r)
     bare = client.Cell(0, "grass", None, [], [], [], [], meters, None)
     ends = {(0, 0): bare._replace(**{leaves: [way]}), way: bare._replace(**{enters: [(0, 0)]})}
-    if zoom is None:
-        picture = draw.Picture(size, size, middle, scale)
-        draw.draw_links(picture, ends)
-    else:
-        picture = draw.TilePicture(size, size, middle, scale, zoom)
-        draw.draw_tile_links(picture, ends)
+    picture = draw.blank_picture(size, size, middle, scale, zoom)
+    picture.draw_links(ends)
     return picture, *ends
 
 
@@ -167,11 +165,7 @@ def test_a_picture_shows_every_step_that_its_replies_have():
     for zoom, scale in itertools.product((None, 0, 1), (2, 2.7, 4, 7.5, 16)):
         size = round(30 * scale)
         picture = draw.draw_view(ADDRESS, 10, (-1, 4), scale, zoom, (size, size))
-        if zoom is None:
-            in_view = draw.visible_patches(picture, (-1, 4))
-        else:
-            in_view = draw.visible_sheets(picture)
-        replies = client.fetch(ADDRESS, 10, in_view, zoom=zoom).values()
+        replies = client.fetch(ADDRESS, 10, picture.positions_to_fetch(), zoom=zoom).values()
         cells = {at: cell for reply in replies for at, cell in client.decode(reply).items()}
 
         def steps(layer):
