@@ -78,48 +78,71 @@ def stamp(reply):
     return reply[20:24]
 
 
-def fetch(address, seed, positions, window=32, tries=5, zoom=None, names=True):
+class Pacer:
+    """Decides what to ask for next, and when. It awaits up to `room` replies at a time. That grows
+    to `window` while the server keeps up, and drops to one after a silence."""
+
+    def __init__(self, positions, room, window, tries):
+        self.room, self.window, self.tries = room, window, tries
+        self.missing = OrderedDict.fromkeys(positions, 0)  # with when each was last asked for
+        self.awaited = set()  # those that were asked for since the last silence
+        self.quickest = math.inf  # the seconds that the quickest reply took
+        self.silences = 0  # since the last reply
+
+    def has_room(self):
+        return len(self.awaited) < min(self.room, self.window, len(self.missing))
+
+    def take_next(self):
+        """A late reply looks like a lost one, and the server would make it twice, so nothing is
+        asked for again until all the rest has been."""
+        at, _ = self.missing.popitem(last=False)
+        self.missing[at] = time.monotonic()
+        self.awaited.add(at)
+        return at
+
+    def note_reply(self, at):
+        self.awaited.discard(at)
+        self.silences = 0
+        delay = time.monotonic() - self.missing.pop(at)
+        self.quickest = min(self.quickest, delay)
+        if delay < self.quickest + BUSY_DELAY:
+            self.room += 1
+
+    def note_silence(self):
+        self.awaited, self.room, self.silences = set(), 1, self.silences + 1
+        if self.silences > self.tries:
+            raise TimeoutError(f"no reply for {self.silences * SILENCE} seconds")
+
+
+def fetch(address, seed, positions, window=32, tries=5, zoom=None, names=True, passes=5):
     """Returns the reply for each patch, or given a zoom, for each sheet, in the order of
-    `positions`. It starts again if the landmarks change along the way. It raises TimeoutError
-    once it has asked again `tries` times in a row with no reply, which takes 12 seconds for 5."""
-    for _ in range(tries):
+    `positions`. It starts again if the landmarks change along the way, and raises TimeoutError if
+    they do in each of `passes` passes. It also raises that once it has asked again `tries` times in
+    a row with no reply, which takes 12 seconds for 5."""
+    for _ in range(passes):
+        pacer = Pacer(positions, window if zoom is None else FIRST_SHEETS, window, tries)
         with socket.socket(socket.AF_INET, socket.SOCK_DGRAM) as link:
             link.connect(address)
-            replies = fetch_once(link, seed, positions, window, tries, zoom, names)
+            replies = fetch_once(link, pacer, seed, zoom, names)
         if len({stamp(reply) for reply in replies.values()}) <= 1:
-            return replies
+            return {at: replies[at] for at in positions}
     raise TimeoutError("the server's landmarks keep changing")
 
 
-def fetch_once(link, seed, positions, window, tries, zoom, names):
-    """Awaits up to `window` replies at a time, and fewer if the server is busy. A late reply looks
-    like a lost one, and the server would make it twice, so nothing is asked for again until all
-    the rest has been."""
-    replies, awaited = {}, set()
-    missing = OrderedDict.fromkeys(positions, 0)  # with when each was asked for, earliest first
-    room = window if zoom is None else FIRST_SHEETS
-    quickest, silences = math.inf, 0
-    while missing:
-        while len(awaited) < min(room, window, len(missing)):
-            at, _ = missing.popitem(last=False)
-            missing[at] = time.monotonic()
-            awaited.add(at)
+def fetch_once(link, pacer, seed, zoom, names):
+    replies = {}
+    while pacer.missing:
+        while pacer.has_room():
             with contextlib.suppress(OSError):  # A server that's down is like one that's silent.
-                link.send(request(seed, at, zoom, names))
+                link.send(request(seed, pacer.take_next(), zoom, names))
 
-        if answer := next_reply(link, seed, missing, zoom):
+        if answer := next_reply(link, seed, pacer.missing, zoom):
             at, reply = answer
-            replies[at], silences = reply, 0
-            awaited.discard(at)
-            delay = time.monotonic() - missing.pop(at)
-            quickest = min(quickest, delay)
-            if delay < quickest + BUSY_DELAY:
-                room += 1
+            replies[at] = reply
+            pacer.note_reply(at)
         else:
-            awaited, room, silences = set(), 1, silences + 1
-            if silences > tries:
-                raise TimeoutError(f"no reply for {silences * SILENCE} seconds")
-    return {at: replies[at] for at in positions}
+            pacer.note_silence()
+    return replies
 
 
 def next_reply(link, seed, positions, zoom):

@@ -53,6 +53,14 @@ def test_there_is_no_map_if_the_landmarks_never_settle():
         raise AssertionError("it returned a map")
 
 
+@cases([({}, 5), ({"passes": 2}, 2), ({"tries": 0}, 5)])
+def test_a_fetch_limits_its_passes_apart_from_its_tries(limits, passes):
+    stand_in = StandIn(stamp_of=lambda number: number)
+    with stand_in.running(), contextlib.suppress(TimeoutError):
+        client.fetch(stand_in.address, 7, [(0, 0), (1, 0)], **limits)
+    assert stand_in.requests == 2 * passes, stand_in.requests
+
+
 def seconds_to_fetch(stand_in, count, zoom=2):
     start, positions = time.monotonic(), [(q, 0) for q in range(count)]
     assert sorted(client.fetch(stand_in.address, 7, positions, zoom=zoom)) == positions
