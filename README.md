@@ -1,51 +1,125 @@
 # Endless Campaign Map Tiles
 
-A UDP server that generates any patch of a hexagonal strategy map on demand. An editor sends a seed
-and a position, and gets 169 cells back in one packet: terrain, rivers, towns, roads and supply
-routes, which all meet those of the next patch. It can also ask for a zoomed-out sheet. Nothing is
-stored.
+This is a UDP server that lets campaign designers scroll through a huge strategy map without storing
+it. A designer's editor asks for one part of the map, and the server generates that part on the
+spot, with its terrain, rivers, towns, roads and supply routes. Each part meets its neighbors
+correctly, whatever order they're asked for in. The folder editor/ has an example client, and a tool
+that draws the map as a picture.
+
+These words are used throughout:
+- A **seed** is a number that chooses a world. The same seed always gives the same one.
+- A **cell** is one hexagon of the map. It has a height and a terrain, and may have a **site**,
+  which is a village, a town, a city, a fort or a landmark.
+- A **patch** is a hexagon of 169 cells. An editor asks for one patch at a time, and gets it in one
+  packet.
+- A **tile** is a summary of a square of patches, for zooming out. A **sheet** is a hexagon of 169
+  tiles, and also comes in one packet.
+- A **basin** is a region of about 256 patches, whose rivers and roads are planned together.
+  Mountain ranges run along the divides between basins, and roads cross them at passes.
+- A **supply route** is a road or a river that carries supplies for armies.
+- A **landmark** is a site that a designer pins to a cell, such as a castle. It may have a name.
+- A **stamp** is a number in each reply that changes when the seed's landmarks or their names do.
+
+## Getting started
+Build the server, and start it with the example landmarks. It says where it's listening, and then
+runs until you stop it.
 
     stet build
     tmp/main --listen 127.0.0.1:7400 --landmarks editor/landmarks.json
 
-If an option is given twice, the server names it and exits with 2, without listening.
-
-In another terminal, draw part of a world. This needs only Python 3.10 or later.
+In another terminal, draw part of a world. This needs only Python 3.10 or later. It writes
+map.png, which shows the land around patch (-1, 4) of seed 10, with two landmarks in magenta.
 
     editor/draw.py 127.0.0.1:7400 map.png --seed 10 --patch -1 4
 
-To see the continent around that place, zoom out. `--zoom` is 0 to 4.
+To see the continent around that place, zoom out.
 
     editor/draw.py 127.0.0.1:7400 map.png --seed 10 --patch -1 4 --zoom 1
 
-At any `--scale` of 2 or more, each step of river, road and supply route is an unbroken line, unless
-a mark or another line covers it. Zoomed out, each step of a supply route is a dash.
-
-You can restart the server during a drawing. The example client treats a server that's down like one
-that's silent, and asks again until 10 seconds have passed with no reply. If that last try isn't
-answered in 2 more, draw.py prints one line with the server's address, writes no picture, and exits
-with 1.
+## Running the server
+The server needs `--listen`, which is the address that editors send to. If its port is 0, the server
+takes a free one. If `--listen` is missing, or any option is given twice, the server names it and
+exits with 2, without listening. If it can't listen, as when the port is in use, it exits with 1.
 
 A patch takes about 5 ms and a sheet up to about 80 ms, and the server uses every core. Anyone who
 can reach it may ask for any patch or sheet. If one editor keeps asking faster than the server can
 answer, everyone's requests are dropped alike, and the others can be shut out. After a flood of
 sheets, it can take half a minute to catch up. So keep it on a network that you trust.
 
-## Landmarks
+### Landmarks
 `--landmarks` is optional, and names a JSON file that's read once, at the start.
 
     [{ "seed": 10, "q": 40, "r": 95, "kind": "castle", "name": "Greywatch" }]
 
-`q` and `r` are a cell's position, and `kind` is one of sites 8 to 15 below. `name` is optional, and
-can have up to 255 bytes of UTF-8. Two landmarks may share one. If the file has a mistake, such as a
-longer name or two landmarks on one cell, the server says so and exits with 2. Pinning a landmark
-can move the roads, rivers and towns of its basin. One at sea can also move a pass, and so the roads
-of the basin beyond it. Naming one changes no cell and no tile.
+`q` and `r` are a cell's position, with q to the east and r to the south-east. `kind` is castle,
+temple, mine, ruin, tower, camp, battlefield or monument. `name` is optional, and can have up to 255
+bytes of UTF-8. Two landmarks may share one. If the file can't be read or has a mistake, such as a
+longer name or two landmarks on one cell, the server says so and exits with 2.
+
+Pinning a landmark can move the roads, rivers and towns of its basin. One at sea can also move a
+pass, and so the roads of the basin beyond it. Naming one changes no cell and no tile.
+
+A patch's packet has room for only 293 bytes of names, and each takes 2 more than its length. So a
+file may have names that even the largest request, of 1,500 bytes, doesn't get. Before it says that
+it's listening, the server warns of each on standard error, in the file's order, and then serves as
+usual. After 20 warnings, one more line counts any others. If every name fits, it writes nothing.
+
+    hexmap: landmark 11 in seed 10, at (4, 0), has a name that the largest request doesn't get
+
+## The drawing tool
+editor/draw.py takes the server's address and the PNG file to write, and then these options. Unlike
+the server, it doesn't refuse an option that's given twice, but takes the last.
+
+| Option | Meaning | Default |
+|-|-|-|
+| `--seed` | the world to draw | 7 |
+| `--patch` | the q and r of the patch in the middle, at any zoom | 0 0 |
+| `--zoom` | draws tiles in place of cells, from 0, the closest, to 4 | cells are drawn |
+| `--scale` | the pixels from one cell or tile to the next | 8 for cells, and 16 for tiles |
+
+Rivers are blue, roads are brown, and supply routes are orange. At any scale of 2 or more, each step
+of these is an unbroken line, unless a mark or another line covers it.
+
+Zoomed out, each step of a supply route is a dash, large rivers are dark and wide, and landmarks are
+ringed in magenta. The smaller the scale, the more of the other sites are left out, villages first.
+Rows of patches slope up to the east by about 28°, so tiles are turned to keep north up.
+
+You can restart the server during a drawing. If the server stays away for longer than the example
+client waits, draw.py prints one line with the server's address, writes no picture, and exits
+with 1.
+
+## The example client
+editor/client.py is a whole client, and draw.py uses it. It reaches only servers on IPv4, though the
+server can also listen on IPv6. Run these examples in editor/, while the server is running. The
+first prints `Old Tin Workings`, which is a landmark's name.
+
+    python3 -c 'import client
+    patches = client.fetch(("127.0.0.1", 7400), 10, [(1, 8)])
+    print(client.decode(patches[1, 8])[75, 60].name)'
+
+The second prints a tile that has a city.
+
+    python3 -c 'import client
+    sheets = client.fetch(("127.0.0.1", 7400), 10, [(0, 0)], zoom=2)
+    print(client.decode(sheets[0, 0])[0, 1])'
+
+The client pads a patch's request to 1,500 bytes to get its names, or with `names=False` to
+1,207. If the stamp changes during a fetch, it starts again, for up to 5 passes in all.
+
+It treats a server that's down like one that's silent, and asks again until 10 seconds have passed
+with no reply. If that last try isn't answered in 2 more, it raises `TimeoutError`.
+
+A busy server makes a reply for every request that it has queued, repeats included. So the client
+starts with 8 sheets on their way, and only goes up to 32 while replies come promptly. After 2
+seconds of silence it goes down to one, and it repeats a request only once it has made all the
+others. That way ten designers can zoom out at once, and leave no work behind.
 
 ## The protocol
 Cells and patches both have axial positions (q, r), with q to the east and r to the south-east. The
 patch (q, r) is all cells within 7 steps of the cell (15q + 7r, 8r - 7q). Numbers are big-endian.
-editor/client.py is a whole client.
+
+### Patches
+A request and its reply are one packet each.
 
 | Bytes | Request | Reply |
 |-|-|-|
@@ -60,11 +134,6 @@ Pad a request to at least 1,207 bytes, and at most 1,500. That way nobody can us
 multiply forged traffic. A shorter request gets its first 20 bytes back, under the tag `HEX<`. Any
 packet that isn't a request for a patch or a sheet is ignored. If no reply comes, ask again.
 
-A busy server makes a reply for every request that it has queued, repeats included. So the example
-client starts with 8 sheets on their way, and only goes up to 32 while replies come promptly. After
-2 seconds of silence it goes down to one, and it repeats a request only once it has made all the
-others. That way ten designers can zoom out at once, and leave no work behind.
-
 | A cell's bytes | Meaning |
 |-|-|
 | 0-1 | its height above the sea in meters, an i16. On a river or a lake, that's the water's |
@@ -76,7 +145,7 @@ others. That way ten designers can zoom out at once, and leave no work behind.
 In each set, bits 0 to 5 are the neighbors at (+1, 0), (0, +1), (-1, +1), (-1, 0), (0, -1) and
 (+1, -1).
 
-## Names
+### Names
 After its last cell, a patch's reply has an entry for each named landmark, in the order of their
 cells. A landmark whose name is missing or empty has none. Sheets carry no names.
 
@@ -93,21 +162,7 @@ reply doesn't say whether any was left out, but none was if it's at least 257 by
 request. Most networks carry a datagram of 1,500 bytes in two fragments. If yours drops those, pad
 to less.
 
-This prints `Old Tin Workings`. Run it in editor/, while the server is running.
-
-    python3 -c 'import client
-    patches = client.fetch(("127.0.0.1", 7400), 10, [(1, 8)])
-    print(client.decode(patches[1, 8])[75, 60].name)'
-
-The client pads a patch's request to 1,500 bytes, or with `names=False` to 1,207.
-
-A file may have names that even a request of 1,500 bytes doesn't get. Before it says that it's
-listening, the server warns of each on standard error, in the file's order, and then serves as
-usual. After 20 warnings, one more line counts any others. If every name fits, it writes nothing.
-
-    hexmap: landmark 11 in seed 10, at (4, 0), has a name that the largest request doesn't get
-
-## Sheets
+### Sheets
 A sheet is a zoomed-out view of 169 tiles. At zoom z, from 0 to 4, a tile is n = 2^z patches on a
 side. Tile (a, b) covers the patches whose q and r, divided by n and rounded down, are a and b.
 Tiles have the same six directions as patches.
@@ -126,25 +181,41 @@ tiles within 7 steps of that one, in the order and layout of a patch's cells.
 At zooms 3 and 4, a tile has only its height, terrain and landmark, and all else is 0. A tile beyond
 the last patch has terrain 15, and all else 0. A road or a river may still lead toward it.
 
-This prints a tile that has a city. Run it in editor/, while the server is running.
-
-    python3 -c 'import client
-    sheets = client.fetch(("127.0.0.1", 7400), 10, [(0, 0)], zoom=2)
-    print(client.decode(sheets[0, 0])[0, 1])'
-
-With `--zoom`, draw.py still has `--patch` in the middle, and `--scale` is the pixels from one tile
-to the next, 16 by default. Rows of patches slope up to the east by about 28°, so tiles are turned
-to keep north up. Large rivers are dark and wide, supply routes are orange dashes, and landmarks are
-ringed in magenta. The smaller the scale, the more of the other sites are left out, villages first.
-
-## How a patch is made
-1. **The land** (relief) is divided into basins of about 256 patches, with ranges on the divides.
+## A guide to the code
+The modules named here are in src/. A patch is made in four steps.
+1. **The land** (relief, noise) is divided into basins, with ranges on the divides.
 2. **A basin** (drainage, basin) is planned in whole patches: which drains into which, where rivers
-   join, and how roads and supplies get there.
+   join, and how roads and supplies get there. Each is planned just once for a request (plans).
 3. **A border** (border) turns that plan into the cells where each river and road crosses a side.
 4. **The cells** (rivers, sites, roads, supply, patch) join those crossings up.
 
-A sheet (outline, sheet) reads the same plans as step 3, and never makes any cells.
+The other modules do these jobs.
+- **A sheet** (outline, sheet) reads the same plans as step 3, and never makes any cells.
+- **The landmarks** are checked and sorted by seed in atlas. Each seed and its landmarks make a
+  World (world), which is all that a patch or a sheet depends on, apart from its position.
+- **The names** (names) are kept out of a World, so that no cell or tile can depend on one.
+- **The packets** are read and written in protocol. Its part protocol_names packs the names, and
+  protocol_lost_names finds those to warn of. protocol_layout says separately what a reply's bytes
+  mean, for the proofs.
+- **The server** (main) reads the options and the file, and is the only code that uses the network.
+- **The basics** are the grid (hex), its division into patches (tiling), what a cell holds (cell),
+  finding cheap paths (routes) and making water run downhill (downhill).
+
+patch_edges, sheet_edges and sheet_rules hold proofs and the terms that they use. `stet prove` runs
+the proofs, and `stet test --scripts` runs all the tests.
+
+A module's tests are in it or beside it, in a .tests file. They share the helpers in editor.tests
+and grids.tests. The scripts in test/ run the built server and the programs in editor/. They share
+test/support.py, and each runs all of its functions whose names begin with `test_`.
+
+| A new test of | Goes in |
+|-|-|
+| the built server's cells and tiles | test/server_maps.py |
+| its names and its warnings | test/server_names.py |
+| how it takes its port | test/server_starts.py |
+| the example client | test/client_fetches.py |
+| what a picture shows | test/draw_pictures.py |
+| draw.py as a command | test/draw_command.py |
 
 ## What's proved, and what's tested
 These are proved for every seed, every position that a request can name, and any landmarks:
@@ -187,9 +258,9 @@ on earlier requests. It also checks, as it builds, the table of a patch's cells 
 The proofs start after the file's JSON has been read and a datagram has been received. They don't
 say that a reply is sent, or how soon. They would also hold of a map with no rivers or roads, or a
 stamp that never changed. So these are only tested:
-- **The server:** reading the JSON, exiting with 2 on a mistake in it or a repeated option, passing
-  its landmarks and each datagram on to be answered, and replying in time. Replies are compared
-  across orders, restarts, a flood and editors that ask at once.
+- **The server:** reading the JSON, taking its port, its exit codes, passing its landmarks and each
+  datagram on to be answered, and replying in time. Replies are compared across orders, restarts, a
+  flood and editors that ask at once.
 - **The warnings of lost names:** their lines, their limit of 20, and that they come before the
   server listens. They're compared with the replies for 100 random files.
 - **That the stamp changes** with a seed's landmarks and their names, and not with their order.
@@ -212,6 +283,6 @@ stamp that never changed. So these are only tested:
 - **The programs in editor/:** that a fetched map never mixes two stamps, that names come with their
   cells, and that the map's edges can be drawn. Pictures of tiles are read back for where landmarks
   are, how much the marks cover, and what's blank. Pictures of both cells and tiles are read back
-  for every step of river, road and supply route, at many scales. Ten drawings are run at once, and
-  crowds of editors fetch from stand-ins for slow, distant and lossy servers. Fetches are run
-  through outages, both shorter and longer than 10 seconds.
+  for every step of river, road and supply route, at many scales. Checksums hold three pictures
+  fixed. Ten drawings are run at once, and crowds of editors fetch from stand-ins for slow, distant
+  and lossy servers. Fetches are run through outages, both shorter and longer than 10 seconds.
