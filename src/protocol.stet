@@ -110,11 +110,7 @@ fn put_cells(edit reply: List<u8>, cells: [Cell]) {
   claim never panics
   claim holds_cells(reply, cells) and reply[..24] == old reply
 
-  for done, cell in cells {
-    invariant holds_cells(reply, cells[..done]) and reply[..24] == old reply
-
-    put_cell(edit reply, cell)
-  }
+  for cell in cells { put_cell(edit reply, cell) }
 }
 
 fn put_tiles(edit reply: List<u8>, tiles: [Tile?]) {
@@ -122,11 +118,7 @@ fn put_tiles(edit reply: List<u8>, tiles: [Tile?]) {
   claim never panics
   claim holds_tiles(reply, tiles) and reply[..24] == old reply
 
-  for done, tile in tiles {
-    invariant holds_tiles(reply, tiles[..done]) and reply[..24] == old reply
-
-    put_tile(edit reply, tile)
-  }
+  for tile in tiles { put_tile(edit reply, tile) }
 }
 
 // All of the reply to a padded request. A patch's names get up to `room` bytes.

@@ -165,8 +165,6 @@ pub fn crossings(patches: Link) -> List<Link> {
       not links.is_empty()
     }
 
-    invariant every link in links { joins(patches, link) }
-
     if center(patches.to).distance(from) > radius + 1 or is_corner(patches.from, from) { continue }
 
     around = from.neighbors()
